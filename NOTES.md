@@ -1,0 +1,22 @@
+# Notes
+
+## Open questions
+- **Does touch count as perceiving?** Taken as yes, but only for a character's own place and for
+  what they directly carry or wear. So a candle that's picked up in the dark can be named and lit.
+  It still hasn't been seen, so it's never offered in a question.
+- **Does darkness block reach?** Taken as no. An engine that forbids groping asks about sight too.
+- **What does someone remember on finding that a thing has gone?** Taken as the place where they
+  last perceived it, marked as missing. They don't learn where it went.
+- **Are doors, windows, saved games and undo wanted?** The spec names none, so there are none.
+  Nothing passes between rooms, and a world lasts only as long as its process.
+
+## Rules that must always hold
+1. Each object is in one place, and is never in, on or held by itself, however indirectly.
+2. Nobody reaches through a closed container, even a glass one, and nothing else in a room stops
+   a hand.
+3. Light and sight pass through closed glass, but never through a closed opaque container, and
+   nobody sees without light.
+4. The barrier that I'm told about really is in the way.
+5. Where I remember a thing changes only when I perceive it somewhere, or perceive that it's gone.
+6. A clarifying question never offers me an object that I haven't seen.
+7. A change that's refused changes nothing.
