@@ -1,0 +1,70 @@
+// Calls each export from C, to check what crosses the boundary. The rules are tested in tests/.
+
+#undef NDEBUG
+#include <assert.h>
+
+#include "shorthand.h"
+
+enum { HALL, TABLE, JAR, BRASS_KEY, IRON_KEY, HAT, ANN };
+
+static story_World world;
+
+#define ASSERT_REFUSED(call, reason)                       \
+  do {                                                     \
+    __auto_type refused = (call);                          \
+    assert(refused.kind == story_NothingOrRefusal_failed); \
+    assert(refused.failed == story_Refusal_##reason);      \
+  } while (0)
+
+#define ASSERT_IDS(list, ...)                              \
+  do {                                                     \
+    story_IntList ids = (list);                            \
+    story_Id wanted[] = {__VA_ARGS__};                     \
+    assert(ids.size == sizeof wanted / sizeof *wanted);    \
+    assert(memcmp(ids.data, wanted, sizeof wanted) == 0);  \
+    story_drop_IntList(&ids);                              \
+  } while (0)
+
+static void add(story_Id id, story_Traits traits, const story_Place *place) {
+  assert(story_World_add(&world, &traits) == id);
+  if (place) MUST(story_World_move(&world, id, place));
+}
+
+static void build_hall(void) {
+  story_World_new(&world);
+  add(HALL, (story_Traits){.kind = story_Kind_room}, NULL);
+  add(TABLE, (story_Traits){.is_supporter = true}, INSIDE(HALL));
+  add(JAR, (story_Traits){.kind = story_Kind_transparent_container}, ON(TABLE));
+  add(BRASS_KEY, (story_Traits){0}, INSIDE(JAR));
+  add(IRON_KEY, (story_Traits){0}, OFFSTAGE);
+  add(HAT, (story_Traits){.is_wearable = true}, ON(TABLE));
+  add(ANN, (story_Traits){.kind = story_Kind_character}, INSIDE(HALL));
+}
+
+static void test_places(void) {
+  ASSERT_IDS(MUST(story_World_objects_at(&world, ON(TABLE))).ok, JAR, HAT);
+  assert(MUST(story_World_traits(&world, HAT)).ok.is_wearable);
+
+  MUST(story_World_move(&world, HAT, WORN_BY(ANN)));
+  story_Place place = MUST(story_World_place(&world, HAT)).ok;
+  assert(place.kind == story_Place_worn_by && place.worn_by == ANN);
+  assert(story_Place_holder(&place).value == ANN);
+  assert(!story_Place_holder(OFFSTAGE).is_some);
+}
+
+static void test_refusals(void) {
+  ASSERT_REFUSED(story_World_move(&world, TABLE, INSIDE(JAR)), would_hold_itself);
+  ASSERT_REFUSED(story_World_move(&world, HAT, CARRIED_BY(INT64_MAX)), no_such_object);
+  ASSERT_REFUSED(story_World_place(&world, -1), no_such_object);
+}
+
+static void run(void test(void)) {
+  build_hall();
+  test();
+  story_drop_World(&world);
+}
+
+int main(void) {
+  run(test_places);
+  run(test_refusals);
+}

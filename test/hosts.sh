@@ -1,0 +1,13 @@
+#!/bin/sh
+set -e
+# Builds the library for C, and runs its callers with checks for leaks and bad memory use.
+
+stet build --lib c story.stet -o dist/c
+
+compile() {
+  cc -Wall -Wextra -Werror -g -fsanitize=address,undefined -fno-sanitize-recover=all \
+    -iquote dist/c "hosts/c/$1.c" dist/c/story_rt.c dist/c/libstory.a -pthread -o "dist/$1"
+}
+
+compile api_test
+dist/api_test
