@@ -5,6 +5,10 @@ pub type Id = Int
 
 pub type Kind = thing | opaque_container | transparent_container | room | character
 
+pub fn Kind.is_container(self) -> Bool { self is :opaque_container | :transparent_container }
+
+pub fn Kind.has_inside(self) -> Bool { self is :room or @is_container() }
+
 // What an object is, which never changes.
 pub data Traits {
   kind: Kind,
@@ -38,8 +42,11 @@ export fn Place.holder(self) -> Id? {
 
 // An object's place is stored once, and no holder lists its contents, so nothing can be in two
 // places.
-pub type Scene { pub readonly traits: List<Traits> = [], pub readonly places: List<Place> = [] }
-  where traits.size == places.size
+pub type Scene {
+  pub readonly traits: List<Traits> = [],
+  pub readonly places: List<Place> = [],
+  pub readonly closed: Set<Id> = Set(),
+} where traits.size == places.size
 
 pub fn Scene.new() -> Scene { Scene {} }
 
@@ -49,6 +56,22 @@ pub fn Scene.has(self, id: Id) -> Bool { 0 <= id < @places.size }
 
 pub fn Scene.check_id(self, id: Id) fails Refusal {
   if not @has(id) { fail :no_such_object }
+}
+
+pub fn Scene.check_character(self, id: Id) fails Refusal {
+  @check_id(id)
+  if @traits[id].kind is not :character { fail :not_a_character }
+}
+
+// Returns the room that a place is in, or none if it's out of play.
+pub fn Scene.room_at(self, place: Place) -> Id? {
+  var holder = try place.holder()
+  while @traits[holder].kind is not :room { holder = try @places[holder].holder() }
+  holder
+}
+
+pub fn Scene.room_of(self, id: Id) -> Id? {
+  if @traits[id].kind is :room { id } else { @room_at(@places[id]) }
 }
 
 // Returns the ids that pass a test, in order.
@@ -83,7 +106,7 @@ pub fn Scene.move_refusal(self, id: Id, place: Place) -> Refusal? {
   Traits { kind, is_supporter, .. } = @traits.get(holder) else return :no_such_object
 
   match place {
-    :inside(_) if kind is :thing | :character => :not_a_container
+    :inside(_) if not kind.has_inside() => :not_a_container
     :on(_) if not is_supporter => :not_a_supporter
     :carried_by(_) | :worn_by(_) if kind is not :character => :not_a_character
     :worn_by(_) if not @traits[id].is_wearable => :not_wearable
@@ -94,4 +117,10 @@ pub fn Scene.move_refusal(self, id: Id, place: Place) -> Refusal? {
 pub fn Scene.move(edit self, id: Id, place: Place) fails Refusal {
   if @move_refusal(id, place) is some(refusal) { fail refusal }
   @places[id] = place
+}
+
+pub fn Scene.set_closed(edit self, id: Id, is_closed: Bool) fails Refusal {
+  @check_id(id)
+  if not @traits[id].kind.is_container() { fail :not_a_container }
+  if is_closed { @closed.add(id) } else { @closed.swap_remove(id) }
 }

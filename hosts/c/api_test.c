@@ -58,6 +58,17 @@ static void test_refusals(void) {
   ASSERT_REFUSED(story_World_place(&world, -1), no_such_object);
 }
 
+static void test_reach(void) {
+  MUST(story_World_set_closed(&world, JAR, true));
+  assert(MUST(story_World_is_closed(&world, JAR)).ok);
+  assert(MUST(story_World_room(&world, BRASS_KEY)).ok.is_some);
+  ASSERT_IDS(MUST(story_World_reachable(&world, ANN)).ok, HALL, TABLE, JAR, HAT, ANN);
+
+  story_Barrier barrier = MUST(story_World_reach_barrier(&world, ANN, BRASS_KEY)).ok;
+  assert(barrier.kind == story_Barrier_closed && barrier.closed == JAR);
+  assert(MUST(story_World_reach_barrier(&world, ANN, IRON_KEY)).ok.kind == story_Barrier_elsewhere);
+}
+
 static void run(void test(void)) {
   build_hall();
   test();
@@ -67,4 +78,5 @@ static void run(void test(void)) {
 int main(void) {
   run(test_places);
   run(test_refusals);
+  run(test_reach);
 }
