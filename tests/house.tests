@@ -31,6 +31,8 @@ pub fn house() -> World {
   put(edit world, Traits { kind: :thing }, :inside(chest))
   put(edit world, Traits { kind: :thing }, :on(desk))
   put(edit world, Traits { kind: :thing, is_wearable: true }, :on(chest))
+  world.set_lit(hall, true)
+
   put(edit world, Traits { kind: :character }, :inside(hall))
   put(edit world, Traits { kind: :character }, :inside(cellar))
   world

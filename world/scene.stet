@@ -46,6 +46,8 @@ pub type Scene {
   pub readonly traits: List<Traits> = [],
   pub readonly places: List<Place> = [],
   pub readonly closed: Set<Id> = Set(),
+  // The objects that give light.
+  pub readonly lit: Set<Id> = Set(),
 } where traits.size == places.size
 
 pub fn Scene.new() -> Scene { Scene {} }
@@ -123,4 +125,9 @@ pub fn Scene.set_closed(edit self, id: Id, is_closed: Bool) fails Refusal {
   @check_id(id)
   if not @traits[id].kind.is_container() { fail :not_a_container }
   if is_closed { @closed.add(id) } else { @closed.swap_remove(id) }
+}
+
+pub fn Scene.set_lit(edit self, id: Id, is_lit: Bool) fails Refusal {
+  @check_id(id)
+  if is_lit { @lit.add(id) } else { @lit.swap_remove(id) }
 }

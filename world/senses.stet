@@ -1,6 +1,8 @@
-// Works out what a character can reach, and what's in the way of the rest.
+// Works out what a character can see or reach, and what's in the way of the rest.
 
 import ./scene { Id, Place, Scene }
+
+pub type Sense = sight | reach
 
 // What lies between a character and an object.
 pub type Barrier =
@@ -8,31 +10,42 @@ pub type Barrier =
   | clear
   // They're in different rooms, or one of them is offstage.
   | elsewhere
+  // The character has no light. This never blocks reach.
+  | darkness
   // This is the first closed container on the way from the character to the object.
   | closed(Id)
 
-// The part of a room that's open to a character. It's every place that has the same walls around
-// it as they do.
-pub type Zone { room: Id?, walls: Set<Id> }
+// The part of a room that's open to one of a character's senses. It's every place that has the
+// same walls around it as they do.
+pub type Zone { sense: Sense, room: Id?, walls: Set<Id>, is_dark: Bool = false }
 
-// Returns the closed containers around a place, from the innermost out.
-fn walls_around(scene: Scene, place: Place) -> Set<Id> {
+fn is_wall(scene: Scene, id: Id, sense: Sense) -> Bool {
+  scene.closed.has(id) and (sense is :reach or scene.traits[id].kind is not :transparent_container)
+}
+
+// Returns the containers around a place that block a sense, from the innermost out.
+fn walls_around(scene: Scene, place: Place, sense: Sense) -> Set<Id> {
   var walls = Set<Id>(), at = place
   while at.holder() is some(holder) {
-    if at is :inside(_) and scene.closed.has(holder) { walls.add(holder) }
+    if at is :inside(_) and is_wall(scene, holder, sense) { walls.add(holder) }
     at = scene.places[holder]
   }
 
   walls
 }
 
-pub fn Zone.new(scene: Scene, character: Id) -> Zone {
+pub fn Zone.new(scene: Scene, character: Id, sense: Sense) -> Zone {
   place = scene.places[character]
-  Zone { room: scene.room_at(place), walls: walls_around(scene, place) }
+  var zone = Zone { sense, room: scene.room_at(place), walls: walls_around(scene, place, sense) }
+
+  // Light goes wherever sight does, so a zone is lit all over or not at all.
+  zone.is_dark = sense is :sight and not scene.lit.any(light => zone.has_object(scene, light))
+  zone
 }
 
 fn Zone.has_place(self, scene: Scene, place: Place) -> Bool {
-  @room is not none and scene.room_at(place) == @room and walls_around(scene, place) == @walls
+  if @room is none or @is_dark { return false }
+  scene.room_at(place) == @room and walls_around(scene, place, @sense) == @walls
 }
 
 // A room or a closed container is also in the zone that it encloses, so someone who's shut in a
@@ -44,9 +57,10 @@ pub fn Zone.has_object(self, scene: Scene, id: Id) -> Bool {
 
 pub fn Zone.barrier(self, scene: Scene, target: Id) -> Barrier {
   if @room is none or scene.room_of(target) != @room { return :elsewhere }
+  if @is_dark { return :darkness }
 
   // The way leads out through the character's own walls, and then in through the target's.
-  far_walls = walls_around(scene, scene.places[target])
+  far_walls = walls_around(scene, scene.places[target], @sense)
   for wall in @walls {
     if wall != target and not far_walls.has(wall) { return :closed(wall) }
   }

@@ -38,6 +38,7 @@ static void build_hall(void) {
   add(BRASS_KEY, (story_Traits){0}, INSIDE(JAR));
   add(IRON_KEY, (story_Traits){0}, OFFSTAGE);
   add(HAT, (story_Traits){.is_wearable = true}, ON(TABLE));
+  MUST(story_World_set_lit(&world, HALL, true));
   add(ANN, (story_Traits){.kind = story_Kind_character}, INSIDE(HALL));
 }
 
@@ -69,6 +70,15 @@ static void test_reach(void) {
   assert(MUST(story_World_reach_barrier(&world, ANN, IRON_KEY)).ok.kind == story_Barrier_elsewhere);
 }
 
+static void test_sight(void) {
+  MUST(story_World_set_closed(&world, JAR, true));
+  ASSERT_IDS(MUST(story_World_visible(&world, ANN)).ok, HALL, TABLE, JAR, BRASS_KEY, HAT, ANN);
+
+  MUST(story_World_set_lit(&world, HALL, false));
+  assert(!MUST(story_World_is_lit(&world, HALL)).ok);
+  assert(MUST(story_World_sight_barrier(&world, ANN, HAT)).ok.kind == story_Barrier_darkness);
+}
+
 static void run(void test(void)) {
   build_hall();
   test();
@@ -79,4 +89,5 @@ int main(void) {
   run(test_places);
   run(test_refusals);
   run(test_reach);
+  run(test_sight);
 }
