@@ -1,30 +1,50 @@
 // A world of rooms, containers and belongings, for a story engine that keeps its own prose and
 // command parsing.
 
+import ./world/memory { Memory, Mind }
 import ./world/scene { Id, Place, Refusal, Scene, Traits }
 import ./world/senses { Barrier, Sense, Zone }
 
-// One story's objects. Every list of ids that it returns is in increasing order.
-pub type World { scene: Scene }
+// One story's objects, and what its characters remember of them. Characters perceive each change as
+// it's made. Every list of ids that a world returns is in increasing order.
+pub type World { scene: Scene, minds: Map<Id, Mind> = Map() }
 
 // Makes an empty world.
 export fn World.new() -> World { World { scene: Scene() } }
 
 // Adds an object, which starts offstage, open and unlit.
-export fn World.add(edit self, traits: Traits) -> Id { @scene.add(traits) }
+export fn World.add(edit self, traits: Traits) -> Id {
+  id = @scene.add(traits)
+  if traits.kind is :character { @minds[id] = Mind() }
+  id
+}
 
 // Moves an object, along with all that it holds. Only what's impossible is refused: whether a
 // character may make the move is for the engine to decide.
-export fn World.move(edit self, id: Id, place: Place) fails Refusal { @scene.move(id, place) }
+export fn World.move(edit self, id: Id, place: Place) fails Refusal {
+  origin = @room(id)
+  @scene.move(id, place)
+  @inform_witnesses([origin, @scene.room_of(id)])
+}
 
 // Closes or opens a container.
 export fn World.set_closed(edit self, id: Id, is_closed: Bool) fails Refusal {
   @scene.set_closed(id, is_closed)
+  @inform_witnesses([@scene.room_of(id)])
 }
 
 // Sets whether an object gives light. Any object can, and a room that does needs no lamp.
 export fn World.set_lit(edit self, id: Id, is_lit: Bool) fails Refusal {
   @scene.set_lit(id, is_lit)
+  @inform_witnesses([@scene.room_of(id)])
+}
+
+// Nothing passes between rooms, so only those in a room that changed have anything new to perceive.
+fn World.inform_witnesses(edit self, changed_rooms: [Id?]) {
+  for character, edit mind in @minds {
+    room = @scene.room_of(character) else continue
+    if changed_rooms.has(room) { mind.perceive(@scene, character) }
+  }
 }
 
 // Returns what an object is.
@@ -85,6 +105,20 @@ export fn World.sight_barrier(self, character: Id, target: Id) -> Barrier fails 
 // Returns what stops a character from touching an object.
 export fn World.reach_barrier(self, character: Id, target: Id) -> Barrier fails Refusal {
   @barrier(character, target, :reach)
+}
+
+// Returns where a character believes that an object is. For a room, that's always unknown.
+export fn World.recall(self, character: Id, id: Id) -> Memory fails Refusal {
+  @scene.check_character(character)
+  @scene.check_id(id)
+  @minds[character].recall(id)
+}
+
+// Tests whether a character has ever seen an object.
+export fn World.has_seen(self, character: Id, id: Id) -> Bool fails Refusal {
+  @scene.check_character(character)
+  @scene.check_id(id)
+  @minds[character].has_seen(id)
 }
 
 fn World.objects_open_to(self, character: Id, sense: Sense) -> List<Id> fails Refusal {

@@ -33,6 +33,7 @@ pub fn house() -> World {
   put(edit world, Traits { kind: :thing, is_wearable: true }, :on(chest))
   world.set_lit(hall, true)
 
+  // The characters come last, so that they don't watch the house being built.
   put(edit world, Traits { kind: :character }, :inside(hall))
   put(edit world, Traits { kind: :character }, :inside(cellar))
   world

@@ -43,7 +43,7 @@ pub fn Zone.new(scene: Scene, character: Id, sense: Sense) -> Zone {
   zone
 }
 
-fn Zone.has_place(self, scene: Scene, place: Place) -> Bool {
+pub fn Zone.has_place(self, scene: Scene, place: Place) -> Bool {
   if @room is none or @is_dark { return false }
   scene.room_at(place) == @room and walls_around(scene, place, @sense) == @walls
 }
@@ -70,4 +70,16 @@ pub fn Zone.barrier(self, scene: Scene, target: Id) -> Barrier {
   }
 
   :clear
+}
+
+// Even in the dark, a character who's in play feels what they directly carry and wear.
+pub fn feels_place(scene: Scene, character: Id, place: Place) -> Bool {
+  (place == :carried_by(character) or place == :worn_by(character))
+    and scene.room_of(character) is not none
+}
+
+// They also feel where they are themselves.
+pub fn feels_object(scene: Scene, character: Id, id: Id) -> Bool {
+  if id == character { return scene.room_of(character) is not none }
+  feels_place(scene, character, scene.places[id])
 }

@@ -79,6 +79,18 @@ static void test_sight(void) {
   assert(MUST(story_World_sight_barrier(&world, ANN, HAT)).ok.kind == story_Barrier_darkness);
 }
 
+static void test_memory(void) {
+  story_Memory memory = MUST(story_World_recall(&world, ANN, HAT)).ok;
+  assert(memory.kind == story_Memory_at && memory.at.kind == story_Place_on);
+  assert(memory.at.on == TABLE);
+
+  MUST(story_World_move(&world, HAT, OFFSTAGE));
+  memory = MUST(story_World_recall(&world, ANN, HAT)).ok;
+  assert(memory.kind == story_Memory_missing_from && memory.missing_from.on == TABLE);
+  assert(MUST(story_World_has_seen(&world, ANN, HAT)).ok);
+  assert(!MUST(story_World_has_seen(&world, ANN, IRON_KEY)).ok);
+}
+
 static void run(void test(void)) {
   build_hall();
   test();
@@ -90,4 +102,5 @@ int main(void) {
   run(test_refusals);
   run(test_reach);
   run(test_sight);
+  run(test_memory);
 }

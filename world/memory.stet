@@ -1,0 +1,39 @@
+// Keeps what one character has seen, and where they believe that things are.
+
+import ./scene { Id, Place, Scene }
+import ./senses { Zone }
+
+// Where a character believes that an object is, which may be out of date.
+pub type Memory =
+  // They've never perceived where it is.
+  | unknown
+  // They last perceived it here.
+  | at(Place)
+  // They last perceived it here, and have since found it gone.
+  | missing_from(Place)
+
+// The fields are private, so that only `perceive` can change them.
+pub type Mind { seen: Set<Id> = Set(), memories: Map<Id, Memory> = Map() }
+
+pub fn Mind.new() -> Mind { Mind {} }
+
+pub fn Mind.has_seen(self, id: Id) -> Bool { @seen.has(id) }
+
+pub fn Mind.recall(self, id: Id) -> Memory { @memories.get(id) else :unknown }
+
+// Takes in all that the character can see and feel now.
+pub fn Mind.perceive(edit self, scene: Scene, character: Id) {
+  sight = Zone(scene, character, :sight)
+  for id, place in scene.places {
+    is_visible = sight.has_object(scene, id)
+    if is_visible { @seen.add(id) }
+
+    // Seeing a closed chest from the inside doesn't show where it is.
+    if (is_visible and sight.has_place(scene, place)) or senses.feels_object(scene, character, id) {
+      @memories[id] = :at(place)
+    } else if @recall(id) is :at(expected)
+        and (sight.has_place(scene, expected) or senses.feels_place(scene, character, expected)) {
+      @memories[id] = :missing_from(expected)
+    }
+  }
+}
