@@ -20,3 +20,10 @@
 5. Where I remember a thing changes only when I perceive it somewhere, or perceive that it's gone.
 6. A clarifying question never offers me an object that I haven't seen.
 7. A change that's refused changes nothing.
+
+## Other rules
+- A phrase is matched against an object's present words, even if they were changed out of sight.
+- Words are split only at whitespace, so the engine strips any punctuation. Accents count.
+- An object that was felt but never seen can't be named once it has been put down.
+- A change is perceived by the light that's left after it. Someone who is left in the dark as the
+  only lamp is carried out still remembers it as being there.

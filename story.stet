@@ -2,19 +2,21 @@
 // command parsing.
 
 import ./world/memory { Memory, Mind }
+import ./world/phrases { Meaning, Phrase, Vocabulary }
 import ./world/scene { Id, Place, Refusal, Scene, Traits }
 import ./world/senses { Barrier, Sense, Zone }
 
 // One story's objects, and what its characters remember of them. Characters perceive each change as
 // it's made. Every list of ids that a world returns is in increasing order.
-pub type World { scene: Scene, minds: Map<Id, Mind> = Map() }
+pub type World { scene: Scene, minds: Map<Id, Mind> = Map(), vocabularies: List<Vocabulary> = [] }
 
 // Makes an empty world.
 export fn World.new() -> World { World { scene: Scene() } }
 
-// Adds an object, which starts offstage, open and unlit.
+// Adds an object, which starts offstage, open and unlit, and with no words.
 export fn World.add(edit self, traits: Traits) -> Id {
   id = @scene.add(traits)
+  @vocabularies.push(Vocabulary.empty())
   if traits.kind is :character { @minds[id] = Mind() }
   id
 }
@@ -45,6 +47,12 @@ fn World.inform_witnesses(edit self, changed_rooms: [Id?]) {
     room = @scene.room_of(character) else continue
     if changed_rooms.has(room) { mind.perceive(@scene, character) }
   }
+}
+
+// Sets the words that an object answers to. Each text is UTF-8, with spaces between its words.
+export fn World.set_words(edit self, id: Id, nouns: [u8], adjectives: [u8]) fails Refusal {
+  @scene.check_id(id)
+  @vocabularies[id] = Vocabulary(nouns, adjectives)
 }
 
 // Returns what an object is.
@@ -119,6 +127,12 @@ export fn World.has_seen(self, character: Id, id: Id) -> Bool fails Refusal {
   @scene.check_character(character)
   @scene.check_id(id)
   @minds[character].has_seen(id)
+}
+
+// Returns which object a character means by a phrase in UTF-8, such as "the brass key".
+export fn World.resolve(self, character: Id, phrase: [u8]) -> Meaning fails Refusal {
+  @scene.check_character(character)
+  Phrase(phrase).meaning(@vocabularies, @scene, character, @minds[character])
 }
 
 fn World.objects_open_to(self, character: Id, sense: Sense) -> List<Id> fails Refusal {

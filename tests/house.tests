@@ -32,6 +32,8 @@ pub fn house() -> World {
   put(edit world, Traits { kind: :thing }, :on(desk))
   put(edit world, Traits { kind: :thing, is_wearable: true }, :on(chest))
   world.set_lit(hall, true)
+  world.set_words(brass_key, "key", "brass")
+  world.set_words(iron_key, "key", "iron")
 
   // The characters come last, so that they don't watch the house being built.
   put(edit world, Traits { kind: :character }, :inside(hall))

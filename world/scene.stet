@@ -31,6 +31,7 @@ pub type Refusal =
   | not_wearable
   | room_cannot_move
   | would_hold_itself
+  | not_utf8
 
 // Returns the object that a place is in, on or held by.
 export fn Place.holder(self) -> Id? {

@@ -91,6 +91,24 @@ static void test_memory(void) {
   assert(!MUST(story_World_has_seen(&world, ANN, IRON_KEY)).ok);
 }
 
+static void test_phrases(void) {
+  char noun[] = "key";
+  MUST(story_World_set_words(&world, BRASS_KEY, words(noun), words("brass")));
+  MUST(story_World_set_words(&world, IRON_KEY, words(noun), words("")));
+  noun[0] = '?';  // The world has its own copy.
+
+  story_Meaning meaning = MUST(story_World_resolve(&world, ANN, words("the key"))).ok;
+  assert(meaning.kind == story_Meaning_present && meaning.present == BRASS_KEY);
+  story_drop_Meaning(&meaning);
+
+  MUST(story_World_move(&world, IRON_KEY, ON(TABLE)));
+  meaning = MUST(story_World_resolve(&world, ANN, words("the key"))).ok;
+  assert(meaning.kind == story_Meaning_which);
+  ASSERT_IDS(meaning.which, BRASS_KEY, IRON_KEY);
+
+  ASSERT_REFUSED(story_World_resolve(&world, ANN, words("cl\xe9")), not_utf8);
+}
+
 static void run(void test(void)) {
   build_hall();
   test();
@@ -103,4 +121,5 @@ int main(void) {
   run(test_reach);
   run(test_sight);
   run(test_memory);
+  run(test_phrases);
 }

@@ -17,6 +17,11 @@ typedef int64_t story_Id;
 #define CARRIED_BY(id) (&(story_Place){.kind = story_Place_carried_by, .carried_by = (id)})
 #define WORN_BY(id) (&(story_Place){.kind = story_Place_worn_by, .worn_by = (id)})
 
+// Lends a C string to the library for one call.
+static inline story_Bytes words(const char *text) {
+  return (story_Bytes){.data = (const uint8_t *)text, .size = strlen(text)};
+}
+
 // For a call that only a bug in the engine could get refused. It aborts on a refusal, and otherwise
 // gives the result, so MUST(call).ok is the answer. Every result type numbers its cases alike.
 #define MUST(call)                                                                        \

@@ -1,0 +1,92 @@
+import ../story { World }
+import ../world/scene { Id, Place, Traits }
+import ./house { ann, bob, brass_key, cellar, chest, desk, glass_box, house, iron_key }
+
+fn add_thing(edit world: World, nouns: Str, adjectives: Str, place: Place) -> Id {
+  id = world.add(Traits { kind: :thing })
+  world.set_words(id, nouns, adjectives)
+  world.move(id, place)
+  id
+}
+
+test "every word has to fit, apart from articles, in any order or case" {
+  world = house()
+  phrase = each("brass key", "  The BRASS\tKey\n", "key brass", "brass", "the brass a key")
+  expect world.resolve(ann, phrase) == :present(brass_key)
+  expect world.resolve(ann, each("brass iron key", "bras", "the", " ", "")) == :unknown
+}
+
+test "a phrase that fits two things asks which, even if one is behind glass" {
+  var world = house()
+  world.set_closed(glass_box, true)
+  expect world.resolve(ann, "key") == :which([brass_key, iron_key])
+}
+
+test "a hidden object makes no difference until it's seen" {
+  var world = house()
+  world.set_closed(chest, true)
+  gold_key = add_thing(edit world, "key", "gold", :inside(chest))
+  expect world.resolve(ann, "gold key") == :unknown
+  world.move(ann, :inside(cellar))
+  expect world.resolve(ann, "key") == :which([brass_key, iron_key])
+
+  world.set_closed(chest, false)
+  world.move(ann, :on(chest))
+  expect world.resolve(ann, "key") == :which([brass_key, iron_key, gold_key])
+}
+
+test "what's present wins over what's remembered" {
+  var world = house()
+  world.set_closed(chest, true)
+  expect world.resolve(ann, "key") == :present(brass_key)
+  expect world.resolve(ann, "iron key") == :remembered(iron_key)
+}
+
+test "a noun wins over an adjective, even from memory" {
+  var world = house()
+  flatiron = add_thing(edit world, "iron flatiron", "", :on(desk))
+  expect world.resolve(ann, "iron") == :present(flatiron)
+  world.move(flatiron, :offstage)
+  expect world.resolve(ann, "iron") == :remembered(flatiron)
+}
+
+test "something that's only been felt can be named, but is never offered" {
+  var world = house()
+  world.move(brass_key, :carried_by(bob))
+  expect world.resolve(bob, "key") == :present(brass_key)
+  world.move(iron_key, :carried_by(bob))
+  expect world.resolve(bob, "key") == :indistinct
+  expect world.resolve(bob, "iron key") == :present(iron_key)
+
+  world.move(ann, :inside(cellar))
+  _ = add_thing(edit world, "key", "gold", :carried_by(ann))
+  world.move(brass_key, :carried_by(ann))
+  expect world.resolve(ann, "key") == :present(brass_key)
+  world.move(iron_key, :carried_by(ann))
+  expect world.resolve(ann, "key") == :which([brass_key, iron_key])
+  expect world.resolve(bob, "key") == :unknown
+}
+
+test "a last word isn't taken for an article" {
+  var world = house()
+  locker_a = add_thing(edit world, "locker", "A", :on(desk))
+  locker_b = add_thing(edit world, "locker", "B", :on(desk))
+  expect world.resolve(ann, "locker a") == :present(locker_a)
+  expect world.resolve(ann, "a locker") == :which([locker_a, locker_b])
+}
+
+test "new words replace the old, and accents match however they're typed" {
+  var world = house()
+  world.set_words(brass_key, "CLÉ", "")
+  expect world.resolve(ann, each("clé", "cle\u{301}")) == :present(brass_key)
+  expect world.resolve(ann, each("brass", "cle")) == :unknown
+}
+
+test "bad text and bad ids are refused" {
+  var world = house()
+  expect world.resolve(ann, [0xff]) fails :not_utf8
+  expect world.set_words(brass_key, "spoon", [0xff]) fails :not_utf8
+  expect world.set_words(-1, "spoon", "") fails :no_such_object
+  expect world.resolve(desk, "key") fails :not_a_character
+  expect world == house()
+}
