@@ -1,0 +1,263 @@
+// Compares a world with a slow, plain model, after each change of a generated story. The model
+// floods outward from a character over the surfaces of objects, and has everyone perceive after
+// every change. It calls nothing of the library's.
+
+import random
+
+import ../story { World }
+import ../world/memory { Memory }
+import ../world/phrases { Meaning }
+import ../world/scene { Id, Place, Traits }
+import ../world/senses { Barrier, Sense }
+
+data Prop { traits: Traits, noun: Text, adjective: Text = "plain" }
+
+const props: List<Prop> = [
+  Prop { traits: Traits { kind: :room }, noun: "room" },
+  Prop { traits: Traits { kind: :room, is_supporter: true }, noun: "room", adjective: "box" },
+  Prop { traits: Traits { kind: :character }, noun: "person" },
+  Prop { traits: Traits { kind: :character, is_supporter: true }, noun: "person" },
+  Prop { traits: Traits { kind: :opaque_container, is_supporter: true }, noun: "box" },
+  Prop { traits: Traits { kind: :opaque_container, is_wearable: true }, noun: "box" },
+  Prop { traits: Traits { kind: :transparent_container }, noun: "box", adjective: "key" },
+  Prop { traits: Traits { kind: :thing, is_wearable: true }, noun: "key" },
+  Prop { traits: Traits { kind: :thing, is_supporter: true }, noun: "key", adjective: "box" },
+]
+
+type Surface = outer(Id) | inner(Id)
+
+data Model {
+  places: List<Place> = List.filled(props.size, Place.offstage),
+  is_closed: List<Bool> = List.filled(props.size, false),
+  is_lit: List<Bool> = List.filled(props.size, false),
+  // Each key is a character and an object.
+  seen: Set<(Id, Id)> = Set(),
+  memories: Map<(Id, Id), Memory> = Map(),
+}
+
+fn all_ids() -> List<Id> { List.filled_by(props.size, id => id) }
+
+fn characters() -> List<Id> { all_ids().filter(id => props[id].traits.kind is :character) }
+
+fn surface_at(place: Place) -> Surface? {
+  match place {
+    :offstage => none
+    :inside(id) => :inner(id)
+    :on(id) | :carried_by(id) | :worn_by(id) => :outer(id)
+  }
+}
+
+// Returns the first barrier on the way to each surface that's connected with an object.
+fn Model.flood(self, start: Id, sense: Sense) -> Map<Surface, Barrier> {
+  var found = Map<Surface, Barrier>(), pending: List<(Surface, Barrier)> = [(:outer(start), :clear)]
+  while pending.pop() is some((surface, barrier)) {
+    if found.has(surface) { continue }
+    found[surface] = barrier
+
+    (id, other_side) = match surface {
+      :outer(owner) => (owner, Surface.inner(owner))
+      :inner(owner) => (owner, Surface.outer(owner))
+    }
+
+    blocks = @is_closed[id] and (sense is :reach or props[id].traits.kind is :opaque_container)
+    pending.push((other_side, if blocks and barrier is :clear { :closed(id) } else { barrier }))
+    if surface is :outer(_) and surface_at(@places[id]) is some(under) {
+      pending.push((under, barrier))
+    }
+
+    for other, place in @places {
+      if surface_at(place) == surface { pending.push((:outer(other), barrier)) }
+    }
+  }
+
+  found
+}
+
+fn is_clear(flood: Map<Surface, Barrier>, id: Id) -> Bool {
+  flood.get(:outer(id)) == :clear or flood.get(:inner(id)) == :clear
+}
+
+// What one of a character's senses gets to.
+data View { flood: Map<Surface, Barrier>, is_in_play: Bool, is_dark: Bool }
+
+fn Model.view(self, character: Id, sense: Sense) -> View {
+  flood = @flood(character, sense)
+  is_in_play = all_ids().any(id => props[id].traits.kind is :room and flood.has(:inner(id)))
+  is_dark = sense is :sight and not all_ids().any(id => @is_lit[id] and is_clear(flood, id))
+  View { flood, is_in_play, is_dark }
+}
+
+fn View.barrier(self, id: Id) -> Barrier {
+  if not @is_in_play or not @flood.has(:outer(id)) { return :elsewhere }
+  if @is_dark { :darkness } else if is_clear(@flood, id) { :clear } else { @flood[:outer(id)] }
+}
+
+fn View.shows_place(self, place: Place) -> Bool {
+  not @is_dark and surface_at(place) is some(surface) and @flood.get(surface) == :clear
+}
+
+fn is_held(place: Place, character: Id) -> Bool {
+  place == :carried_by(character) or place == :worn_by(character)
+}
+
+fn Model.perceive(edit self, character: Id, sight: View) {
+  if not sight.is_in_play { return }
+  for id, place in @places {
+    key = (character, id)
+    if sight.barrier(id) is :clear { @seen.add(key) }
+    if @memories.get(key) is some(:at(was))
+        and (sight.shows_place(was) or is_held(was, character)) {
+      @memories[key] = :missing_from(was)
+    }
+
+    if sight.shows_place(place) or is_held(place, character) or id == character {
+      @memories[key] = :at(place)
+    }
+  }
+}
+
+fn Model.meaning(self, character: Id, sight: View, word: Str) -> Meaning {
+  var best = List<Id>(), best_rank = (false, false, false)
+  for id, prop in props {
+    is_seen = @seen.has((character, id))
+    is_felt = sight.is_in_play and (id == character or is_held(@places[id], character))
+    if not (is_seen or is_felt) or (word != prop.noun and word != prop.adjective) { continue }
+
+    rank = (word == prop.noun, is_felt or sight.barrier(id) is :clear, is_seen)
+    if rank > best_rank {
+      best.clear()
+      best_rank = rank
+    }
+
+    if rank == best_rank { best.push(id) }
+  }
+
+  (_, are_present, are_seen) = best_rank
+  if best.is_empty() { return :unknown }
+  if best.size > 1 {
+    return if are_seen { :which(best) } else { :indistinct }
+  }
+
+  if are_present { :present(best[0]) } else { :remembered(best[0]) }
+}
+
+type PropId = Int where 0 <= it < 9
+type Change = put(PropId, Spot) | close(PropId, Bool) | light(PropId, Bool)
+type Spot = offstage | inside(PropId) | on(PropId) | carried_by(PropId) | worn_by(PropId)
+
+fn Spot.place(self) -> Place {
+  match self {
+    :offstage => :offstage
+    :inside(id) => :inside(id)
+    :on(id) => :on(id)
+    :carried_by(id) => :carried_by(id)
+    :worn_by(id) => :worn_by(id)
+  }
+}
+
+fn Model.can_move(self, id: Id, place: Place) -> Bool {
+  suits_holder = match place {
+    :offstage => true
+    :inside(holder) => props[holder].traits.kind is not :thing | :character
+    :on(holder) => props[holder].traits.is_supporter
+    :carried_by(holder) => characters().has(holder)
+    :worn_by(holder) => characters().has(holder) and props[id].traits.is_wearable
+  }
+
+  // Once it's lifted away, an object is connected only with what it holds.
+  var lifted = Model { places: @places }
+  lifted.places[id] = :offstage
+  holds_itself = surface_at(place) is some(surface) and lifted.flood(id, :reach).has(surface)
+  suits_holder and not holds_itself and props[id].traits.kind is not :room
+}
+
+// Returns false if the change is refused.
+fn Model.apply(edit self, change: Change) -> Bool {
+  match change {
+    :put(id, spot) if @can_move(id, spot.place()) => @places[id] = spot.place()
+    :close(id, is_closed) if props[id].traits.kind is :opaque_container | :transparent_container =>
+      @is_closed[id] = is_closed
+    :light(id, is_lit) => @is_lit[id] = is_lit
+    else => return false
+  }
+
+  true
+}
+
+fn apply(edit world: World, change: Change) -> Bool {
+  match change {
+    :put(id, spot) => world.move(id, spot.place())
+    :close(id, is_closed) => world.set_closed(id, is_closed)
+    :light(id, is_lit) => world.set_lit(id, is_lit)
+  } catch _ {
+    return false
+  }
+
+  true
+}
+
+fn expect_same_answers(world: World, model: Model, character: Id, sight: View) {
+  reach = model.view(character, :reach)
+  expect world.visible(character) == all_ids().filter(id => sight.barrier(id) is :clear)
+  expect world.reachable(character) == all_ids().filter(id => reach.barrier(id) is :clear)
+
+  for id in all_ids() {
+    expect world.place(id) == model.places[id]
+    expect world.sight_barrier(character, id) == sight.barrier(id)
+    expect world.reach_barrier(character, id) == reach.barrier(id)
+    expect world.has_seen(character, id) == model.seen.has((character, id))
+    expect world.recall(character, id) == (model.memories.get((character, id)) else :unknown)
+  }
+
+  for word in ["box", "key", "plain"] {
+    expect world.resolve(character, word) == model.meaning(character, sight, word)
+  }
+}
+
+fn expect_agreement(changes: [Change]) {
+  var world = World(), model = Model {}
+  for prop in props {
+    id = world.add(prop.traits)
+    world.set_words(id, prop.noun, prop.adjective)
+  }
+
+  for change in changes {
+    before = copy world
+    is_allowed = model.apply(change)
+    expect apply(edit world, change) == is_allowed
+    expect is_allowed or world == before
+
+    for character in characters() {
+      sight = model.view(character, :sight)
+      model.perceive(character, sight)
+      expect_same_answers(world, model, character, sight)
+    }
+  }
+}
+
+// Most changes are moves, and lights are mostly put out, so that there's darkness too.
+fn random_change(edit rng: random.Rng) -> Change {
+  id: PropId = rng.below(props.size)
+  holder: PropId = rng.below(props.size)
+  match rng.below(20) {
+    0 => :put(id, :offstage)
+    1..=7 => :put(id, :inside(holder))
+    8 | 9 => :put(id, :on(holder))
+    10..=12 => :put(id, :carried_by(holder))
+    13 | 14 => :put(id, :worn_by(holder))
+    15..=17 => :close(id, rng.below(3) > 0)
+    else => :light(id, rng.below(3) == 0)
+  }
+}
+
+test "a world agrees with the model, from a start with everything in one room" (
+  changes: List<Change>,
+) {
+  expect_agreement(all_ids().map(id => Change.put(id, :inside(0))) + changes)
+}
+
+test "a world agrees with the model through long stories" {
+  set_time_limit(120s)
+  var rng = random.new(each(0..30))
+  expect_agreement(List.filled_by(300, _ => random_change(edit rng)))
+}
