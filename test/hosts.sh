@@ -11,3 +11,8 @@ compile() {
 
 compile api_test
 dist/api_test
+
+# The demo has to answer the transcript's commands exactly as the transcript does.
+compile cellar
+sed -n 's/^> //p' hosts/c/cellar.txt | dist/cellar > dist/cellar.txt
+diff hosts/c/cellar.txt dist/cellar.txt

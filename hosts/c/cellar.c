@@ -1,0 +1,264 @@
+// The Magpie's Cellar: a tiny story engine. The prose and the commands are here, and everything
+// about places, light, reach, memory and phrases is asked of the library.
+
+#include <unistd.h>
+
+#include "shorthand.h"
+
+// The objects are added in this order, so these are their ids.
+enum {
+  KITCHEN, CELLAR, TABLE, JAR, FIREFLY, BRASS_KEY, SATCHEL, CHEST, SILVER_KEY, MAGPIE, YOU, COUNT
+};
+enum { NOTHING = -1 };
+
+static story_World world;
+static const char *names[COUNT];
+
+static void add(const char *name, story_Traits traits, const story_Place *place) {
+  story_Id id = story_World_add(&world, &traits);
+  names[id] = name;
+
+  // A name's last word is its noun.
+  const char *noun = strrchr(name, ' ');
+  MUST(story_World_set_words(&world, id, words(noun ? noun : name), words(name)));
+  if (place) MUST(story_World_move(&world, id, place));
+}
+
+static void build_world(void) {
+  story_World_new(&world);
+  add("kitchen", (story_Traits){.kind = story_Kind_room}, NULL);
+  add("cellar", (story_Traits){.kind = story_Kind_room}, NULL);
+  add("table", (story_Traits){.is_supporter = true}, INSIDE(KITCHEN));
+  add("glass jar", (story_Traits){.kind = story_Kind_transparent_container}, ON(TABLE));
+  add("firefly", (story_Traits){0}, INSIDE(JAR));
+  add("brass key", (story_Traits){0}, ON(TABLE));
+  add("satchel", (story_Traits){story_Kind_opaque_container, .is_wearable = true}, ON(TABLE));
+  add("oak chest", (story_Traits){.kind = story_Kind_opaque_container}, INSIDE(CELLAR));
+  add("silver key", (story_Traits){0}, INSIDE(CHEST));
+  MUST(story_World_set_closed(&world, JAR, true));
+  MUST(story_World_set_closed(&world, CHEST, true));
+  MUST(story_World_set_lit(&world, KITCHEN, true));
+  MUST(story_World_set_lit(&world, FIREFLY, true));
+
+  // The characters come last, so that they don't watch the world being built.
+  add("magpie", (story_Traits){.kind = story_Kind_character}, INSIDE(KITCHEN));
+  add("me", (story_Traits){.kind = story_Kind_character}, INSIDE(KITCHEN));
+}
+
+// ---- Prose ----
+
+static const char *const relations[] = {
+    [story_Place_inside] = "in",
+    [story_Place_on] = "on",
+    [story_Place_carried_by] = "carried by",
+    [story_Place_worn_by] = "worn by",
+};
+
+static void print_place(story_Place place) {
+  story_Id holder = story_Place_holder(&place).value;
+  if (holder == YOU) printf("%s you", relations[place.kind]);
+  else printf("%s the %s", relations[place.kind], names[holder]);
+}
+
+static bool can_see(story_Id character, story_Id id) {
+  return MUST(story_World_sight_barrier(&world, character, id)).ok.kind == story_Barrier_clear;
+}
+
+static void look(void) {
+  story_IntList visible = MUST(story_World_visible(&world, YOU)).ok;
+  if (visible.size == 0) puts("It's pitch dark.");
+  for (size_t i = 0; i < visible.size; i++) {
+    story_Id id = visible.data[i];
+    story_Memory memory = MUST(story_World_recall(&world, YOU, id)).ok;
+    if (id == YOU || memory.kind != story_Memory_at) continue;
+    printf("The %s is ", names[id]);
+    print_place(memory.at);
+    puts(MUST(story_World_is_closed(&world, id)).ok ? ", closed." : ".");
+  }
+  story_drop_IntList(&visible);
+}
+
+static void say_where(story_Id id) {
+  story_Memory memory = MUST(story_World_recall(&world, YOU, id)).ok;
+  if (memory.kind == story_Memory_unknown) {
+    puts("You couldn't say.");
+    return;
+  }
+
+  bool is_missing = memory.kind == story_Memory_missing_from;
+  printf("Last you knew, %s ", id == YOU ? "you were" : "it was");
+  print_place(is_missing ? memory.missing_from : memory.at);
+  puts(is_missing ? ", but it's gone from there." : ".");
+}
+
+// ---- Phrases ----
+
+// Returns a line for the caller to free, or NULL at the end of the input.
+static char *read_line(void) {
+  char *line = NULL;
+  size_t capacity = 0;
+  bool is_terminal = isatty(STDIN_FILENO);
+  if (is_terminal) printf("> ");
+  fflush(stdout);
+  if (getline(&line, &capacity, stdin) < 0) {
+    free(line);
+    return NULL;
+  }
+
+  line[strcspn(line, "\r\n")] = '\0';
+  if (!is_terminal) printf("> %s\n", line);
+  return line;
+}
+
+static story_Id resolve(const char *phrase, bool may_ask);
+
+// The answer to a question is resolved together with the phrase that raised it.
+static story_Id ask_which(const char *phrase, story_IntList choices) {
+  printf("Which do you mean:");
+  for (size_t i = 0; i < choices.size; i++) {
+    printf("%s the %s", i > 0 ? " or" : "", names[choices.data[i]]);
+  }
+  puts("?");
+
+  char *answer = read_line();
+  if (!answer) return NOTHING;
+  char *both = malloc(strlen(answer) + strlen(phrase) + 2);
+  if (!both) abort();
+  sprintf(both, "%s %s", phrase, answer);
+  story_Id id = resolve(both, false);
+  free(both);
+  free(answer);
+  return id;
+}
+
+// Returns the object that the player means, or else says why not and returns NOTHING.
+static story_Id resolve(const char *phrase, bool may_ask) {
+  story_MeaningOrRefusal result = story_World_resolve(&world, YOU, words(phrase));
+  if (result.kind == story_MeaningOrRefusal_failed && result.failed == story_Refusal_not_utf8) {
+    puts("Please type in UTF-8.");
+    return NOTHING;
+  }
+
+  story_Meaning meaning = MUST(result).ok;
+  story_Id id = NOTHING;
+  switch (meaning.kind) {
+    case story_Meaning_unknown: puts("You know of no such thing."); break;
+    case story_Meaning_present: id = meaning.present; break;
+    case story_Meaning_remembered: id = meaning.remembered; break;
+    case story_Meaning_which:
+      if (may_ask) id = ask_which(phrase, meaning.which);
+      else puts("That doesn't settle it.");
+      break;
+    case story_Meaning_indistinct: puts("You can't tell them apart by touch."); break;
+  }
+  story_drop_Meaning(&meaning);
+  return id;
+}
+
+static story_Id find(const char *phrase) { return resolve(phrase, true); }
+
+// Like find, for something that has to be touched.
+static story_Id find_in_reach(const char *phrase) {
+  story_Id id = find(phrase);
+  if (id == NOTHING) return NOTHING;
+  story_Barrier barrier = MUST(story_World_reach_barrier(&world, YOU, id)).ok;
+  if (barrier.kind == story_Barrier_clear) return id;
+
+  // Naming the barrier around something that's out of sight would give away where it is.
+  if (barrier.kind == story_Barrier_closed && can_see(YOU, id)) {
+    printf("The %s is in the way.\n", names[barrier.closed]);
+  } else {
+    printf("You can't get at it. ");
+    say_where(id);
+  }
+  return NOTHING;
+}
+
+// ---- Commands ----
+
+static void report(story_NothingOrRefusal result) {
+  puts(result.kind == story_NothingOrRefusal_ok ? "Done." : "That can't be done.");
+}
+
+static void move(const char *phrase, const story_Place *place) {
+  story_Id id = find_in_reach(phrase);
+  if (id != NOTHING) report(story_World_move(&world, id, place));
+}
+
+static void set_closed(const char *phrase, bool is_closed) {
+  story_Id id = find_in_reach(phrase);
+  if (id != NOTHING) report(story_World_set_closed(&world, id, is_closed));
+}
+
+static void put(char *phrases) {
+  char *in = strstr(phrases, " in "), *preposition = in ? in : strstr(phrases, " on ");
+  if (!preposition) {
+    puts("Put it in or on what?");
+    return;
+  }
+
+  *preposition = '\0';
+  story_Id holder = find_in_reach(preposition + strlen(" in "));
+  if (holder != NOTHING) move(phrases, in ? INSIDE(holder) : ON(holder));
+}
+
+static void where(const char *phrase) {
+  story_Id id = find(phrase);
+  if (id != NOTHING) say_where(id);
+}
+
+static story_Id your_room(void) { return MUST(story_World_room(&world, YOU)).ok.value; }
+
+static bool can_reach(story_Id character, story_Id id) {
+  return MUST(story_World_reach_barrier(&world, character, id)).ok.kind == story_Barrier_clear;
+}
+
+static void go(story_Id room) {
+  if (!can_reach(YOU, your_room())) {
+    puts("You're shut in.");
+    return;
+  }
+
+  MUST(story_World_move(&world, YOU, INSIDE(room)));
+  look();
+}
+
+static void obey(char *verb) {
+  char *rest = verb + strcspn(verb, " ");
+  if (*rest) *rest++ = '\0';
+
+  if (!strcmp(verb, "look")) look();
+  else if (!strcmp(verb, "up")) go(KITCHEN);
+  else if (!strcmp(verb, "down")) go(CELLAR);
+  else if (!strcmp(verb, "take")) move(rest, CARRIED_BY(YOU));
+  else if (!strcmp(verb, "wear")) move(rest, WORN_BY(YOU));
+  else if (!strcmp(verb, "drop")) move(rest, INSIDE(your_room()));
+  else if (!strcmp(verb, "put")) put(rest);
+  else if (!strcmp(verb, "open")) set_closed(rest, false);
+  else if (!strcmp(verb, "close")) set_closed(rest, true);
+  else if (!strcmp(verb, "where")) where(rest);
+  else puts("Try look, up, down, take, wear, drop, put, open, close, where or quit.");
+}
+
+// The magpie hides the brass key in the satchel whenever it thinks that it's alone.
+static void let_magpie_act(void) {
+  if (!can_see(MAGPIE, YOU) && can_reach(MAGPIE, BRASS_KEY) && can_reach(MAGPIE, SATCHEL)) {
+    MUST(story_World_move(&world, BRASS_KEY, INSIDE(SATCHEL)));
+    MUST(story_World_set_closed(&world, SATCHEL, true));
+  }
+}
+
+int main(void) {
+  build_world();
+  puts("There's said to be silver in the cellar. Steps lead down, and a magpie eyes your key.");
+  look();
+
+  char *line;
+  while ((line = read_line()) && strcmp(line, "quit") != 0) {
+    obey(line);
+    let_magpie_act();
+    free(line);
+  }
+  free(line);
+  story_drop_World(&world);
+}
