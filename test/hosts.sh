@@ -16,3 +16,6 @@ dist/api_test
 compile cellar
 sed -n 's/^> //p' hosts/c/cellar.txt | dist/cellar > dist/cellar.txt
 diff hosts/c/cellar.txt dist/cellar.txt
+
+compile scale_test
+dist/scale_test

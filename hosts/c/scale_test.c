@@ -1,0 +1,87 @@
+// Plays worlds that are far larger than a story's, checks their answers, and prints the times.
+
+#undef NDEBUG
+#include <assert.h>
+#include <time.h>
+
+#include "shorthand.h"
+
+enum { ROOMS = 200, BOXES_PER_ROOM = 24, TURNS = 1000, NESTED_BOXES = 2000 };
+
+static story_World world;
+
+static story_Id add(story_Kind kind, const story_Place *place) {
+  story_Id id = story_World_add(&world, &(story_Traits){.kind = kind});
+  if (place) MUST(story_World_move(&world, id, place));
+  return id;
+}
+
+static story_Id add_lit_room(void) {
+  story_Id room = add(story_Kind_room, NULL);
+  MUST(story_World_set_lit(&world, room, true));
+  return room;
+}
+
+static story_Id add_closed_glass_box(story_Id holder) {
+  story_Id box = add(story_Kind_transparent_container, INSIDE(holder));
+  MUST(story_World_set_closed(&world, box, true));
+  return box;
+}
+
+static size_t count(story_IntList ids) {
+  size_t size = ids.size;
+  story_drop_IntList(&ids);
+  return size;
+}
+
+static void print_time(const char *what, clock_t start, int repeats) {
+  printf("%s: %.3f ms\n", what, 1000.0 * (clock() - start) / CLOCKS_PER_SEC / repeats);
+}
+
+// Each room has a character, and a coin in each of its boxes. That makes 10,000 objects.
+static void test_wide_world(void) {
+  clock_t start = clock();
+  story_World_new(&world);
+  story_Id rooms[ROOMS];
+  for (int i = 0; i < ROOMS; i++) {
+    rooms[i] = add_lit_room();
+    for (int j = 0; j < BOXES_PER_ROOM; j++) {
+      story_Id coin = add(story_Kind_thing, INSIDE(add_closed_glass_box(rooms[i])));
+      MUST(story_World_set_words(&world, coin, words("coin"), words("gold")));
+    }
+    add(story_Kind_character, INSIDE(rooms[i]));
+  }
+  print_time("building 10,000 objects", start, 1);
+
+  start = clock();
+  story_Id player = add(story_Kind_character, NULL);
+  for (int turn = 0; turn < TURNS; turn++) {
+    MUST(story_World_move(&world, player, INSIDE(rooms[turn % ROOMS])));
+    assert(count(MUST(story_World_visible(&world, player)).ok) == 2 * BOXES_PER_ROOM + 3);
+    assert(count(MUST(story_World_reachable(&world, player)).ok) == BOXES_PER_ROOM + 3);
+    story_Meaning coin = MUST(story_World_resolve(&world, player, words("gold coin"))).ok;
+    assert(coin.kind == story_Meaning_which && count(coin.which) == BOXES_PER_ROOM);
+  }
+  print_time("a move, two lists and a phrase", start, TURNS);
+  story_drop_World(&world);
+}
+
+static void test_deep_world(void) {
+  story_World_new(&world);
+  story_Id room = add_lit_room(), outermost = add_closed_glass_box(room), innermost = outermost;
+  for (int i = 1; i < NESTED_BOXES; i++) innermost = add_closed_glass_box(innermost);
+
+  clock_t start = clock();
+  story_Id player = add(story_Kind_character, INSIDE(room));
+  assert(count(MUST(story_World_visible(&world, player)).ok) == NESTED_BOXES + 2);
+  assert(count(MUST(story_World_reachable(&world, player)).ok) == 3);
+  story_Barrier barrier = MUST(story_World_reach_barrier(&world, player, innermost)).ok;
+  assert(barrier.kind == story_Barrier_closed && barrier.closed == outermost);
+  print_time("a move, two lists and a barrier, with 2,000 nested boxes", start, 1);
+  story_drop_World(&world);
+}
+
+int main(void) {
+  test_wide_world();
+  test_deep_world();
+}
