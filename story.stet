@@ -9,6 +9,7 @@ import ./world/senses { Barrier, Sense, Zone }
 // One story's objects, and what its characters remember of them. Characters perceive each change as
 // it's made. Every list of ids that a world returns is in increasing order.
 pub type World { scene: Scene, minds: Map<Id, Mind> = Map(), vocabularies: List<Vocabulary> = [] }
+  claim every pub method except [add] { succeeds or identical(self, old self) }
 
 // Makes an empty world.
 export fn World.new() -> World { World { scene: Scene() } }
@@ -24,6 +25,9 @@ export fn World.add(edit self, traits: Traits) -> Id {
 // Moves an object, along with all that it holds. Only what's impossible is refused: whether a
 // character may make the move is for the engine to decide.
 export fn World.move(edit self, id: Id, place: Place) fails Refusal {
+  claim succeeds == (old @scene).can_move(id, place)
+  claim if succeeds { @scene.places == (old @scene.places).with_item_at(id, place) }
+
   origin = @room(id)
   @scene.move(id, place)
   @inform_witnesses([origin, @scene.room_of(id)])

@@ -203,6 +203,7 @@ fn expect_same_answers(world: World, model: Model, character: Id, sight: View) {
 
   for id in all_ids() {
     expect world.place(id) == model.places[id]
+    expect world.is_closed(id) == model.is_closed[id] and world.is_lit(id) == model.is_lit[id]
     expect world.sight_barrier(character, id) == sight.barrier(id)
     expect world.reach_barrier(character, id) == reach.barrier(id)
     expect world.has_seen(character, id) == model.seen.has((character, id))
@@ -222,10 +223,7 @@ fn expect_agreement(changes: [Change]) {
   }
 
   for change in changes {
-    before = copy world
-    is_allowed = model.apply(change)
-    expect apply(edit world, change) == is_allowed
-    expect is_allowed or world == before
+    expect apply(edit world, change) == model.apply(change)
 
     for character in characters() {
       sight = model.view(character, :sight)

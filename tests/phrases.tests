@@ -88,5 +88,6 @@ test "bad text and bad ids are refused" {
   expect world.set_words(brass_key, "spoon", [0xff]) fails :not_utf8
   expect world.set_words(-1, "spoon", "") fails :no_such_object
   expect world.resolve(desk, "key") fails :not_a_character
-  expect world == house()
+  expect world.resolve(ann, "brass key") == :present(brass_key)
+  expect world.resolve(ann, "spoon") == :unknown
 }

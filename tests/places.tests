@@ -35,7 +35,7 @@ test "an impossible move is refused, with its reason" {
   expect world.move(cloak, :worn_by(chest)) fails :not_a_character
   expect world.move(lamp, :worn_by(ann)) fails :not_wearable
   expect world.move(cellar, :inside(hall)) fails :room_cannot_move
-  expect world == house()
+  for id in hall..=bob { expect world.place(id) == house().place(id) }
 }
 
 test "nothing can hold itself, however indirectly" {

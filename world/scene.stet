@@ -49,7 +49,52 @@ pub type Scene {
   pub readonly closed: Set<Id> = Set(),
   // The objects that give light.
   pub readonly lit: Set<Id> = Set(),
+  ranks: ProofOnly<List<Rank>> = proof_only([]),
 } where traits.size == places.size
+  claim @ranks.size == @places.size
+  claim every id, place in @places { suits(@traits, id, place) }
+  // Each object ranks above its holder, so holders can't form a circle.
+  claim every id, place in @places {
+    if place.holder() is some(holder) { @ranks[holder].value < @ranks[id].value }
+  }
+  claim every rank in @ranks { rank.value >= 0 }
+  claim every id in @closed { 0 <= id < @traits.size and @traits[id].kind.is_container() }
+
+spec data Rank { value: Int }
+
+// Tests whether an object and its holder exist, and are of the right kinds for a place.
+pub spec fn suits(traits: [Traits], id: Id, place: Place) -> Bool {
+  object = traits.get(id) else return false
+  holder_id = place.holder() else return true
+  holder = traits.get(holder_id) else return false
+  object.kind is not :room and match place {
+    :offstage => true
+    :inside(_) => holder.kind is :room | :opaque_container | :transparent_container
+    :on(_) => holder.is_supporter
+    :carried_by(_) => holder.kind is :character
+    :worn_by(_) => holder.kind is :character and object.is_wearable
+  }
+}
+
+// This gets smaller with each step outward from a place.
+pub spec fn Scene.depth(self, place: Place) -> Int {
+  claim result >= 0
+
+  if place.holder() is some(holder) and @has(holder) { @ranks[holder].value + 1 } else { 0 }
+}
+
+// Tests whether a place is in, on or held by an object, at any depth.
+pub spec fn Scene.holds(self, id: Id, place: Place) -> Bool {
+  decreases @depth(place)
+  claim if result { @has(id) and @depth(@places[id]) < @depth(place) }
+
+  holder = place.holder() else return false
+  @has(holder) and (holder == id or @holds(id, @places[holder]))
+}
+
+pub proof fn nothing_holds_itself(scene: Scene) {
+  claim every id, place in scene.places { not scene.holds(id, place) }
+}
 
 pub fn Scene.new() -> Scene { Scene {} }
 
@@ -90,19 +135,33 @@ pub fn Scene.ids_where(self, is_wanted: fn(Id) -> Bool) -> List<Id> {
 pub fn Scene.add(edit self, traits: Traits) -> Id {
   @traits.push(traits)
   @places.push(:offstage)
+  @ranks = proof_only(@ranks + [Rank { value: 0 }])
   @places.size - 1
 }
 
 // Tests whether `inner` is `outer`, or is in, on or held by it at any depth.
 fn Scene.moves_with(self, inner: Id, outer: Id) -> Bool {
+  proved require @has(inner)
+  claim result == (inner == outer or @holds(outer, @places[inner]))
+
   var at = inner
-  while at != outer { at = @places[at].holder() else return false }
+  while at != outer {
+    invariant @has(at)
+    invariant @holds(outer, :on(at)) == @holds(outer, :on(inner))
+    decreases @depth(@places[at])
+
+    at = @places[at].holder() else return false
+  }
 
   true
 }
 
+pub spec fn Scene.can_move(self, id: Id, place: Place) -> Bool {
+  suits(@traits, id, place) and @traits[id].kind is not :room and not @holds(id, place)
+}
+
 // Returns the reason that an object can't go to a place, if there is one.
-pub fn Scene.move_refusal(self, id: Id, place: Place) -> Refusal? {
+fn Scene.move_refusal(self, id: Id, place: Place) -> Refusal? {
   if not @has(id) { return :no_such_object }
   if @traits[id].kind is :room { return :room_cannot_move }
   holder = try place.holder()
@@ -118,8 +177,22 @@ pub fn Scene.move_refusal(self, id: Id, place: Place) -> Refusal? {
 }
 
 pub fn Scene.move(edit self, id: Id, place: Place) fails Refusal {
+  claim succeeds == (old self).can_move(id, place)
+  claim if succeeds {
+    @places == (old @places).with_item_at(id, place)
+  } else {
+    identical(self, old self)
+  }
+
   if @move_refusal(id, place) is some(refusal) { fail refusal }
+
+  // All that moves is raised above its new holder.
+  spec raised = range_list(0, @size()).map(other => Rank {
+    value: @ranks[other].value + if @holds(id, :on(other)) { @depth(place) } else { 0 },
+  })
+
   @places[id] = place
+  @ranks = proof_only(raised)
 }
 
 pub fn Scene.set_closed(edit self, id: Id, is_closed: Bool) fails Refusal {
