@@ -1,6 +1,7 @@
 // A world of rooms, containers and belongings, for a story engine that keeps its own prose and
 // command parsing.
 
+import ./world/laws
 import ./world/memory { Memory, Mind }
 import ./world/phrases { Meaning, Phrase, Vocabulary }
 import ./world/scene { Id, Place, Refusal, Scene, Traits }
@@ -100,22 +101,42 @@ export fn World.objects_at(self, place: Place) -> List<Id> fails Refusal {
 // Lists what a character can see. That includes themselves, and the room or the closed container
 // that they're in, so it's empty only if they're in the dark or out of play.
 export fn World.visible(self, character: Id) -> List<Id> fails Refusal {
+  claim succeeds == @scene.is_character(character)
+  claim if succeeds {
+    every id: Id {
+      result.has(id) == laws.can_sense(@scene, character, :sight, id)
+    }
+  }
+
   @objects_open_to(character, :sight)
 }
 
 // Lists what a character can touch, with or without light. That includes themselves, and the room
 // or the closed container that they're in.
 export fn World.reachable(self, character: Id) -> List<Id> fails Refusal {
+  claim succeeds == @scene.is_character(character)
+  claim if succeeds {
+    every id: Id {
+      result.has(id) == laws.can_sense(@scene, character, :reach, id)
+    }
+  }
+
   @objects_open_to(character, :reach)
 }
 
 // Returns what stops a character from seeing an object.
 export fn World.sight_barrier(self, character: Id, target: Id) -> Barrier fails Refusal {
+  claim succeeds == (@scene.is_character(character) and @scene.has(target))
+  claim if succeeds { laws.explains(@scene, result, character, :sight, target) }
+
   @barrier(character, target, :sight)
 }
 
 // Returns what stops a character from touching an object.
 export fn World.reach_barrier(self, character: Id, target: Id) -> Barrier fails Refusal {
+  claim succeeds == (@scene.is_character(character) and @scene.has(target))
+  claim if succeeds { laws.explains(@scene, result, character, :reach, target) }
+
   @barrier(character, target, :reach)
 }
 
@@ -140,12 +161,20 @@ export fn World.resolve(self, character: Id, phrase: [u8]) -> Meaning fails Refu
 }
 
 fn World.objects_open_to(self, character: Id, sense: Sense) -> List<Id> fails Refusal {
+  claim if succeeds {
+    every id: Id {
+      result.has(id) == laws.can_sense(@scene, character, sense, id)
+    }
+  }
+
   @scene.check_character(character)
   zone = Zone(@scene, character, sense)
   @scene.ids_where(id => zone.has_object(@scene, id))
 }
 
 fn World.barrier(self, character: Id, target: Id, sense: Sense) -> Barrier fails Refusal {
+  claim if succeeds { laws.explains(@scene, result, character, sense, target) }
+
   @scene.check_character(character)
   @scene.check_id(target)
   Zone(@scene, character, sense).barrier(@scene, target)

@@ -59,6 +59,7 @@ pub type Scene {
   }
   claim every rank in @ranks { rank.value >= 0 }
   claim every id in @closed { 0 <= id < @traits.size and @traits[id].kind.is_container() }
+  claim every id in @lit { 0 <= id < @traits.size }
 
 spec data Rank { value: Int }
 
@@ -92,6 +93,17 @@ pub spec fn Scene.holds(self, id: Id, place: Place) -> Bool {
   @has(holder) and (holder == id or @holds(id, @places[holder]))
 }
 
+pub spec fn Scene.room_around(self, place: Place) -> Id? {
+  decreases @depth(place)
+  claim every id, traits in @traits {
+    (result == id) == (traits.kind is :room and @holds(id, place))
+  }
+
+  holder = try place.holder()
+  traits = try @traits.get(holder)
+  if traits.kind is :room { holder } else { @room_around(@places[holder]) }
+}
+
 pub proof fn nothing_holds_itself(scene: Scene) {
   claim every id, place in scene.places { not scene.holds(id, place) }
 }
@@ -106,6 +118,8 @@ pub fn Scene.check_id(self, id: Id) fails Refusal {
   if not @has(id) { fail :no_such_object }
 }
 
+pub spec fn Scene.is_character(self, id: Id) -> Bool { @has(id) and @traits[id].kind is :character }
+
 pub fn Scene.check_character(self, id: Id) fails Refusal {
   @check_id(id)
   if @traits[id].kind is not :character { fail :not_a_character }
@@ -113,8 +127,15 @@ pub fn Scene.check_character(self, id: Id) fails Refusal {
 
 // Returns the room that a place is in, or none if it's out of play.
 pub fn Scene.room_at(self, place: Place) -> Id? {
+  claim result == @room_around(place)
+
   var holder = try place.holder()
-  while @traits[holder].kind is not :room { holder = try @places[holder].holder() }
+  while @traits[holder].kind is not :room {
+    invariant @room_around(:on(holder)) == @room_around(place)
+
+    holder = try @places[holder].holder()
+  }
+
   holder
 }
 
@@ -123,7 +144,9 @@ pub fn Scene.room_of(self, id: Id) -> Id? {
 }
 
 // Returns the ids that pass a test, in order.
-pub fn Scene.ids_where(self, is_wanted: fn(Id) -> Bool) -> List<Id> {
+pub fn Scene.ids_where(self, is_wanted: pure fn(Id) -> Bool) -> List<Id> {
+  claim every id: Id { result.has(id) == (@has(id) and is_wanted(id)) }
+
   var ids = List<Id>()
   for id in 0..@size() {
     if is_wanted(id) { ids.push(id) }

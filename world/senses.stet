@@ -1,5 +1,6 @@
 // Works out what a character can see or reach, and what's in the way of the rest.
 
+import ./laws
 import ./scene { Id, Place, Scene }
 
 pub type Sense = sight | reach
@@ -17,7 +18,24 @@ pub type Barrier =
 
 // The part of a room that's open to one of a character's senses. It's every place that has the
 // same walls around it as they do.
-pub type Zone { sense: Sense, room: Id?, walls: Set<Id>, is_dark: Bool = false }
+pub type Zone {
+  sense: Sense,
+  room: Id?,
+  walls: Set<Id>,
+  is_dark: Bool = false,
+  origin: ProofOnly<Place>,
+}
+
+spec fn are_walls_around(walls: Set<Id>, scene: Scene, place: Place, sense: Sense) -> Bool {
+  every id: Id {
+    walls.has(id) == (laws.blocks(scene, id, sense) and laws.encloses(scene, id, place))
+  }
+}
+
+// Tests whether a zone has the room and the walls of the place that it was made for.
+pub spec fn Zone.fits(self, scene: Scene) -> Bool {
+  @room == scene.room_around(@origin) and are_walls_around(@walls, scene, @origin, @sense)
+}
 
 fn is_wall(scene: Scene, id: Id, sense: Sense) -> Bool {
   scene.closed.has(id) and (sense is :reach or scene.traits[id].kind is not :transparent_container)
@@ -25,8 +43,15 @@ fn is_wall(scene: Scene, id: Id, sense: Sense) -> Bool {
 
 // Returns the containers around a place that block a sense, from the innermost out.
 fn walls_around(scene: Scene, place: Place, sense: Sense) -> Set<Id> {
+  claim are_walls_around(result, scene, place, sense)
+
   var walls = Set<Id>(), at = place
   while at.holder() is some(holder) {
+    invariant every id: Id {
+      (laws.blocks(scene, id, sense) and laws.encloses(scene, id, place))
+        == (walls.has(id) or (laws.blocks(scene, id, sense) and laws.encloses(scene, id, at)))
+    }
+
     if at is :inside(_) and is_wall(scene, holder, sense) { walls.add(holder) }
     at = scene.places[holder]
   }
@@ -35,8 +60,17 @@ fn walls_around(scene: Scene, place: Place, sense: Sense) -> Set<Id> {
 }
 
 pub fn Zone.new(scene: Scene, character: Id, sense: Sense) -> Zone {
+  claim scene.has(character) and result.origin == scene.places[character]
+  claim result.sense == sense and result.fits(scene)
+  claim result.is_dark == (sense is :sight and not laws.has_light(scene, result.origin))
+
   place = scene.places[character]
-  var zone = Zone { sense, room: scene.room_at(place), walls: walls_around(scene, place, sense) }
+  var zone = Zone {
+    sense,
+    room: scene.room_at(place),
+    walls: walls_around(scene, place, sense),
+    origin: proof_only(place),
+  }
 
   // Light goes wherever sight does, so a zone is lit all over or not at all.
   zone.is_dark = sense is :sight and not scene.lit.any(light => zone.has_object(scene, light))
@@ -44,6 +78,10 @@ pub fn Zone.new(scene: Scene, character: Id, sense: Sense) -> Zone {
 }
 
 pub fn Zone.has_place(self, scene: Scene, place: Place) -> Bool {
+  claim if @fits(scene) {
+    result == (not @is_dark and laws.has_way_between(scene, @origin, @sense, place))
+  }
+
   if @room is none or @is_dark { return false }
   scene.room_at(place) == @room and walls_around(scene, place, @sense) == @walls
 }
@@ -51,11 +89,25 @@ pub fn Zone.has_place(self, scene: Scene, place: Place) -> Bool {
 // A room or a closed container is also in the zone that it encloses, so someone who's shut in a
 // chest can push the lid.
 pub fn Zone.has_object(self, scene: Scene, id: Id) -> Bool {
+  claim if @fits(scene) {
+    result == (not @is_dark and laws.has_way_to(scene, @origin, @sense, id))
+  }
+
   @has_place(scene, scene.places[id])
     or (scene.traits[id].kind.has_inside() and @has_place(scene, :inside(id)))
 }
 
 pub fn Zone.barrier(self, scene: Scene, target: Id) -> Barrier {
+  claim if @fits(scene) and scene.has(target) {
+    match result {
+      :clear => not @is_dark and laws.has_way_to(scene, @origin, @sense, target)
+      :elsewhere => not laws.share_room(scene, @origin, :on(target))
+      :darkness => @is_dark
+      :closed(wall) =>
+        wall != target and laws.separates(scene, wall, @sense, @origin, scene.places[target])
+    }
+  }
+
   if @room is none or scene.room_of(target) != @room { return :elsewhere }
   if @is_dark { return :darkness }
 

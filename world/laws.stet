@@ -1,0 +1,61 @@
+// Says what a character can see, reach and feel, for the claims in the other modules. None of this
+// is built. It's kept apart from the code that it checks, and shouldn't be merged with it.
+
+import ./scene { Id, Place, Scene }
+import ./senses { Barrier, Sense }
+
+// Tests whether a place is inside a container, at any depth. Its top doesn't count.
+pub spec fn encloses(scene: Scene, container: Id, place: Place) -> Bool {
+  decreases scene.depth(place)
+  claim if result { scene.holds(container, place) }
+
+  holder = place.holder() else return false
+  scene.has(holder)
+    and (place == :inside(container) or encloses(scene, container, scene.places[holder]))
+}
+
+// Any closed container blocks reach, and only an opaque one blocks sight and light.
+pub spec fn blocks(scene: Scene, id: Id, sense: Sense) -> Bool {
+  scene.closed.has(id) and (sense is :reach or scene.traits[id].kind is :opaque_container)
+}
+
+pub spec fn separates(scene: Scene, wall: Id, sense: Sense, here: Place, there: Place) -> Bool {
+  blocks(scene, wall, sense) and encloses(scene, wall, here) != encloses(scene, wall, there)
+}
+
+pub spec fn share_room(scene: Scene, here: Place, there: Place) -> Bool {
+  scene.room_around(here) is not none and scene.room_around(here) == scene.room_around(there)
+}
+
+pub spec fn has_way_between(scene: Scene, here: Place, sense: Sense, there: Place) -> Bool {
+  share_room(scene, here, there)
+    and every wall: Id { not separates(scene, wall, sense, here, there) }
+}
+
+// Tests whether an object is in the same room as a place, with no other object blocking the way.
+pub spec fn has_way_to(scene: Scene, here: Place, sense: Sense, id: Id) -> Bool {
+  scene.has(id) and share_room(scene, here, :on(id)) and every wall: Id {
+    wall == id or not separates(scene, wall, sense, here, scene.places[id])
+  }
+}
+
+pub spec fn has_light(scene: Scene, here: Place) -> Bool {
+  any light in scene.lit { has_way_to(scene, here, :sight, light) }
+}
+
+pub spec fn can_sense(scene: Scene, character: Id, sense: Sense, id: Id) -> Bool {
+  here = scene.places.get(character) else return false
+  has_way_to(scene, here, sense, id) and (sense is :reach or has_light(scene, here))
+}
+
+// Tests whether a barrier is a true account of what lies between a character and an object.
+pub spec fn explains(scene: Scene, barrier: Barrier, character: Id, sense: Sense, id: Id) -> Bool {
+  here = scene.places.get(character) else return false
+  there = scene.places.get(id) else return false
+  match barrier {
+    :clear => can_sense(scene, character, sense, id)
+    :elsewhere => not share_room(scene, here, :on(id))
+    :darkness => sense is :sight and not has_light(scene, here)
+    :closed(wall) => wall != id and separates(scene, wall, sense, here, there)
+  }
+}
