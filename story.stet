@@ -11,6 +11,16 @@ import ./world/senses { Barrier, Sense, Zone }
 // it's made. Every list of ids that a world returns is in increasing order.
 pub type World { scene: Scene, minds: Map<Id, Mind> = Map(), vocabularies: List<Vocabulary> = [] }
   claim every pub method except [add] { succeeds or identical(self, old self) }
+  claim every id: Id { @minds.has(id) == @scene.is_character(id) }
+  // A character starts by knowing nothing, and learns only what they perceive.
+  claim every pub method {
+    every character, mind in @minds {
+      match (old @minds).get(character) {
+        none => mind.is_blank()
+        some(before) => mind.follows_from(before, @scene, character)
+      }
+    }
+  }
 
 // Makes an empty world.
 export fn World.new() -> World { World { scene: Scene() } }
@@ -142,6 +152,9 @@ export fn World.reach_barrier(self, character: Id, target: Id) -> Barrier fails 
 
 // Returns where a character believes that an object is. For a room, that's always unknown.
 export fn World.recall(self, character: Id, id: Id) -> Memory fails Refusal {
+  claim succeeds == (@scene.is_character(character) and @scene.has(id))
+  claim if succeeds { result == @minds[character].recall(id) }
+
   @scene.check_character(character)
   @scene.check_id(id)
   @minds[character].recall(id)
@@ -149,6 +162,9 @@ export fn World.recall(self, character: Id, id: Id) -> Memory fails Refusal {
 
 // Tests whether a character has ever seen an object.
 export fn World.has_seen(self, character: Id, id: Id) -> Bool fails Refusal {
+  claim succeeds == (@scene.is_character(character) and @scene.has(id))
+  claim if succeeds { result == @minds[character].has_seen(id) }
+
   @scene.check_character(character)
   @scene.check_id(id)
   @minds[character].has_seen(id)
@@ -156,6 +172,9 @@ export fn World.has_seen(self, character: Id, id: Id) -> Bool fails Refusal {
 
 // Returns which object a character means by a phrase in UTF-8, such as "the brass key".
 export fn World.resolve(self, character: Id, phrase: [u8]) -> Meaning fails Refusal {
+  claim succeeds == (@scene.is_character(character) and phrase.utf8() is not none)
+  claim if succeeds { result.reveals_nothing(@scene, character, @minds[character]) }
+
   @scene.check_character(character)
   Phrase(phrase).meaning(@vocabularies, @scene, character, @minds[character])
 }

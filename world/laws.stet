@@ -1,6 +1,7 @@
 // Says what a character can see, reach and feel, for the claims in the other modules. None of this
 // is built. It's kept apart from the code that it checks, and shouldn't be merged with it.
 
+import ./memory { Memory }
 import ./scene { Id, Place, Scene }
 import ./senses { Barrier, Sense }
 
@@ -57,5 +58,31 @@ pub spec fn explains(scene: Scene, barrier: Barrier, character: Id, sense: Sense
     :elsewhere => not share_room(scene, here, :on(id))
     :darkness => sense is :sight and not has_light(scene, here)
     :closed(wall) => wall != id and separates(scene, wall, sense, here, there)
+  }
+}
+
+pub spec fn is_in_play(scene: Scene, id: Id) -> Bool { scene.room_around(:on(id)) is not none }
+
+// Tests whether a character can tell what's at a place, and so also what isn't.
+pub spec fn perceives_place(scene: Scene, character: Id, place: Place) -> Bool {
+  here = scene.places.get(character) else return false
+  is_own = place is :carried_by(owner) | :worn_by(owner) and owner == character
+  (is_own and is_in_play(scene, character))
+    or (has_light(scene, here) and has_way_between(scene, here, :sight, place))
+}
+
+// Tests whether a character can tell where an object is.
+pub spec fn locates(scene: Scene, character: Id, id: Id) -> Bool {
+  place = scene.places.get(id) else return false
+  perceives_place(scene, character, place) or (id == character and is_in_play(scene, id))
+}
+
+// Tests whether a memory is true, and the character can perceive that it is.
+pub spec fn confirms(scene: Scene, character: Id, id: Id, memory: Memory) -> Bool {
+  true_place = scene.places.get(id) else return false
+  match memory {
+    :unknown => false
+    :at(place) => place == true_place and locates(scene, character, id)
+    :missing_from(place) => place != true_place and perceives_place(scene, character, place)
   }
 }

@@ -1,5 +1,6 @@
 // Keeps what one character has seen, and where they believe that things are.
 
+import ./laws
 import ./scene { Id, Place, Scene }
 import ./senses { Zone }
 
@@ -17,12 +18,27 @@ pub type Mind { seen: Set<Id> = Set(), memories: Map<Id, Memory> = Map() }
 
 pub fn Mind.new() -> Mind { Mind {} }
 
+pub spec fn Mind.is_blank(self) -> Bool {
+  every id: Id { not @has_seen(id) and @recall(id) is :unknown }
+}
+
 pub fn Mind.has_seen(self, id: Id) -> Bool { @seen.has(id) }
 
 pub fn Mind.recall(self, id: Id) -> Memory { @memories.get(id) else :unknown }
 
+// Tests whether all that has changed in a mind is something that its character can perceive.
+pub spec fn Mind.follows_from(self, before: Mind, scene: Scene, character: Id) -> Bool {
+  every id: Id {
+    (@recall(id) == before.recall(id) or laws.confirms(scene, character, id, @recall(id)))
+      and (@has_seen(id) == before.has_seen(id)
+        or (@has_seen(id) and laws.can_sense(scene, character, :sight, id)))
+  }
+}
+
 // Takes in all that the character can see and feel now.
 pub fn Mind.perceive(edit self, scene: Scene, character: Id) {
+  claim @follows_from(old self, scene, character)
+
   sight = Zone(scene, character, :sight)
   for id, place in scene.places {
     is_visible = sight.has_object(scene, id)

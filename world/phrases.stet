@@ -2,6 +2,7 @@
 
 import unicode
 
+import ./laws
 import ./memory { Mind }
 import ./scene { Id, Refusal, Scene }
 import ./senses { Zone }
@@ -19,6 +20,17 @@ pub type Meaning =
   | which(List<Id>)
   // It fits several things that they can feel but have never seen, so there's nothing to ask.
   | indistinct
+
+// Tests whether a meaning names only what a character has seen, or one thing that they perceive.
+pub spec fn Meaning.reveals_nothing(self, scene: Scene, character: Id, mind: Mind) -> Bool {
+  match self {
+    :unknown | :indistinct => true
+    :present(id) =>
+      laws.can_sense(scene, character, :sight, id) or laws.locates(scene, character, id)
+    :remembered(id) => mind.has_seen(id)
+    :which(ids) => ids.size >= 2 and every id in ids { mind.has_seen(id) }
+  }
+}
 
 // The words that one object answers to.
 pub type Vocabulary { nouns: List<Text>, adjectives: List<Text> }
@@ -71,6 +83,8 @@ pub fn Phrase.meaning(
   character: Id,
   mind: Mind,
 ) -> Meaning {
+  claim result.reveals_nothing(scene, character, mind)
+
   var candidates = scene.ids_where(id => {
     @fits(vocabularies[id]) and (mind.has_seen(id) or senses.feels_object(scene, character, id))
   })
