@@ -1,6 +1,7 @@
 // A world of rooms, containers and belongings, for a story engine that keeps its own prose and
 // command parsing.
 
+import ./proofs/rooms
 import ./world/laws
 import ./world/memory { Memory, Mind }
 import ./world/phrases { Meaning, Phrase, Vocabulary }
@@ -12,6 +13,8 @@ import ./world/senses { Barrier, Sense, Zone }
 pub type World { scene: Scene, minds: Map<Id, Mind> = Map(), vocabularies: List<Vocabulary> = [] }
   claim every pub method except [add] { succeeds or identical(self, old self) }
   claim every id: Id { @minds.has(id) == @scene.is_character(id) }
+  // Nobody misses anything that they can perceive.
+  claim every character, mind in @minds { mind.is_current(@scene, character) }
   // A character starts by knowing nothing, and learns only what they perceive.
   claim every pub method {
     every character, mind in @minds {
@@ -28,6 +31,10 @@ export fn World.new() -> World { World { scene: Scene() } }
 // Adds an object, which starts offstage, open and unlit, and with no words.
 export fn World.add(edit self, traits: Traits) -> Id {
   id = @scene.add(traits)
+  prove every character, mind in @minds { mind.is_current(@scene, character) } by {
+    rooms.adding_goes_unnoticed(old @scene, @scene, traits, character, mind)
+  }
+
   @vocabularies.push(Vocabulary.empty())
   if traits.kind is :character { @minds[id] = Mind() }
   id
@@ -41,26 +48,49 @@ export fn World.move(edit self, id: Id, place: Place) fails Refusal {
 
   origin = @room(id)
   @scene.move(id, place)
-  @inform_witnesses([origin, @scene.room_of(id)])
+  inform_witnesses(edit @minds, @scene, proof_only(old @scene), [origin, @scene.room_of(id)])
 }
 
 // Closes or opens a container.
 export fn World.set_closed(edit self, id: Id, is_closed: Bool) fails Refusal {
   @scene.set_closed(id, is_closed)
-  @inform_witnesses([@scene.room_of(id)])
+  inform_witnesses(edit @minds, @scene, proof_only(old @scene), [@scene.room_of(id)])
 }
 
 // Sets whether an object gives light. Any object can, and a room that does needs no lamp.
 export fn World.set_lit(edit self, id: Id, is_lit: Bool) fails Refusal {
   @scene.set_lit(id, is_lit)
-  @inform_witnesses([@scene.room_of(id)])
+  inform_witnesses(edit @minds, @scene, proof_only(old @scene), [@scene.room_of(id)])
 }
 
 // Nothing passes between rooms, so only those in a room that changed have anything new to perceive.
-fn World.inform_witnesses(edit self, changed_rooms: [Id?]) {
-  for character, edit mind in @minds {
-    room = @scene.room_of(character) else continue
-    if changed_rooms.has(room) { mind.perceive(@scene, character) }
+fn inform_witnesses(
+  edit minds: Map<Id, Mind>,
+  scene: Scene,
+  before: ProofOnly<Scene>,
+  changed_rooms: [Id?],
+) {
+  proved require before.size() == scene.size()
+  proved require every room: Id {
+    changed_rooms.has(room) or rooms.is_unchanged(before, scene, room)
+  }
+
+  proved require every character, mind in minds {
+    scene.is_character(character) and mind.is_current(before, character)
+  }
+
+  claim every id: Id { minds.has(id) == (old minds).has(id) }
+  claim every character, mind in minds { mind.is_current(scene, character) }
+  claim every character, mind in minds {
+    mind.follows_from((old minds)[character], scene, character)
+  }
+
+  for character, edit mind in minds {
+    if scene.room_of(character) is some(room) and changed_rooms.has(room) {
+      mind.perceive(scene, character)
+    } else {
+      proof rooms.stays_current(before, scene, character, mind)
+    }
   }
 }
 

@@ -35,12 +35,29 @@ pub spec fn Mind.follows_from(self, before: Mind, scene: Scene, character: Id) -
   }
 }
 
+// Tests whether a mind has taken in all that its character can perceive.
+pub spec fn Mind.is_current(self, scene: Scene, character: Id) -> Bool {
+  every id: Id { @is_current_about(scene, character, id) }
+}
+
+pub spec fn Mind.is_current_about(self, scene: Scene, character: Id, id: Id) -> Bool {
+  place = scene.places.get(id) else return @recall(id) is :unknown
+  if laws.can_sense(scene, character, :sight, id) and not @has_seen(id) { return false }
+  if laws.locates(scene, character, id) { return @recall(id) == :at(place) }
+  if @recall(id) is :at(believed) { return not laws.perceives_place(scene, character, believed) }
+  true
+}
+
 // Takes in all that the character can see and feel now.
 pub fn Mind.perceive(edit self, scene: Scene, character: Id) {
   claim @follows_from(old self, scene, character)
+  claim every id in 0..scene.size() { @is_current_about(scene, character, id) }
 
   sight = Zone(scene, character, :sight)
   for id, place in scene.places {
+    invariant @follows_from(old self, scene, character)
+    invariant every done in 0..id { @is_current_about(scene, character, done) }
+
     is_visible = sight.has_object(scene, id)
     if is_visible { @seen.add(id) }
 

@@ -95,6 +95,7 @@ pub spec fn Scene.holds(self, id: Id, place: Place) -> Bool {
 
 pub spec fn Scene.room_around(self, place: Place) -> Id? {
   decreases @depth(place)
+  claim if result is some(room) { @has(room) }
   claim every id, traits in @traits {
     (result == id) == (traits.kind is :room and @holds(id, place))
   }
