@@ -1,6 +1,9 @@
 // A world of rooms, containers and belongings, for a story engine that keeps its own prose and
 // command parsing.
 
+// A panic would abort the engine's process, so every index and lookup has to be proved.
+must only panic explicitly
+
 import ./proofs/rooms
 import ./world/laws
 import ./world/memory { Memory, Mind }
@@ -12,7 +15,9 @@ import ./world/senses { Barrier, Sense, Zone }
 // it's made. Every list of ids that a world returns is in increasing order.
 pub type World { scene: Scene, minds: Map<Id, Mind> = Map(), vocabularies: List<Vocabulary> = [] }
   claim every pub method except [add] { succeeds or identical(self, old self) }
+  claim every pub method except [add, move] { @scene.places == old @scene.places }
   claim every id: Id { @minds.has(id) == @scene.is_character(id) }
+  claim @vocabularies.size == @scene.size()
   // Nobody misses anything that they can perceive.
   claim every character, mind in @minds { mind.is_current(@scene, character) }
   // A character starts by knowing nothing, and learns only what they perceive.
@@ -30,6 +35,9 @@ export fn World.new() -> World { World { scene: Scene() } }
 
 // Adds an object, which starts offstage, open and unlit, and with no words.
 export fn World.add(edit self, traits: Traits) -> Id {
+  claim result == old @scene.size() and @scene.traits == old @scene.traits + [traits]
+  claim @scene.places == old @scene.places + [:offstage]
+
   id = @scene.add(traits)
   prove every character, mind in @minds { mind.is_current(@scene, character) } by {
     rooms.adding_goes_unnoticed(old @scene, @scene, traits, character, mind)
@@ -108,6 +116,8 @@ export fn World.traits(self, id: Id) -> Traits fails Refusal {
 
 // Returns where an object really is.
 export fn World.place(self, id: Id) -> Place fails Refusal {
+  claim if @scene.has(id) { succeeds and result == @scene.places[id] } else { fails }
+
   @scene.check_id(id)
   @scene.places[id]
 }
@@ -135,7 +145,7 @@ export fn World.is_lit(self, id: Id) -> Bool fails Refusal {
 // lists a room.
 export fn World.objects_at(self, place: Place) -> List<Id> fails Refusal {
   if place.holder() is some(holder) { @scene.check_id(holder) }
-  @scene.ids_where(id => @scene.places[id] == place and @scene.traits[id].kind is not :room)
+  @scene.ids().filter(id => @scene.places[id] == place and @scene.traits[id].kind is not :room)
 }
 
 // Lists what a character can see. That includes themselves, and the room or the closed container
@@ -218,7 +228,7 @@ fn World.objects_open_to(self, character: Id, sense: Sense) -> List<Id> fails Re
 
   @scene.check_character(character)
   zone = Zone(@scene, character, sense)
-  @scene.ids_where(id => zone.has_object(@scene, id))
+  @scene.ids().filter(id => zone.has_object(@scene, id))
 }
 
 fn World.barrier(self, character: Id, target: Id, sense: Sense) -> Barrier fails Refusal {

@@ -77,6 +77,10 @@ pub spec fn locates(scene: Scene, character: Id, id: Id) -> Bool {
   perceives_place(scene, character, place) or (id == character and is_in_play(scene, id))
 }
 
+pub spec fn perceives(scene: Scene, character: Id, id: Id) -> Bool {
+  can_sense(scene, character, :sight, id) or locates(scene, character, id)
+}
+
 // Tests whether a memory is true, and the character can perceive that it is.
 pub spec fn confirms(scene: Scene, character: Id, id: Id, memory: Memory) -> Bool {
   true_place = scene.places.get(id) else return false

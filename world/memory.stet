@@ -44,12 +44,22 @@ pub spec fn Mind.is_current_about(self, scene: Scene, character: Id, id: Id) -> 
   place = scene.places.get(id) else return @recall(id) is :unknown
   if laws.can_sense(scene, character, :sight, id) and not @has_seen(id) { return false }
   if laws.locates(scene, character, id) { return @recall(id) == :at(place) }
-  if @recall(id) is :at(believed) { return not laws.perceives_place(scene, character, believed) }
+  if @recall(id) is :at(believed) {
+    return scene.has_place(believed) and not laws.perceives_place(scene, character, believed)
+  }
+
   true
+}
+
+pub spec fn Mind.recalls_real_places(self, scene: Scene) -> Bool {
+  every id: Id {
+    if @recall(id) is :at(place) { scene.has_place(place) }
+  }
 }
 
 // Takes in all that the character can see and feel now.
 pub fn Mind.perceive(edit self, scene: Scene, character: Id) {
+  proved require scene.has(character), @recalls_real_places(scene)
   claim @follows_from(old self, scene, character)
   claim every id in 0..scene.size() { @is_current_about(scene, character, id) }
 

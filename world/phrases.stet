@@ -25,8 +25,7 @@ pub type Meaning =
 pub spec fn Meaning.reveals_nothing(self, scene: Scene, character: Id, mind: Mind) -> Bool {
   match self {
     :unknown | :indistinct => true
-    :present(id) =>
-      laws.can_sense(scene, character, :sight, id) or laws.locates(scene, character, id)
+    :present(id) => laws.perceives(scene, character, id)
     :remembered(id) => mind.has_seen(id)
     :which(ids) => ids.size >= 2 and every id in ids { mind.has_seen(id) }
   }
@@ -70,9 +69,35 @@ fn Phrase.has_noun_of(self, vocabulary: Vocabulary) -> Bool {
   @words.any(word => vocabulary.nouns.has(word))
 }
 
+// An object that a phrase fits, and that the character has seen or can feel.
+data Candidate { id: Id, is_named_by_noun: Bool, is_present: Bool, is_seen: Bool }
+
 // Keeps just the preferred candidates, unless there are none.
-fn prefer(edit candidates: List<Id>, is_preferred: pure fn(Id) -> Bool) {
+inline fn prefer(edit candidates: List<Candidate>, is_preferred: pure fn(Candidate) -> Bool) {
   if candidates.any(is_preferred) { candidates.retain(is_preferred) }
+}
+
+fn choose(take candidates: List<Candidate>) -> Meaning {
+  spec offered = old candidates
+  claim match result {
+    :unknown | :indistinct => true
+    :present(id) => any candidate in offered { candidate.id == id and candidate.is_present }
+    :remembered(id) => any candidate in offered { candidate.id == id and not candidate.is_present }
+    :which(ids) => ids.size >= 2 and every id in ids {
+      any candidate in offered { candidate.id == id and candidate.is_seen }
+    }
+  }
+
+  prefer(edit candidates, candidate => candidate.is_named_by_noun)
+  prefer(edit candidates, candidate => candidate.is_present)
+  prefer(edit candidates, candidate => candidate.is_seen)
+
+  match candidates {
+    [] => :unknown
+    [only] => if only.is_present { :present(only.id) } else { :remembered(only.id) }
+    [first, ..] if first.is_seen => :which(candidates.map(candidate => candidate.id))
+    else => :indistinct
+  }
 }
 
 // `vocabularies` has one for each of the scene's objects, and `mind` is the character's.
@@ -83,24 +108,33 @@ pub fn Phrase.meaning(
   character: Id,
   mind: Mind,
 ) -> Meaning {
+  proved require scene.has(character), vocabularies.size == scene.size()
   claim result.reveals_nothing(scene, character, mind)
 
-  var candidates = scene.ids_where(id => {
-    @fits(vocabularies[id]) and (mind.has_seen(id) or senses.feels_object(scene, character, id))
-  })
-
   sight = Zone(scene, character, :sight)
-  present = Set.of(candidates.filter(id => {
-    sight.has_object(scene, id) or senses.feels_object(scene, character, id)
-  }))
+  var candidates = List<Candidate>()
+  for id, vocabulary in vocabularies {
+    invariant every candidate in candidates {
+      candidate.is_seen == mind.has_seen(candidate.id)
+        and if candidate.is_present {
+          laws.perceives(scene, character, candidate.id)
+        } else {
+          candidate.is_seen
+        }
+    }
 
-  prefer(edit candidates, id => @has_noun_of(vocabularies[id]))
-  prefer(edit candidates, id => present.has(id))
-  prefer(edit candidates, id => mind.has_seen(id))
-
-  match candidates {
-    [] => :unknown
-    [id] => if present.has(id) { :present(id) } else { :remembered(id) }
-    [first, ..] => if mind.has_seen(first) { :which(candidates) } else { :indistinct }
+    if not @fits(vocabulary) { continue }
+    is_seen = mind.has_seen(id)
+    is_present = sight.has_object(scene, id) or senses.feels_object(scene, character, id)
+    if is_seen or is_present {
+      candidates.push(Candidate {
+        id,
+        is_named_by_noun: @has_noun_of(vocabulary),
+        is_present,
+        is_seen,
+      })
+    }
   }
+
+  choose(candidates)
 }

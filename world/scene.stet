@@ -35,6 +35,11 @@ pub type Refusal =
 
 // Returns the object that a place is in, on or held by.
 export fn Place.holder(self) -> Id? {
+  claim every id: Id {
+    (result == id)
+      == (self == :inside(id) or self == :on(id) or self == :carried_by(id) or self == :worn_by(id))
+  }
+
   match self {
     :offstage => none
     :inside(id) | :on(id) | :carried_by(id) | :worn_by(id) => id
@@ -115,6 +120,10 @@ pub fn Scene.size(self) -> Size { @places.size }
 
 pub fn Scene.has(self, id: Id) -> Bool { 0 <= id < @places.size }
 
+pub spec fn Scene.has_place(self, place: Place) -> Bool {
+  if place.holder() is some(holder) { @has(holder) } else { true }
+}
+
 pub fn Scene.check_id(self, id: Id) fails Refusal {
   if not @has(id) { fail :no_such_object }
 }
@@ -128,6 +137,7 @@ pub fn Scene.check_character(self, id: Id) fails Refusal {
 
 // Returns the room that a place is in, or none if it's out of play.
 pub fn Scene.room_at(self, place: Place) -> Id? {
+  proved require @has_place(place)
   claim result == @room_around(place)
 
   var holder = try place.holder()
@@ -141,19 +151,15 @@ pub fn Scene.room_at(self, place: Place) -> Id? {
 }
 
 pub fn Scene.room_of(self, id: Id) -> Id? {
+  proved require @has(id)
+
   if @traits[id].kind is :room { id } else { @room_at(@places[id]) }
 }
 
-// Returns the ids that pass a test, in order.
-pub fn Scene.ids_where(self, is_wanted: pure fn(Id) -> Bool) -> List<Id> {
-  claim every id: Id { result.has(id) == (@has(id) and is_wanted(id)) }
+pub fn Scene.ids(self) -> List<Id> {
+  claim every id: Id { result.has(id) == @has(id) }
 
-  var ids = List<Id>()
-  for id in 0..@size() {
-    if is_wanted(id) { ids.push(id) }
-  }
-
-  ids
+  List.filled_by(@size(), id => id)
 }
 
 pub fn Scene.add(edit self, traits: Traits) -> Id {

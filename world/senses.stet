@@ -43,6 +43,7 @@ fn is_wall(scene: Scene, id: Id, sense: Sense) -> Bool {
 
 // Returns the containers around a place that block a sense, from the innermost out.
 fn walls_around(scene: Scene, place: Place, sense: Sense) -> Set<Id> {
+  proved require scene.has_place(place)
   claim are_walls_around(result, scene, place, sense)
 
   var walls = Set<Id>(), at = place
@@ -60,7 +61,8 @@ fn walls_around(scene: Scene, place: Place, sense: Sense) -> Set<Id> {
 }
 
 pub fn Zone.new(scene: Scene, character: Id, sense: Sense) -> Zone {
-  claim scene.has(character) and result.origin == scene.places[character]
+  proved require scene.has(character)
+  claim result.origin == scene.places[character]
   claim result.sense == sense and result.fits(scene)
   claim result.is_dark == (sense is :sight and not laws.has_light(scene, result.origin))
 
@@ -78,6 +80,7 @@ pub fn Zone.new(scene: Scene, character: Id, sense: Sense) -> Zone {
 }
 
 pub fn Zone.has_place(self, scene: Scene, place: Place) -> Bool {
+  proved require scene.has_place(place)
   claim if @fits(scene) {
     result == (not @is_dark and laws.has_way_between(scene, @origin, @sense, place))
   }
@@ -89,6 +92,7 @@ pub fn Zone.has_place(self, scene: Scene, place: Place) -> Bool {
 // A room or a closed container is also in the zone that it encloses, so someone who's shut in a
 // chest can push the lid.
 pub fn Zone.has_object(self, scene: Scene, id: Id) -> Bool {
+  proved require scene.has(id)
   claim if @fits(scene) {
     result == (not @is_dark and laws.has_way_to(scene, @origin, @sense, id))
   }
@@ -98,7 +102,8 @@ pub fn Zone.has_object(self, scene: Scene, id: Id) -> Bool {
 }
 
 pub fn Zone.barrier(self, scene: Scene, target: Id) -> Barrier {
-  claim if @fits(scene) and scene.has(target) {
+  proved require scene.has(target)
+  claim if @fits(scene) {
     match result {
       :clear => not @is_dark and laws.has_way_to(scene, @origin, @sense, target)
       :elsewhere => not laws.share_room(scene, @origin, :on(target))
@@ -126,12 +131,17 @@ pub fn Zone.barrier(self, scene: Scene, target: Id) -> Barrier {
 
 // Even in the dark, a character who's in play feels what they directly carry and wear.
 pub fn feels_place(scene: Scene, character: Id, place: Place) -> Bool {
+  proved require scene.has(character)
+
   (place == :carried_by(character) or place == :worn_by(character))
     and scene.room_of(character) is not none
 }
 
 // They also feel where they are themselves.
 pub fn feels_object(scene: Scene, character: Id, id: Id) -> Bool {
+  proved require scene.has(character), scene.has(id)
+  claim if result { laws.locates(scene, character, id) }
+
   if id == character { return scene.room_of(character) is not none }
   feels_place(scene, character, scene.places[id])
 }
