@@ -94,11 +94,15 @@ fn inform_witnesses(
   }
 
   for character, edit mind in minds {
+    prove scene.is_character(character) and mind.is_current(before, character)
     if scene.room_of(character) is some(room) and changed_rooms.has(room) {
       mind.perceive(scene, character)
     } else {
       proof rooms.stays_current(before, scene, character, mind)
     }
+
+    // Without this step, the proof takes a far longer search.
+    prove mind.is_current(scene, character)
   }
 }
 

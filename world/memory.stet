@@ -51,17 +51,19 @@ pub spec fn Mind.is_current_about(self, scene: Scene, character: Id, id: Id) -> 
   true
 }
 
-pub spec fn Mind.recalls_real_places(self, scene: Scene) -> Bool {
+// Tests whether a mind's memories are of objects and places that a scene has.
+pub spec fn Mind.belongs_in(self, scene: Scene) -> Bool {
   every id: Id {
-    if @recall(id) is :at(place) { scene.has_place(place) }
+    (scene.has(id) or @recall(id) is :unknown)
+      and if @recall(id) is :at(place) { scene.has_place(place) }
   }
 }
 
 // Takes in all that the character can see and feel now.
 pub fn Mind.perceive(edit self, scene: Scene, character: Id) {
-  proved require scene.has(character), @recalls_real_places(scene)
+  proved require scene.has(character), @belongs_in(scene)
   claim @follows_from(old self, scene, character)
-  claim every id in 0..scene.size() { @is_current_about(scene, character, id) }
+  claim @is_current(scene, character)
 
   sight = Zone(scene, character, :sight)
   for id, place in scene.places {
