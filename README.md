@@ -1,3 +1,134 @@
 # Story world
 
-A library for story engines written in C. It holds a world of rooms, containers and belongings.
+A library for story engines written in C. It holds a world of rooms, containers and belongings, and
+works out what a character can see, reach and remember, and which object a phrase means. Your engine
+keeps the prose and the command parsing.
+
+## Start here
+
+Save this as example.c, in this folder.
+
+```c
+#include "shorthand.h"
+
+int main(void) {
+  story_World world;
+  story_World_new(&world);
+  story_Id hall = story_World_add(&world, &(story_Traits){.kind = story_Kind_room});
+  story_Id box = story_World_add(&world, &(story_Traits){.kind = story_Kind_transparent_container});
+  story_Id key = story_World_add(&world, &(story_Traits){.kind = story_Kind_thing});
+  story_Id ann = story_World_add(&world, &(story_Traits){.kind = story_Kind_character});
+
+  MUST(story_World_set_words(&world, key, words("key"), words("small brass")));
+  MUST(story_World_move(&world, key, INSIDE(box)));
+  MUST(story_World_move(&world, box, INSIDE(hall)));
+  MUST(story_World_set_closed(&world, box, true));
+  MUST(story_World_set_lit(&world, hall, true));
+
+  // Bring characters on last, or they'll remember watching you build the world.
+  MUST(story_World_move(&world, ann, INSIDE(hall)));
+
+  story_MeaningOrRefusal meant = story_World_resolve(&world, ann, words("the brass key"));
+  if (meant.kind == story_MeaningOrRefusal_ok) {  // A player's text may not be UTF-8.
+    if (meant.ok.kind == story_Meaning_present) {
+      story_Barrier barrier = MUST(story_World_reach_barrier(&world, ann, meant.ok.present)).ok;
+      if (barrier.kind == story_Barrier_closed) puts("You can see it, but the glass is in the way.");
+    }
+    story_drop_Meaning(&meant.ok);
+  }
+  story_drop_World(&world);
+}
+```
+
+Build the library and run it, with gcc or clang.
+
+```sh
+stet release story.stet --lib c -o out
+cc -iquote out -iquote hosts/c example.c out/story_rt.c out/libstory.a -pthread -o out/example
+out/example
+```
+
+[hosts/c/cellar.c](hosts/c/cellar.c) is a small game to start an engine from, and
+[cellar.txt](hosts/c/cellar.txt) shows it being played.
+
+```sh
+cc -iquote out hosts/c/cellar.c out/story_rt.c out/libstory.a -pthread -o out/cellar
+out/cellar
+```
+
+## The calls
+
+Each name begins with `story_World_`, and out/story.h describes it.
+[shorthand.h](hosts/c/shorthand.h) has the optional helpers that are used above.
+
+| To | Call |
+|-|-|
+| Build and change a world | `new`, `add`, `move`, `set_closed`, `set_lit`, `set_words` |
+| Read its true state | `place`, `room`, `objects_at`, `traits`, `is_closed`, `is_lit` |
+| Ask what a character can see or reach | `visible`, `reachable`, `sight_barrier`, `reach_barrier` |
+| Ask what they know | `recall`, `has_seen`, `resolve` |
+
+- A bad id, an impossible change or text that isn't UTF-8 comes back as a `story_Refusal`. Running
+  out of memory, or passing a `kind` that isn't one of the header's constants, aborts the process.
+- Free each world, list and meaning with its `story_drop_` function. Nothing else may use a world
+  while a call changes it.
+- `move` and `set_closed` are the author's hand, and ignore barriers. Ask `reach_barrier` first when
+  a character acts.
+- Barriers and `reachable` tell the engine the truth, even about hidden things. Check that the
+  character can see an object before you tell the player what's in its way.
+
+## How the world behaves
+
+**Places.** An object is inside a room or a container, on a supporter, carried or worn by a
+character, or offstage. A chest can be both a container and a supporter. Nothing passes between
+rooms, and nobody perceives anything offstage.
+
+**Light, sight and reach.** Any object can give light, and a room that doesn't is dark without a
+lamp. Any closed container blocks reach, and an opaque one blocks light and sight too. Darkness
+doesn't block reach. A barrier is the first of these that applies: `elsewhere`, `darkness`, or the
+`closed` container nearest the character. Otherwise it's `clear`.
+
+**Memory.** Characters take in what they can see after every change. Even in the dark, they feel
+where they are and what they directly carry or wear. `recall` gives `at` the place where they last
+perceived an object, or `missing_from` it once they've found it gone, or `unknown`.
+
+**Phrases.** Every word has to be one of the object's nouns or adjectives, in any order or case.
+"The", "a" and "an" are skipped, except as the last word. Only objects that the character has seen
+or can feel are considered. Those named by a noun are preferred, then those that are present, and
+then those that have been seen.
+
+| Meaning | What's left |
+|-|-|
+| `unknown` | Nothing |
+| `present` | One object, which they can see or feel now |
+| `remembered` | One object, which they saw earlier |
+| `which` | Several that they've seen. Ask, add the answer to the phrase, and resolve it again |
+| `indistinct` | Several that they've only felt, so there's nothing to ask |
+
+## What's proved
+
+These hold for every world that the calls can build. [world/laws.stet](world/laws.stet) defines
+their terms.
+
+- Each object has one place, which changes only when that object is moved, and nothing ever holds
+  itself. A move is refused exactly when it's impossible.
+- `visible` and `reachable` list exactly the objects in the character's room that no closed
+  container cuts off. For sight, only opaque containers count, and a light has to reach the character.
+- The barrier that's reported really is in the way, and `clear` means that nothing is.
+- A remembered place changes only to something true that the character perceives at that moment.
+  An object counts as seen only once it has been visible to them. Nothing they perceive is missed.
+- A `which` question offers at least two entries, and only objects that the character has seen.
+- A change that's refused changes nothing.
+- No index or lookup in this library's own code is out of range, whatever ids you pass.
+
+## What's only tested
+
+- Generated stories are compared with a separate, plain model. That checks that the barrier is the
+  nearest one, how a phrase's candidates are ranked, the order of lists, and that closing and
+  lighting affect just the object that's named.
+- Examples check how words are split and matched, the reason for each refusal, and `room`,
+  `objects_at` and `traits`.
+- The C interface and the game are run with checks for leaks and bad memory use.
+
+Queries scan the world's objects, as does each witness of a change. With 10,000 objects, a turn of
+one move, both lists and a phrase takes about a millisecond.
