@@ -28,12 +28,8 @@ proof fn same_surroundings(before: Scene, after: Scene, room: Id, place: Place) 
     }
   }
 
-  if place.holder() is some(holder) {
-    prove before.room_around(place) == before.room_around(:on(holder))
-    prove after.room_around(place) == after.room_around(:on(holder))
-    if before.has(holder) {
-      same_surroundings(before, after, room, before.places[holder])
-    }
+  if place.holder() is some(holder) and before.has(holder) {
+    same_surroundings(before, after, room, before.places[holder])
   }
 }
 
@@ -51,16 +47,12 @@ proof fn same_way_to(before: Scene, after: Scene, room: Id, here: Place, id: Id)
 
   same_surroundings(before, after, room, here)
   same_surroundings(before, after, room, :on(id))
-  if before.has(id) { same_surroundings(before, after, room, before.places[id]) }
 }
 
 proof fn locates_only_in_room(scene: Scene, character: Id, id: Id) {
   claim if locates(scene, character, id) {
     scene.room_around(:on(id)) == scene.room_around(:on(character))
   }
-
-  prove scene.room_around(:carried_by(character)) == scene.room_around(:on(character))
-  prove scene.room_around(:worn_by(character)) == scene.room_around(:on(character))
 }
 
 proof fn stays_current_about(

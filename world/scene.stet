@@ -176,7 +176,6 @@ fn Scene.moves_with(self, inner: Id, outer: Id) -> Bool {
 
   var at = inner
   while at != outer {
-    invariant @has(at)
     invariant @holds(outer, :on(at)) == @holds(outer, :on(inner))
     decreases @depth(@places[at])
 
