@@ -10,19 +10,43 @@ import ../world/phrases { Meaning }
 import ../world/scene { Id, Place, Traits }
 import ../world/senses { Barrier, Sense }
 
-data Prop { traits: Traits, noun: Text, adjective: Text = "plain" }
+// There are few words, and each can be a noun or an adjective, so that phrases often fit several
+// objects in different ways. "a" is also an article.
+type Word = box | key | iron | a | the
+
+data Prop { traits: Traits, nouns: List<Word> = [], adjectives: List<Word> = [] }
 
 const props: List<Prop> = [
-  Prop { traits: Traits { kind: :room }, noun: "room" },
-  Prop { traits: Traits { kind: :room, is_supporter: true }, noun: "room", adjective: "box" },
-  Prop { traits: Traits { kind: :character }, noun: "person" },
-  Prop { traits: Traits { kind: :character, is_supporter: true }, noun: "person" },
-  Prop { traits: Traits { kind: :opaque_container, is_supporter: true }, noun: "box" },
-  Prop { traits: Traits { kind: :opaque_container, is_wearable: true }, noun: "box" },
-  Prop { traits: Traits { kind: :transparent_container }, noun: "box", adjective: "key" },
-  Prop { traits: Traits { kind: :thing, is_wearable: true }, noun: "key" },
-  Prop { traits: Traits { kind: :thing, is_supporter: true }, noun: "key", adjective: "box" },
+  Prop { traits: Traits { kind: :room } },
+  Prop { traits: Traits { kind: :room, is_supporter: true }, adjectives: [:box] },
+  Prop { traits: Traits { kind: :character }, adjectives: [:iron] },
+  Prop { traits: Traits { kind: :character, is_supporter: true }, adjectives: [:iron, :key] },
+  Prop { traits: Traits { kind: :opaque_container, is_supporter: true }, nouns: [:box, :key] },
+  Prop { traits: Traits { kind: :opaque_container, is_wearable: true }, nouns: [:box, :a] },
+  Prop {
+    traits: Traits { kind: :transparent_container },
+    nouns: [:box],
+    adjectives: [:key, :iron],
+  },
+  Prop { traits: Traits { kind: :thing, is_wearable: true }, nouns: [:key], adjectives: [:iron] },
+  Prop { traits: Traits { kind: :thing, is_supporter: true }, nouns: [:key], adjectives: [:box] },
 ]
+
+// Each character resolves all of these after every change.
+const sample_phrases: List<List<Word>> = [
+  [],
+  [:box],
+  [:key],
+  [:iron],
+  [:iron, :key],
+  [:key, :box],
+  [:box, :box],
+  [:box, :a],
+  [:a, :box],
+  [:the, :iron, :key, :box],
+]
+
+fn spell(words: [Word]) -> Text { words.map(word => word.name).join(" ") }
 
 type Surface = outer(Id) | inner(Id)
 
@@ -116,14 +140,21 @@ fn Model.perceive(edit self, character: Id, sight: View) {
   }
 }
 
-fn Model.meaning(self, character: Id, sight: View, word: Str) -> Meaning {
+fn Model.meaning(self, character: Id, sight: View, phrase: [Word]) -> Meaning {
+  var words = List<Word>()
+  for at, word in phrase {
+    if word is not :a | :the or at == phrase.size - 1 { words.push(word) }
+  }
+
   var best = List<Id>(), best_rank = (false, false, false)
   for id, prop in props {
     is_seen = @seen.has((character, id))
     is_felt = sight.is_in_play and (id == character or is_held(@places[id], character))
-    if not (is_seen or is_felt) or (word != prop.noun and word != prop.adjective) { continue }
+    misfits = words.count(word => not (prop.nouns + prop.adjectives).has(word))
+    if not (is_seen or is_felt) or words.is_empty() or misfits > 0 { continue }
 
-    rank = (word == prop.noun, is_felt or sight.barrier(id) is :clear, is_seen)
+    nouns_used = prop.nouns.count(noun => words.has(noun))
+    rank = (nouns_used > 0, is_felt or sight.barrier(id) is :clear, is_seen)
     if rank > best_rank {
       best.clear()
       best_rank = rank
@@ -210,8 +241,8 @@ fn expect_same_answers(world: World, model: Model, character: Id, sight: View) {
     expect world.recall(character, id) == (model.memories.get((character, id)) else :unknown)
   }
 
-  for word in ["box", "key", "plain"] {
-    expect world.resolve(character, word) == model.meaning(character, sight, word)
+  for phrase in sample_phrases {
+    expect world.resolve(character, spell(phrase)) == model.meaning(character, sight, phrase)
   }
 }
 
@@ -219,7 +250,7 @@ fn expect_agreement(changes: [Change]) {
   var world = World(), model = Model {}
   for prop in props {
     id = world.add(prop.traits)
-    world.set_words(id, prop.noun, prop.adjective)
+    world.set_words(id, spell(prop.nouns), spell(prop.adjectives))
   }
 
   for change in changes {

@@ -50,6 +50,15 @@ test "a noun wins over an adjective, even from memory" {
   expect world.resolve(ann, "iron") == :remembered(flatiron)
 }
 
+test "one noun among several words wins over adjectives alone, and a second counts for no more" {
+  var world = house()
+  _ = add_thing(edit world, "ring", "brass key", :on(desk))
+  expect world.resolve(ann, "brass key") == :present(brass_key)
+
+  trophy = add_thing(edit world, "brass key", "", :on(desk))
+  expect world.resolve(ann, "brass key") == :which([brass_key, trophy])
+}
+
 test "something that's only been felt can be named, but is never offered" {
   var world = house()
   world.move(brass_key, :carried_by(bob))
