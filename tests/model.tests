@@ -7,7 +7,7 @@ import random
 import ../story { World }
 import ../world/memory { Memory }
 import ../world/phrases { Meaning }
-import ../world/scene { Id, Place, Traits }
+import ../world/scene { Id, Kind, Place, Traits }
 import ../world/senses { Barrier, Sense }
 
 // There are few words, and each can be a noun or an adjective, so that phrases often fit several
@@ -16,7 +16,8 @@ type Word = box | key | iron | a | the
 
 data Prop { traits: Traits, nouns: List<Word> = [], adjectives: List<Word> = [] }
 
-const props: List<Prop> = [
+// Every story starts with these, and may add more.
+const first_props: List<Prop> = [
   Prop { traits: Traits { kind: :room } },
   Prop { traits: Traits { kind: :room, is_supporter: true }, adjectives: [:box] },
   Prop { traits: Traits { kind: :character }, adjectives: [:iron] },
@@ -51,17 +52,24 @@ fn spell(words: [Word]) -> Text { words.map(word => word.name).join(" ") }
 type Surface = outer(Id) | inner(Id)
 
 data Model {
-  places: List<Place> = List.filled(props.size, Place.offstage),
-  is_closed: List<Bool> = List.filled(props.size, false),
-  is_lit: List<Bool> = List.filled(props.size, false),
+  props: List<Prop> = [],
+  places: List<Place> = [],
+  is_closed: List<Bool> = [],
+  is_lit: List<Bool> = [],
   // Each key is a character and an object.
   seen: Set<(Id, Id)> = Set(),
   memories: Map<(Id, Id), Memory> = Map(),
 }
 
-fn all_ids() -> List<Id> { List.filled_by(props.size, id => id) }
+fn Model.ids(self) -> List<Id> { List.filled_by(@props.size, id => id) }
 
-fn characters() -> List<Id> { all_ids().filter(id => props[id].traits.kind is :character) }
+fn Model.is_kind(self, id: Id, kind: Kind) -> Bool { @props.get(id)?.traits.kind == kind }
+
+fn Model.is_container(self, id: Id) -> Bool {
+  @is_kind(id, :opaque_container) or @is_kind(id, :transparent_container)
+}
+
+fn Model.characters(self) -> List<Id> { @ids().filter(id => @is_kind(id, :character)) }
 
 fn surface_at(place: Place) -> Surface? {
   match place {
@@ -83,7 +91,7 @@ fn Model.flood(self, start: Id, sense: Sense) -> Map<Surface, Barrier> {
       :inner(owner) => (owner, Surface.outer(owner))
     }
 
-    blocks = @is_closed[id] and (sense is :reach or props[id].traits.kind is :opaque_container)
+    blocks = @is_closed[id] and (sense is :reach or @is_kind(id, :opaque_container))
     pending.push((other_side, if blocks and barrier is :clear { :closed(id) } else { barrier }))
     if surface is :outer(_) and surface_at(@places[id]) is some(under) {
       pending.push((under, barrier))
@@ -106,8 +114,8 @@ data View { flood: Map<Surface, Barrier>, is_in_play: Bool, is_dark: Bool }
 
 fn Model.view(self, character: Id, sense: Sense) -> View {
   flood = @flood(character, sense)
-  is_in_play = all_ids().any(id => props[id].traits.kind is :room and flood.has(:inner(id)))
-  is_dark = sense is :sight and not all_ids().any(id => @is_lit[id] and is_clear(flood, id))
+  is_in_play = @ids().any(id => @is_kind(id, :room) and flood.has(:inner(id)))
+  is_dark = sense is :sight and not @ids().any(id => @is_lit[id] and is_clear(flood, id))
   View { flood, is_in_play, is_dark }
 }
 
@@ -147,7 +155,7 @@ fn Model.meaning(self, character: Id, sight: View, phrase: [Word]) -> Meaning {
   }
 
   var best = List<Id>(), best_rank = (false, false, false)
-  for id, prop in props {
+  for id, prop in @props {
     is_seen = @seen.has((character, id))
     is_felt = sight.is_in_play and (id == character or is_held(@places[id], character))
     misfits = words.count(word => not (prop.nouns + prop.adjectives).has(word))
@@ -172,8 +180,19 @@ fn Model.meaning(self, character: Id, sight: View, phrase: [Word]) -> Meaning {
   if are_present { :present(best[0]) } else { :remembered(best[0]) }
 }
 
-type PropId = Int where 0 <= it < 9
-type Change = put(PropId, Spot) | close(PropId, Bool) | light(PropId, Bool)
+const max_id = 12
+
+// This may name an object that hasn't been added yet, which has to be refused.
+type PropId = Int where 0 <= it <= max_id
+
+type Change =
+  | add(Traits)
+  | put(PropId, Spot)
+  | close(PropId, Bool)
+  | light(PropId, Bool)
+  // These are its nouns, and then its adjectives.
+  | rename(PropId, List<Word>, List<Word>)
+
 type Spot = offstage | inside(PropId) | on(PropId) | carried_by(PropId) | worn_by(PropId)
 
 fn Spot.place(self) -> Place {
@@ -187,28 +206,39 @@ fn Spot.place(self) -> Place {
 }
 
 fn Model.can_move(self, id: Id, place: Place) -> Bool {
+  prop = @props.get(id) else return false
   suits_holder = match place {
     :offstage => true
-    :inside(holder) => props[holder].traits.kind is not :thing | :character
-    :on(holder) => props[holder].traits.is_supporter
-    :carried_by(holder) => characters().has(holder)
-    :worn_by(holder) => characters().has(holder) and props[id].traits.is_wearable
+    :inside(holder) => @is_kind(holder, :room) or @is_container(holder)
+    :on(holder) => @props.get(holder)?.traits.is_supporter == true
+    :carried_by(holder) => @is_kind(holder, :character)
+    :worn_by(holder) => @is_kind(holder, :character) and prop.traits.is_wearable
   }
 
   // Once it's lifted away, an object is connected only with what it holds.
-  var lifted = Model { places: @places }
+  var lifted = Model { props: @props, places: @places, is_closed: @is_closed }
   lifted.places[id] = :offstage
   holds_itself = surface_at(place) is some(surface) and lifted.flood(id, :reach).has(surface)
-  suits_holder and not holds_itself and props[id].traits.kind is not :room
+  suits_holder and not holds_itself and prop.traits.kind is not :room
 }
 
 // Returns false if the change is refused.
 fn Model.apply(edit self, change: Change) -> Bool {
   match change {
+    :add(traits) => {
+      @props.push(Prop { traits })
+      @places.push(:offstage)
+      @is_closed.push(false)
+      @is_lit.push(false)
+    }
     :put(id, spot) if @can_move(id, spot.place()) => @places[id] = spot.place()
-    :close(id, is_closed) if props[id].traits.kind is :opaque_container | :transparent_container =>
-      @is_closed[id] = is_closed
-    :light(id, is_lit) => @is_lit[id] = is_lit
+    :close(id, is_closed) if @is_container(id) => @is_closed[id] = is_closed
+    :light(id, is_lit) if id < @props.size => @is_lit[id] = is_lit
+    :rename(id, nouns, adjectives) if id < @props.size => @props[id] = Prop {
+      traits: @props[id].traits,
+      nouns,
+      adjectives,
+    }
     else => return false
   }
 
@@ -217,9 +247,11 @@ fn Model.apply(edit self, change: Change) -> Bool {
 
 fn apply(edit world: World, change: Change) -> Bool {
   match change {
+    :add(traits) => { _ = world.add(traits) }
     :put(id, spot) => world.move(id, spot.place())
     :close(id, is_closed) => world.set_closed(id, is_closed)
     :light(id, is_lit) => world.set_lit(id, is_lit)
+    :rename(id, nouns, adjectives) => world.set_words(id, spell(nouns), spell(adjectives))
   } catch _ {
     return false
   }
@@ -229,10 +261,11 @@ fn apply(edit world: World, change: Change) -> Bool {
 
 fn expect_same_answers(world: World, model: Model, character: Id, sight: View) {
   reach = model.view(character, :reach)
-  expect world.visible(character) == all_ids().filter(id => sight.barrier(id) is :clear)
-  expect world.reachable(character) == all_ids().filter(id => reach.barrier(id) is :clear)
+  expect world.visible(character) == model.ids().filter(id => sight.barrier(id) is :clear)
+  expect world.reachable(character) == model.ids().filter(id => reach.barrier(id) is :clear)
 
-  for id in all_ids() {
+  for id in model.ids() {
+    expect world.traits(id) == model.props[id].traits
     expect world.place(id) == model.places[id]
     expect world.is_closed(id) == model.is_closed[id] and world.is_lit(id) == model.is_lit[id]
     expect world.sight_barrier(character, id) == sight.barrier(id)
@@ -246,17 +279,22 @@ fn expect_same_answers(world: World, model: Model, character: Id, sight: View) {
   }
 }
 
-fn expect_agreement(changes: [Change]) {
-  var world = World(), model = Model {}
-  for prop in props {
-    id = world.add(prop.traits)
-    world.set_words(id, spell(prop.nouns), spell(prop.adjectives))
+fn first_changes() -> List<Change> {
+  var changes = List<Change>()
+  for id, prop in first_props {
+    changes.push(:add(prop.traits))
+    changes.push(:rename(id, prop.nouns, prop.adjectives))
   }
 
-  for change in changes {
+  changes
+}
+
+fn expect_agreement(changes: [Change]) {
+  var world = World(), model = Model {}
+  for change in first_changes() + changes {
     expect apply(edit world, change) == model.apply(change)
 
-    for character in characters() {
+    for character in model.characters() {
       sight = model.view(character, :sight)
       model.perceive(character, sight)
       expect_same_answers(world, model, character, sight)
@@ -264,29 +302,45 @@ fn expect_agreement(changes: [Change]) {
   }
 }
 
+fn random_traits(edit rng: random.Rng) -> Traits {
+  Traits {
+    kind: Kind.all[rng.below(Kind.all.size)],
+    is_supporter: rng.below(2) == 0,
+    is_wearable: rng.below(2) == 0,
+  }
+}
+
+fn random_words(edit rng: random.Rng) -> List<Word> { Word.all.filter(_ => rng.below(5) < 2) }
+
 // Most changes are moves, and lights are mostly put out, so that there's darkness too.
-fn random_change(edit rng: random.Rng) -> Change {
-  id: PropId = rng.below(props.size)
-  holder: PropId = rng.below(props.size)
-  match rng.below(20) {
+fn random_change(edit rng: random.Rng, object_count: Int) -> Change {
+  id: PropId = rng.below(object_count)
+  holder: PropId = rng.below(object_count)
+  match rng.below(22) {
     0 => :put(id, :offstage)
     1..=7 => :put(id, :inside(holder))
     8 | 9 => :put(id, :on(holder))
     10..=12 => :put(id, :carried_by(holder))
     13 | 14 => :put(id, :worn_by(holder))
     15..=17 => :close(id, rng.below(3) > 0)
-    else => :light(id, rng.below(3) == 0)
+    18 | 19 => :light(id, rng.below(3) == 0)
+    else => :rename(id, random_words(edit rng), random_words(edit rng))
   }
 }
 
 test "a world agrees with the model, from a start with everything in one room" (
   changes: List<Change>,
 ) {
-  expect_agreement(all_ids().map(id => Change.put(id, :inside(0))) + changes)
+  expect_agreement(List.filled_by(first_props.size, id => Change.put(id, :inside(0))) + changes)
 }
 
-test "a world agrees with the model through long stories" {
+test "a world agrees with the model through long stories, which add objects as they go" {
   set_time_limit(120s)
-  var rng = random.new(each(0..30))
-  expect_agreement(List.filled_by(300, _ => random_change(edit rng)))
+  var rng = random.new(each(0..30)), changes = List<Change>()
+  for object_count in first_props.size..=max_id {
+    for _ in 0..90 { changes.push(random_change(edit rng, object_count)) }
+    changes.push(:add(random_traits(edit rng)))
+  }
+
+  expect_agreement(changes)
 }
