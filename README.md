@@ -112,6 +112,11 @@ their terms.
 
 - Each object has one place, which changes only when that object is moved, and nothing ever holds
   itself. A move is refused exactly when it's impossible.
+- `set_closed` and `set_lit` do what's asked to just the object that's named, and no other call
+  changes a lid or a light. They're refused only for a bad id, or to close or open what isn't a
+  container.
+- `place`, `room`, `objects_at`, `traits`, `is_closed` and `is_lit` report the true state, and an
+  object's traits never change.
 - `visible` and `reachable` list exactly the objects in the character's room that no closed
   container cuts off. For sight, only opaque containers count, and a light has to reach the character.
 - The barrier that's reported really is in the way, and `clear` means that nothing is.
@@ -124,10 +129,8 @@ their terms.
 ## What's only tested
 
 - Generated stories are compared with a separate, plain model. That checks that the barrier is the
-  nearest one, how a phrase's candidates are ranked, the order of lists, and that closing and
-  lighting affect just the object that's named.
-- Examples check how words are split and matched, the reason for each refusal, and `room`,
-  `objects_at` and `traits`.
+  nearest one, how a phrase's candidates are ranked, and the order of lists.
+- Examples check how words are split and matched, and the reason for each refusal.
 - The C interface and the game are run with checks for leaks and bad memory use.
 
 Queries scan the world's objects, as does each witness of a change. With 10,000 objects, a turn of

@@ -16,6 +16,9 @@ import ./world/senses { Barrier, Sense, Zone }
 pub type World { scene: Scene, minds: Map<Id, Mind> = Map(), vocabularies: List<Vocabulary> = [] }
   claim every pub method except [add] { succeeds or identical(self, old self) }
   claim every pub method except [add, move] { @scene.places == old @scene.places }
+  claim every pub method except [add] { @scene.traits == old @scene.traits }
+  claim every pub method except [set_closed] { @scene.closed == old @scene.closed }
+  claim every pub method except [set_lit] { @scene.lit == old @scene.lit }
   claim every id: Id { @minds.has(id) == @scene.is_character(id) }
   claim @vocabularies.size == @scene.size()
   // Nobody misses anything that they can perceive.
@@ -31,12 +34,17 @@ pub type World { scene: Scene, minds: Map<Id, Mind> = Map(), vocabularies: List<
   }
 
 // Makes an empty world.
-export fn World.new() -> World { World { scene: Scene() } }
+export fn World.new() -> World {
+  claim result.scene.size() == 0
+
+  World { scene: Scene() }
+}
 
 // Adds an object, which starts offstage, open and unlit, and with no words.
 export fn World.add(edit self, traits: Traits) -> Id {
   claim result == old @scene.size() and @scene.traits == old @scene.traits + [traits]
   claim @scene.places == old @scene.places + [:offstage]
+  claim not @scene.closed.has(result) and not @scene.lit.has(result)
 
   id = @scene.add(traits)
   prove every character, mind in @minds { mind.is_current(@scene, character) } by {
@@ -61,12 +69,24 @@ export fn World.move(edit self, id: Id, place: Place) fails Refusal {
 
 // Closes or opens a container.
 export fn World.set_closed(edit self, id: Id, is_closed: Bool) fails Refusal {
+  claim succeeds == laws.is_container(@scene, id)
+  claim if succeeds { @scene.closed.has(id) == is_closed }
+  claim every other: Id {
+    other == id or @scene.closed.has(other) == (old @scene).closed.has(other)
+  }
+
   @scene.set_closed(id, is_closed)
   inform_witnesses(edit @minds, @scene, proof_only(old @scene), [@scene.room_of(id)])
 }
 
 // Sets whether an object gives light. Any object can, and a room that does needs no lamp.
 export fn World.set_lit(edit self, id: Id, is_lit: Bool) fails Refusal {
+  claim succeeds == @scene.has(id)
+  claim if succeeds { @scene.lit.has(id) == is_lit }
+  claim every other: Id {
+    other == id or @scene.lit.has(other) == (old @scene).lit.has(other)
+  }
+
   @scene.set_lit(id, is_lit)
   inform_witnesses(edit @minds, @scene, proof_only(old @scene), [@scene.room_of(id)])
 }
@@ -114,6 +134,8 @@ export fn World.set_words(edit self, id: Id, nouns: [u8], adjectives: [u8]) fail
 
 // Returns what an object is.
 export fn World.traits(self, id: Id) -> Traits fails Refusal {
+  claim if @scene.has(id) { succeeds and result == @scene.traits[id] } else { fails }
+
   @scene.check_id(id)
   @scene.traits[id]
 }
@@ -129,18 +151,24 @@ export fn World.place(self, id: Id) -> Place fails Refusal {
 // Returns the room that an object is in at any depth, or none if it's out of play. A room's room is
 // itself.
 export fn World.room(self, id: Id) -> Id? fails Refusal {
+  claim if @scene.has(id) { succeeds and result == @scene.room_around(:on(id)) } else { fails }
+
   @scene.check_id(id)
   @scene.room_of(id)
 }
 
 // Tests whether an object is a closed container.
 export fn World.is_closed(self, id: Id) -> Bool fails Refusal {
+  claim if @scene.has(id) { succeeds and result == @scene.closed.has(id) } else { fails }
+
   @scene.check_id(id)
   @scene.closed.has(id)
 }
 
 // Tests whether an object gives light of its own.
 export fn World.is_lit(self, id: Id) -> Bool fails Refusal {
+  claim if @scene.has(id) { succeeds and result == @scene.lit.has(id) } else { fails }
+
   @scene.check_id(id)
   @scene.lit.has(id)
 }
@@ -148,6 +176,13 @@ export fn World.is_lit(self, id: Id) -> Bool fails Refusal {
 // Lists the objects that are directly at a place, whether or not anyone can see them. It never
 // lists a room.
 export fn World.objects_at(self, place: Place) -> List<Id> fails Refusal {
+  claim succeeds == @scene.has_place(place)
+  claim if succeeds {
+    every id: Id {
+      result.has(id) == (@scene.places.get(id) == place and @scene.traits[id].kind is not :room)
+    }
+  }
+
   if place.holder() is some(holder) { @scene.check_id(holder) }
   @scene.ids().filter(id => @scene.places[id] == place and @scene.traits[id].kind is not :room)
 }

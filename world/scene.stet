@@ -116,9 +116,18 @@ pub proof fn nothing_holds_itself(scene: Scene) {
 
 pub fn Scene.new() -> Scene { Scene {} }
 
-pub fn Scene.size(self) -> Size { @places.size }
+pub fn Scene.size(self) -> Size {
+  claim result == @traits.size
 
-pub fn Scene.has(self, id: Id) -> Bool { 0 <= id < @places.size }
+  @places.size
+}
+
+pub fn Scene.has(self, id: Id) -> Bool {
+  // Most of the claims use this too, so a slip here would change them along with the code.
+  claim result == (@traits.get(id) is not none)
+
+  0 <= id < @places.size
+}
 
 pub spec fn Scene.has_place(self, place: Place) -> Bool {
   if place.holder() is some(holder) { @has(holder) } else { true }
