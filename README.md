@@ -121,7 +121,8 @@ their terms.
   container cuts off. For sight, only opaque containers count, and a light has to reach the character.
 - The barrier that's reported really is in the way, and `clear` means that nothing is.
 - A remembered place changes only to something true that the character perceives at that moment.
-  An object counts as seen only once it has been visible to them. Nothing they perceive is missed.
+  `missing_from` names the place where they last perceived the object, and no other. An object
+  counts as seen only once it has been visible to them. Nothing they perceive is missed.
 - A `which` question offers at least two entries, and only objects that the character has seen.
 - A change that's refused changes nothing.
 - No index or lookup in this library's own code is out of range, whatever ids you pass.

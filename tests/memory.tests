@@ -29,6 +29,19 @@ test "a theft from a closed chest is noticed when it's opened, without learning 
   expect world.recall(ann, iron_key) == :missing_from(:inside(chest))
 }
 
+test "a thing stays missing from where it was last perceived, wherever else they look" {
+  var world = house()
+  world.move(iron_key, :on(desk))
+  world.move(iron_key, :offstage)
+  expect world.recall(ann, iron_key) == :missing_from(:on(desk))
+
+  world.set_lit(cellar, true)
+  world.move(ann, :inside(cellar))
+  world.move(iron_key, :inside(chest))
+  expect world.recall(ann, iron_key) == :missing_from(:on(desk))
+  expect world.recall(bob, iron_key) == :unknown
+}
+
 test "a move in the dark is noticed when the light comes back" {
   var world = house()
   world.set_lit(hall, false)

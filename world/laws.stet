@@ -85,12 +85,14 @@ pub spec fn perceives(scene: Scene, character: Id, id: Id) -> Bool {
   can_sense(scene, character, :sight, id) or locates(scene, character, id)
 }
 
-// Tests whether a memory is true, and the character can perceive that it is.
-pub spec fn confirms(scene: Scene, character: Id, id: Id, memory: Memory) -> Bool {
+// Tests whether a character has grounds to replace a memory. The new one has to be true, and they
+// have to perceive that it is. They can only miss an object from where they believed it to be.
+pub spec fn may_revise(scene: Scene, character: Id, id: Id, before: Memory, after: Memory) -> Bool {
   true_place = scene.places.get(id) else return false
-  match memory {
+  match after {
     :unknown => false
     :at(place) => place == true_place and locates(scene, character, id)
-    :missing_from(place) => place != true_place and perceives_place(scene, character, place)
+    :missing_from(place) =>
+      before == :at(place) and place != true_place and perceives_place(scene, character, place)
   }
 }

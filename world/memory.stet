@@ -29,7 +29,8 @@ pub fn Mind.recall(self, id: Id) -> Memory { @memories.get(id) else :unknown }
 // Tests whether all that has changed in a mind is something that its character can perceive.
 pub spec fn Mind.follows_from(self, before: Mind, scene: Scene, character: Id) -> Bool {
   every id: Id {
-    (@recall(id) == before.recall(id) or laws.confirms(scene, character, id, @recall(id)))
+    (@recall(id) == before.recall(id)
+        or laws.may_revise(scene, character, id, before.recall(id), @recall(id)))
       and (@has_seen(id) == before.has_seen(id)
         or (@has_seen(id) and laws.can_sense(scene, character, :sight, id)))
   }
