@@ -107,8 +107,8 @@ then those that have been seen.
 
 ## What's proved
 
-These hold for every world that the calls can build. [world/laws.stet](world/laws.stet) defines
-their terms.
+These hold for every world that the calls can build. [world/laws.stet](world/laws.stet) and
+[world/phrase_laws.stet](world/phrase_laws.stet) define their terms.
 
 - Each object has one place, which changes only when that object is moved, and nothing ever holds
   itself. A move is refused exactly when it's impossible.
@@ -123,15 +123,18 @@ their terms.
 - A remembered place changes only to something true that the character perceives at that moment.
   `missing_from` names the place where they last perceived the object, and no other. An object
   counts as seen only once it has been visible to them. Nothing they perceive is missed.
-- A `which` question offers at least two entries, and only objects that the character has seen.
+- Given a phrase's words, `resolve` gives exactly the meaning in the table above, with the
+  preferences in that order. So an object that's named fits every word, and the answer is `unknown`
+  only if nothing that they've seen or can feel does.
+- A `which` question offers at least two different objects, and the character has seen them all.
 - A change that's refused changes nothing.
 - No index or lookup in this library's own code is out of range, whatever ids you pass.
 
 ## What's only tested
 
 - Generated stories are compared with a separate, plain model. That checks that the barrier is the
-  nearest one, how a phrase's candidates are ranked, and the order of lists.
-- Examples check how words are split and matched, and the reason for each refusal.
+  nearest one, and the order of lists.
+- Examples check how words are split, and the reason for each refusal.
 - The C interface and the game are run with checks for leaks and bad memory use.
 
 Queries scan the world's objects, as does each witness of a change. With 10,000 objects, a turn of

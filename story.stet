@@ -7,6 +7,7 @@ must only panic explicitly
 import ./proofs/rooms
 import ./world/laws
 import ./world/memory { Memory, Mind }
+import ./world/phrase_laws { Utterance }
 import ./world/phrases { Meaning, Phrase, Vocabulary }
 import ./world/scene { Id, Place, Refusal, Scene, Traits }
 import ./world/senses { Barrier, Sense, Zone }
@@ -252,10 +253,26 @@ export fn World.has_seen(self, character: Id, id: Id) -> Bool fails Refusal {
 // Returns which object a character means by a phrase in UTF-8, such as "the brass key".
 export fn World.resolve(self, character: Id, phrase: [u8]) -> Meaning fails Refusal {
   claim succeeds == (@scene.is_character(character) and phrase.utf8() is not none)
+  claim if succeeds {
+    if Phrase(phrase) returns parsed { @utterance(character, parsed).means(result) }
+  }
+
   claim if succeeds { result.reveals_nothing(@scene, character, @minds[character]) }
 
   @scene.check_character(character)
   Phrase(phrase).meaning(@vocabularies, @scene, character, @minds[character])
+}
+
+spec fn World.utterance(self, character: Id, phrase: Phrase) -> Utterance {
+  require @minds.has(character)
+
+  Utterance {
+    phrase,
+    vocabularies: @vocabularies,
+    scene: @scene,
+    character,
+    mind: @minds[character],
+  }
 }
 
 fn World.objects_open_to(self, character: Id, sense: Sense) -> List<Id> fails Refusal {

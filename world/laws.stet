@@ -96,3 +96,9 @@ pub spec fn may_revise(scene: Scene, character: Id, id: Id, before: Memory, afte
       before == :at(place) and place != true_place and perceives_place(scene, character, place)
   }
 }
+
+pub spec fn is_increasing(ids: [Id]) -> Bool {
+  every later in 0..ids.size {
+    every earlier in 0..later { ids[earlier] < ids[later] }
+  }
+}

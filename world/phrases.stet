@@ -4,6 +4,7 @@ import unicode
 
 import ./laws
 import ./memory { Mind }
+import ./phrase_laws { Utterance }
 import ./scene { Id, Refusal, Scene }
 import ./senses { Zone }
 
@@ -32,7 +33,7 @@ pub spec fn Meaning.reveals_nothing(self, scene: Scene, character: Id, mind: Min
 }
 
 // The words that one object answers to.
-pub type Vocabulary { nouns: List<Text>, adjectives: List<Text> }
+pub type Vocabulary { pub readonly nouns: List<Text>, pub readonly adjectives: List<Text> }
 
 pub fn Vocabulary.empty() -> Vocabulary { Vocabulary { nouns: [], adjectives: [] } }
 
@@ -46,7 +47,7 @@ fn split_words(bytes: [u8]) -> List<Text> fails Refusal {
   unicode.words(text).map(word => unicode.name_key(word))
 }
 
-pub type Phrase { words: List<Text> }
+pub type Phrase { pub readonly words: List<Text> }
 
 pub fn Phrase.new(typed: [u8]) -> Phrase fails Refusal {
   var words = split_words(typed)
@@ -72,25 +73,59 @@ fn Phrase.has_noun_of(self, vocabulary: Vocabulary) -> Bool {
 // An object that a phrase fits, and that the character has seen or can feel.
 data Candidate { id: Id, is_named_by_noun: Bool, is_present: Bool, is_seen: Bool }
 
+spec fn Candidate.rank(self) -> Int { phrase_laws.rank(@is_named_by_noun, @is_present, @is_seen) }
+
+spec fn Candidate.describes(self, utterance: Utterance) -> Bool {
+  utterance.could_mean(@id)
+    and @is_named_by_noun == utterance.uses_noun_of(@id)
+    and @is_present == utterance.is_present(@id)
+    and @is_seen == utterance.mind.has_seen(@id)
+}
+
+spec fn are_in_order(candidates: [Candidate]) -> Bool {
+  every later in 0..candidates.size {
+    every earlier in 0..later { candidates[earlier].id < candidates[later].id }
+  }
+}
+
 // Keeps just the preferred candidates, unless there are none.
 inline fn prefer(edit candidates: List<Candidate>, is_preferred: pure fn(Candidate) -> Bool) {
   if candidates.any(is_preferred) { candidates.retain(is_preferred) }
 }
 
-fn choose(take candidates: List<Candidate>) -> Meaning {
-  spec offered = old candidates
-  claim match result {
-    :unknown | :indistinct => true
-    :present(id) => any candidate in offered { candidate.id == id and candidate.is_present }
-    :remembered(id) => any candidate in offered { candidate.id == id and not candidate.is_present }
-    :which(ids) => ids.size >= 2 and every id in ids {
-      any candidate in offered { candidate.id == id and candidate.is_seen }
+fn choose(take candidates: List<Candidate>, utterance: ProofOnly<Utterance>) -> Meaning {
+  proved require are_in_order(candidates)
+  proved require every candidate in candidates { candidate.describes(utterance) }
+  proved require every id: Id {
+    if utterance.could_mean(id) {
+      any candidate in candidates { candidate.id == id }
     }
   }
+
+  claim utterance.means(result)
 
   prefer(edit candidates, candidate => candidate.is_named_by_noun)
   prefer(edit candidates, candidate => candidate.is_present)
   prefer(edit candidates, candidate => candidate.is_seen)
+  prove are_in_order(candidates)
+  prove every candidate in candidates { candidate.describes(utterance) }
+  prove candidates.is_empty() == (old candidates).is_empty()
+  prove every kept in candidates {
+    every other in old candidates { other.rank() <= kept.rank() }
+  }
+
+  prove every kept in candidates {
+    every other in old candidates {
+      if other.rank() == kept.rank() { candidates.has(other) }
+    }
+  }
+
+  prove every candidate in candidates { utterance.favors(candidate.id) }
+  prove every id: Id {
+    if utterance.favors(id) {
+      any candidate in candidates { candidate.id == id }
+    }
+  }
 
   match candidates {
     [] => :unknown
@@ -109,18 +144,19 @@ pub fn Phrase.meaning(
   mind: Mind,
 ) -> Meaning {
   proved require scene.has(character), vocabularies.size == scene.size()
+  spec utterance = Utterance { phrase: self, vocabularies, scene, character, mind }
+  claim utterance.means(result)
   claim result.reveals_nothing(scene, character, mind)
 
   sight = Zone(scene, character, :sight)
   var candidates = List<Candidate>()
   for id, vocabulary in vocabularies {
-    invariant every candidate in candidates {
-      candidate.is_seen == mind.has_seen(candidate.id)
-        and if candidate.is_present {
-          laws.perceives(scene, character, candidate.id)
-        } else {
-          candidate.is_seen
-        }
+    invariant are_in_order(candidates)
+    invariant every candidate in candidates { candidate.id < id and candidate.describes(utterance) }
+    invariant every done in 0..id {
+      if utterance.could_mean(done) {
+        any candidate in candidates { candidate.id == done }
+      }
     }
 
     if not @fits(vocabulary) { continue }
@@ -136,5 +172,5 @@ pub fn Phrase.meaning(
     }
   }
 
-  choose(candidates)
+  choose(candidates, proof_only(utterance))
 }

@@ -1,0 +1,75 @@
+// Says exactly what a phrase means, for the claims on `resolve`. None of this is built. It's kept
+// apart from the code that it checks, and shouldn't be merged with it.
+
+import ./laws
+import ./memory { Mind }
+import ./phrases { Meaning, Phrase, Vocabulary }
+import ./scene { Id, Scene }
+
+// A phrase, and the circumstances in which a character says it.
+pub spec data Utterance {
+  phrase: Phrase,
+  vocabularies: List<Vocabulary>,
+  scene: Scene,
+  character: Id,
+  mind: Mind,
+}
+
+pub spec fn Utterance.fits(self, id: Id) -> Bool {
+  vocabulary = @vocabularies.get(id) else return false
+  @phrase.words.size > 0 and every word in @phrase.words {
+    vocabulary.nouns.has(word) or vocabulary.adjectives.has(word)
+  }
+}
+
+pub spec fn Utterance.uses_noun_of(self, id: Id) -> Bool {
+  vocabulary = @vocabularies.get(id) else return false
+  any word in @phrase.words { vocabulary.nouns.has(word) }
+}
+
+pub spec fn Utterance.is_present(self, id: Id) -> Bool { laws.perceives(@scene, @character, id) }
+
+pub spec fn Utterance.could_mean(self, id: Id) -> Bool {
+  @fits(id) and (@mind.has_seen(id) or @is_present(id))
+}
+
+// Being named by a noun outweighs all else, and being present outweighs having been seen.
+pub spec fn rank(is_named_by_noun: Bool, is_present: Bool, is_seen: Bool) -> Int {
+  (if is_named_by_noun { 4 } else { 0 })
+    + (if is_present { 2 } else { 0 })
+    + (if is_seen { 1 } else { 0 })
+}
+
+pub spec fn Utterance.rank_of(self, id: Id) -> Int {
+  rank(@uses_noun_of(id), @is_present(id), @mind.has_seen(id))
+}
+
+// Tests whether the phrase could mean an object, and couldn't mean one that ranks higher.
+pub spec fn Utterance.favors(self, id: Id) -> Bool {
+  @could_mean(id) and every other: Id {
+    if @could_mean(other) { @rank_of(other) <= @rank_of(id) }
+  }
+}
+
+pub spec fn Utterance.favors_only(self, id: Id) -> Bool {
+  @favors(id) and every other: Id {
+    if @favors(other) { other == id }
+  }
+}
+
+pub spec fn Utterance.means(self, meaning: Meaning) -> Bool {
+  match meaning {
+    :unknown => every id: Id { not @could_mean(id) }
+    :present(id) => @favors_only(id) and @is_present(id)
+    :remembered(id) => @favors_only(id) and not @is_present(id)
+    :which(ids) => ids.size >= 2
+      and laws.is_increasing(ids)
+      and every id in ids { @favors(id) and @mind.has_seen(id) }
+      and every id: Id {
+        if @favors(id) { ids.has(id) }
+      }
+    :indistinct => any id: Id {
+      @favors(id) and not @mind.has_seen(id) and any other: Id { other != id and @favors(other) }
+    }
+  }
+}
