@@ -126,6 +126,9 @@ These hold for every world that the calls can build. [world/laws.stet](world/law
 - Given a phrase's words, `resolve` gives exactly the meaning in the table above, with the
   preferences in that order. So an object that's named fits every word, and the answer is `unknown`
   only if nothing that they've seen or can feel does.
+- An object that a character has never seen and can't feel makes no difference to `resolve`. Two
+  worlds give the same answer if the character has seen and now perceives the same objects in both,
+  and those have the same words.
 - A `which` question offers at least two different objects, and the character has seen them all.
 - A change that's refused changes nothing.
 - No index or lookup in this library's own code is out of range, whatever ids you pass.

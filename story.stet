@@ -5,6 +5,7 @@
 must only panic explicitly
 
 import ./proofs/rooms
+import ./proofs/secrecy
 import ./world/laws
 import ./world/memory { Memory, Mind }
 import ./world/phrase_laws { Utterance }
@@ -261,6 +262,29 @@ export fn World.resolve(self, character: Id, phrase: [u8]) -> Meaning fails Refu
 
   @scene.check_character(character)
   Phrase(phrase).meaning(@vocabularies, @scene, character, @minds[character])
+}
+
+// An object that a character has never seen and can't feel makes no difference to what they mean.
+// The two worlds may differ in how many of those they have, where they are and what they're called.
+pub proof fn hidden_objects_make_no_difference(a: World, b: World, character: Id, phrase: [u8]) {
+  require a.scene.is_character(character), b.scene.is_character(character)
+  require every id: Id {
+    is_seen = a.minds[character].has_seen(id)
+    is_present = laws.perceives(a.scene, character, id)
+    is_seen == b.minds[character].has_seen(id)
+      and is_present == laws.perceives(b.scene, character, id)
+      and if is_seen or is_present { a.vocabularies.get(id) == b.vocabularies.get(id) }
+  }
+
+  claim if a.resolve(character, phrase) returns in_a and b.resolve(character, phrase) returns in_b {
+    in_a == in_b
+  }
+
+  if Phrase(phrase) returns parsed
+      and a.resolve(character, phrase) returns in_a
+      and b.resolve(character, phrase) returns in_b {
+    secrecy.same_meaning(a.utterance(character, parsed), b.utterance(character, parsed), in_a, in_b)
+  }
 }
 
 spec fn World.utterance(self, character: Id, phrase: Phrase) -> Utterance {

@@ -35,6 +35,18 @@ test "a hidden object makes no difference until it's seen" {
   expect world.resolve(ann, "key") == :which([brass_key, iron_key, gold_key])
 }
 
+test "a hidden object makes no difference to a phrase of several words that fits known ones" {
+  var world = house()
+  world.set_closed(chest, true)
+  spare_key = add_thing(edit world, "key", "brass", :on(desk))
+  hiding_place: Place = each(:inside(chest), :inside(cellar), :carried_by(bob), :offstage)
+  _ = add_thing(edit world, each("key", "iron key brass"), "brass iron", hiding_place)
+
+  expect world.resolve(ann, "brass key") == :which([brass_key, spare_key])
+  expect world.resolve(ann, "iron key") == :remembered(iron_key)
+  expect world.resolve(ann, "brass iron key") == :unknown
+}
+
 test "what's present wins over what's remembered" {
   var world = house()
   world.set_closed(chest, true)
