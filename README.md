@@ -123,7 +123,8 @@ These hold for every world that the calls can build. [world/laws.stet](world/law
 - A remembered place changes only to something true that the character perceives at that moment.
   `missing_from` names the place where they last perceived the object, and no other. An object
   counts as seen only once it has been visible to them. Nothing they perceive is missed.
-- Given a phrase's words, `resolve` gives exactly the meaning in the table above, with the
+- An object starts with no words, and only `set_words` for that object changes them.
+- Once text is split into words, only articles are skipped, and `resolve` gives exactly the meaning in the table above, with the
   preferences in that order. So an object that's named fits every word, and the answer is `unknown`
   only if nothing that they've seen or can feel does.
 - An object that a character has never seen and can't feel makes no difference to `resolve`. Two
@@ -137,7 +138,7 @@ These hold for every world that the calls can build. [world/laws.stet](world/law
 
 - Generated stories are compared with a separate, plain model. That checks that the barrier is the
   nearest one, and the order of lists.
-- Examples check how words are split, and the reason for each refusal.
+- Examples check how text is split into words, how case and accents are compared, and the reason for each refusal.
 - The C interface and the game are run with checks for leaks and bad memory use.
 
 Queries scan the world's objects, as does each witness of a change. With 10,000 objects, a turn of

@@ -21,6 +21,7 @@ pub type World { scene: Scene, minds: Map<Id, Mind> = Map(), vocabularies: List<
   claim every pub method except [add] { @scene.traits == old @scene.traits }
   claim every pub method except [set_closed] { @scene.closed == old @scene.closed }
   claim every pub method except [set_lit] { @scene.lit == old @scene.lit }
+  claim every pub method except [add, set_words] { @vocabularies == old @vocabularies }
   claim every id: Id { @minds.has(id) == @scene.is_character(id) }
   claim @vocabularies.size == @scene.size()
   // Nobody misses anything that they can perceive.
@@ -47,6 +48,7 @@ export fn World.add(edit self, traits: Traits) -> Id {
   claim result == old @scene.size() and @scene.traits == old @scene.traits + [traits]
   claim @scene.places == old @scene.places + [:offstage]
   claim not @scene.closed.has(result) and not @scene.lit.has(result)
+  claim @vocabularies == old @vocabularies + [Vocabulary.empty()]
 
   id = @scene.add(traits)
   prove every character, mind in @minds { mind.is_current(@scene, character) } by {
@@ -130,6 +132,11 @@ fn inform_witnesses(
 
 // Sets the words that an object answers to. Each text is UTF-8, with spaces between its words.
 export fn World.set_words(edit self, id: Id, nouns: [u8], adjectives: [u8]) fails Refusal {
+  claim succeeds == (@scene.has(id) and nouns.utf8() is not none and adjectives.utf8() is not none)
+  claim if succeeds and Vocabulary(nouns, adjectives) returns vocabulary {
+    @vocabularies == (old @vocabularies).with_item_at(id, vocabulary)
+  }
+
   @scene.check_id(id)
   @vocabularies[id] = Vocabulary(nouns, adjectives)
 }

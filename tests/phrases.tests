@@ -96,6 +96,14 @@ test "a last word isn't taken for an article" {
   expect world.resolve(ann, "a locker") == :which([locker_a, locker_b])
 }
 
+test "words are split at any whitespace, and at nothing else" {
+  var world = house()
+  world.set_words(brass_key, "\tkey\u{a0}latch-key ", "ann's\nbrass")
+  phrase = each("ann's\u{a0}key", "an\u{2003}Ann's\r\nlatch-key")
+  expect world.resolve(ann, phrase) == :present(brass_key)
+  expect world.resolve(ann, each("latch", "ann", "brass key.", "brass,key")) == :unknown
+}
+
 test "new words replace the old, and accents match however they're typed" {
   var world = house()
   world.set_words(brass_key, "CLÉ", "")

@@ -6,6 +6,12 @@ import ./memory { Mind }
 import ./phrases { Meaning, Phrase, Vocabulary }
 import ./scene { Id, Scene }
 
+// Tests whether a word is one of those typed that an object has to answer to.
+pub spec fn counts(word: Text, typed: [Text]) -> Bool {
+  is_article = word == "the" or word == "a" or word == "an"
+  typed.has(word) and (not is_article or word == typed[typed.size - 1])
+}
+
 // A phrase, and the circumstances in which a character says it.
 pub spec data Utterance {
   phrase: Phrase,

@@ -35,9 +35,16 @@ pub spec fn Meaning.reveals_nothing(self, scene: Scene, character: Id, mind: Min
 // The words that one object answers to.
 pub type Vocabulary { pub readonly nouns: List<Text>, pub readonly adjectives: List<Text> }
 
-pub fn Vocabulary.empty() -> Vocabulary { Vocabulary { nouns: [], adjectives: [] } }
+pub fn Vocabulary.empty() -> Vocabulary {
+  claim result.nouns.is_empty() and result.adjectives.is_empty()
+
+  Vocabulary { nouns: [], adjectives: [] }
+}
 
 pub fn Vocabulary.new(nouns: [u8], adjectives: [u8]) -> Vocabulary fails Refusal {
+  claim if succeeds and split_words(nouns) returns words { result.nouns == words }
+  claim if succeeds and split_words(adjectives) returns words { result.adjectives == words }
+
   Vocabulary { nouns: split_words(nouns), adjectives: split_words(adjectives) }
 }
 
@@ -50,6 +57,10 @@ fn split_words(bytes: [u8]) -> List<Text> fails Refusal {
 pub type Phrase { pub readonly words: List<Text> }
 
 pub fn Phrase.new(typed: [u8]) -> Phrase fails Refusal {
+  claim if succeeds and split_words(typed) returns all {
+    every word: Text { result.words.has(word) == phrase_laws.counts(word, all) }
+  }
+
   var words = split_words(typed)
 
   // The last word is never an article, as in "locker a".
