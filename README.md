@@ -119,7 +119,8 @@ These hold for every world that the calls can build. [world/laws.stet](world/law
   object's traits never change.
 - `visible` and `reachable` list exactly the objects in the character's room that no closed
   container cuts off. For sight, only opaque containers count, and a light has to reach the character.
-- The barrier that's reported really is in the way, and `clear` means that nothing is.
+- The barrier that's reported really is in the way, and `clear` means that nothing is. It's the first
+  that applies, so a container is only named if it's the nearest, and never by sight in the dark.
 - A remembered place changes only to something true that the character perceives at that moment.
   `missing_from` names the place where they last perceived the object, and no other. An object
   counts as seen only once it has been visible to them. Nothing they perceive is missed.
@@ -136,8 +137,7 @@ These hold for every world that the calls can build. [world/laws.stet](world/law
 
 ## What's only tested
 
-- Generated stories are compared with a separate, plain model. That checks that the barrier is the
-  nearest one, and the order of lists.
+- Generated stories are compared with a separate, plain model. That checks the order of lists.
 - Examples check how text is split into words, how case and accents are compared, and the reason for each refusal.
 - The C interface and the game are run with checks for leaks and bad memory use.
 

@@ -53,15 +53,37 @@ pub spec fn can_sense(scene: Scene, character: Id, sense: Sense, id: Id) -> Bool
   has_way_to(scene, here, sense, id) and (sense is :reach or has_light(scene, here))
 }
 
-// Tests whether a barrier is a true account of what lies between a character and an object.
+// Tests whether a way meets one wall before another. It leads out through the walls around its
+// start, and then in through the others.
+pub spec fn comes_before(scene: Scene, here: Place, wall: Id, other: Id) -> Bool {
+  if encloses(scene, other, here) {
+    encloses(scene, wall, here) and scene.holds(other, :on(wall))
+  } else {
+    encloses(scene, wall, here) or scene.holds(wall, :on(other))
+  }
+}
+
+// Tests whether a wall is the first of those between a place and an object.
+pub spec fn is_first_wall(scene: Scene, wall: Id, sense: Sense, here: Place, id: Id) -> Bool {
+  there = scene.places.get(id) else return false
+  wall != id and separates(scene, wall, sense, here, there) and every other: Id {
+    if other != id and other != wall and separates(scene, other, sense, here, there) {
+      comes_before(scene, here, wall, other)
+    }
+  }
+}
+
+// Tests whether a barrier is the first thing that lies between a character and an object. So in
+// another room or in the dark, no container is named.
 pub spec fn explains(scene: Scene, barrier: Barrier, character: Id, sense: Sense, id: Id) -> Bool {
   here = scene.places.get(character) else return false
-  there = scene.places.get(id) else return false
-  match barrier {
+  is_near = share_room(scene, here, :on(id))
+  is_dark = sense is :sight and not has_light(scene, here)
+  scene.has(id) and match barrier {
     :clear => can_sense(scene, character, sense, id)
-    :elsewhere => not share_room(scene, here, :on(id))
-    :darkness => sense is :sight and not has_light(scene, here)
-    :closed(wall) => wall != id and separates(scene, wall, sense, here, there)
+    :elsewhere => not is_near
+    :darkness => is_near and is_dark
+    :closed(wall) => is_near and not is_dark and is_first_wall(scene, wall, sense, here, id)
   }
 }
 

@@ -32,9 +32,17 @@ spec fn are_walls_around(walls: Set<Id>, scene: Scene, place: Place, sense: Sens
   }
 }
 
+spec fn lead_outward(walls: [Id], scene: Scene) -> Bool {
+  every outer in 0..walls.size {
+    every inner in 0..outer { scene.holds(walls[outer], :on(walls[inner])) }
+  }
+}
+
 // Tests whether a zone has the room and the walls of the place that it was made for.
 pub spec fn Zone.fits(self, scene: Scene) -> Bool {
-  @room == scene.room_around(@origin) and are_walls_around(@walls, scene, @origin, @sense)
+  @room == scene.room_around(@origin)
+    and are_walls_around(@walls, scene, @origin, @sense)
+    and lead_outward(@walls.keys(), scene)
 }
 
 fn is_wall(scene: Scene, id: Id, sense: Sense) -> Bool {
@@ -45,12 +53,20 @@ fn is_wall(scene: Scene, id: Id, sense: Sense) -> Bool {
 fn walls_around(scene: Scene, place: Place, sense: Sense) -> Set<Id> {
   proved require scene.has_place(place)
   claim are_walls_around(result, scene, place, sense)
+  claim lead_outward(result.keys(), scene)
 
   var walls = Set<Id>(), at = place
   while at.holder() is some(holder) {
     invariant every id: Id {
       (laws.blocks(scene, id, sense) and laws.encloses(scene, id, place))
         == (walls.has(id) or (laws.blocks(scene, id, sense) and laws.encloses(scene, id, at)))
+    }
+
+    invariant lead_outward(walls.keys(), scene)
+    invariant every wall in walls {
+      every outer: Id {
+        if scene.holds(outer, at) { scene.holds(outer, :on(wall)) }
+      }
     }
 
     if at is :inside(_) and is_wall(scene, holder, sense) { walls.add(holder) }
@@ -107,9 +123,10 @@ pub fn Zone.barrier(self, scene: Scene, target: Id) -> Barrier {
     match result {
       :clear => not @is_dark and laws.has_way_to(scene, @origin, @sense, target)
       :elsewhere => not laws.share_room(scene, @origin, :on(target))
-      :darkness => @is_dark
-      :closed(wall) =>
-        wall != target and laws.separates(scene, wall, @sense, @origin, scene.places[target])
+      :darkness => laws.share_room(scene, @origin, :on(target)) and @is_dark
+      :closed(wall) => laws.share_room(scene, @origin, :on(target))
+        and not @is_dark
+        and laws.is_first_wall(scene, wall, @sense, @origin, target)
     }
   }
 
