@@ -132,12 +132,13 @@ These hold for every world that the calls can build. [world/laws.stet](world/law
   worlds give the same answer if the character has seen and now perceives the same objects in both,
   and those have the same words.
 - A `which` question offers at least two different objects, and the character has seen them all.
+- Every list of ids is in increasing order, with no repeats.
 - A change that's refused changes nothing.
 - No index or lookup in this library's own code is out of range, whatever ids you pass.
 
 ## What's only tested
 
-- Generated stories are compared with a separate, plain model. That checks the order of lists.
+- Generated stories are compared with a separate, plain model.
 - Examples check how text is split into words, how case and accents are compared, and the reason for each refusal.
 - The C interface and the game are run with checks for leaks and bad memory use.
 

@@ -186,6 +186,7 @@ export fn World.is_lit(self, id: Id) -> Bool fails Refusal {
 // lists a room.
 export fn World.objects_at(self, place: Place) -> List<Id> fails Refusal {
   claim succeeds == @scene.has_place(place)
+  claim if succeeds { laws.is_increasing(result) }
   claim if succeeds {
     every id: Id {
       result.has(id) == (@scene.places.get(id) == place and @scene.traits[id].kind is not :room)
@@ -200,6 +201,7 @@ export fn World.objects_at(self, place: Place) -> List<Id> fails Refusal {
 // that they're in, so it's empty only if they're in the dark or out of play.
 export fn World.visible(self, character: Id) -> List<Id> fails Refusal {
   claim succeeds == @scene.is_character(character)
+  claim if succeeds { laws.is_increasing(result) }
   claim if succeeds {
     every id: Id {
       result.has(id) == laws.can_sense(@scene, character, :sight, id)
@@ -213,6 +215,7 @@ export fn World.visible(self, character: Id) -> List<Id> fails Refusal {
 // or the closed container that they're in.
 export fn World.reachable(self, character: Id) -> List<Id> fails Refusal {
   claim succeeds == @scene.is_character(character)
+  claim if succeeds { laws.is_increasing(result) }
   claim if succeeds {
     every id: Id {
       result.has(id) == laws.can_sense(@scene, character, :reach, id)
@@ -307,6 +310,8 @@ spec fn World.utterance(self, character: Id, phrase: Phrase) -> Utterance {
 }
 
 fn World.objects_open_to(self, character: Id, sense: Sense) -> List<Id> fails Refusal {
+  claim succeeds == @scene.is_character(character)
+  claim if succeeds { laws.is_increasing(result) }
   claim if succeeds {
     every id: Id {
       result.has(id) == laws.can_sense(@scene, character, sense, id)
@@ -315,7 +320,17 @@ fn World.objects_open_to(self, character: Id, sense: Sense) -> List<Id> fails Re
 
   @scene.check_character(character)
   zone = Zone(@scene, character, sense)
-  @scene.ids().filter(id => zone.has_object(@scene, id))
+  var ids = List<Id>()
+  for id in 0..@scene.size() {
+    invariant laws.is_increasing(ids) and every listed in ids { listed < id }
+    invariant every other: Id {
+      ids.has(other) == (other < id and laws.can_sense(@scene, character, sense, other))
+    }
+
+    if zone.has_object(@scene, id) { ids.push(id) }
+  }
+
+  ids
 }
 
 fn World.barrier(self, character: Id, target: Id, sense: Sense) -> Barrier fails Refusal {

@@ -167,6 +167,7 @@ pub fn Scene.room_of(self, id: Id) -> Id? {
 
 pub fn Scene.ids(self) -> List<Id> {
   claim every id: Id { result.has(id) == @has(id) }
+  claim every at, id in result { id == at }
 
   List.filled_by(@size(), id => id)
 }
