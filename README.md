@@ -111,7 +111,8 @@ These hold for every world that the calls can build. [world/laws.stet](world/law
 [world/phrase_laws.stet](world/phrase_laws.stet) define their terms.
 
 - Each object has one place, which changes only when that object is moved, and nothing ever holds
-  itself. A move is refused exactly when it's impossible.
+  itself, so no search outward from an object can hang. A move is refused exactly when it's
+  impossible.
 - `set_closed` and `set_lit` do what's asked to just the object that's named, and no other call
   changes a lid or a light. They're refused only for a bad id, or to close or open what isn't a
   container.

@@ -148,10 +148,12 @@ pub fn Scene.check_character(self, id: Id) fails Refusal {
 pub fn Scene.room_at(self, place: Place) -> Id? {
   proved require @has_place(place)
   claim result == @room_around(place)
+  claim terminates
 
   var holder = try place.holder()
   while @traits[holder].kind is not :room {
     invariant @room_around(:on(holder)) == @room_around(place)
+    decreases @depth(@places[holder])
 
     holder = try @places[holder].holder()
   }
@@ -183,6 +185,7 @@ pub fn Scene.add(edit self, traits: Traits) -> Id {
 fn Scene.moves_with(self, inner: Id, outer: Id) -> Bool {
   proved require @has(inner)
   claim result == (inner == outer or @holds(outer, @places[inner]))
+  claim terminates
 
   var at = inner
   while at != outer {

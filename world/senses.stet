@@ -54,6 +54,7 @@ fn walls_around(scene: Scene, place: Place, sense: Sense) -> Set<Id> {
   proved require scene.has_place(place)
   claim are_walls_around(result, scene, place, sense)
   claim lead_outward(result.keys(), scene)
+  claim terminates
 
   var walls = Set<Id>(), at = place
   while at.holder() is some(holder) {
@@ -68,6 +69,8 @@ fn walls_around(scene: Scene, place: Place, sense: Sense) -> Set<Id> {
         if scene.holds(outer, at) { scene.holds(outer, :on(wall)) }
       }
     }
+
+    decreases scene.depth(at)
 
     if at is :inside(_) and is_wall(scene, holder, sense) { walls.add(holder) }
     at = scene.places[holder]
