@@ -118,6 +118,8 @@ fn choose(take candidates: List<Candidate>, utterance: ProofOnly<Utterance>) -> 
   prefer(edit candidates, candidate => candidate.is_named_by_noun)
   prefer(edit candidates, candidate => candidate.is_present)
   prefer(edit candidates, candidate => candidate.is_seen)
+
+  // What's left is the candidates of the highest rank, in order, and those are the favored objects.
   prove are_in_order(candidates)
   prove every candidate in candidates { candidate.describes(utterance) }
   prove candidates.is_empty() == (old candidates).is_empty()
