@@ -137,6 +137,16 @@ These hold for every world that the calls can build. [world/laws.stet](world/law
 - A change that's refused changes nothing.
 - No index or lookup in this library's own code is out of range, whatever ids you pass.
 
+### Where the C header says "not proved"
+
+**Those claims are proved, and the header is wrong.** A release's story.h puts each of `World`'s
+claims that begin with `every pub method` under "not proved". They're the rules on memory, on
+refused changes, and on what each call leaves alone. Stet proves such a claim once for each call that
+changes a world, and `stet prove` fails if a call breaks it. To see the verdict for each call, run
+`stet prove --list-claims`.
+
+A header from `stet build` calls every claim "not proved", since a build doesn't run the proofs.
+
 ## What's only tested
 
 - Generated stories are compared with a separate, plain model.

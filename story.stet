@@ -15,6 +15,8 @@ import ./world/senses { Barrier, Sense, Zone }
 
 // One story's objects, and what its characters remember of them. Characters perceive each change as
 // it's made. Every list of ids that a world returns is in increasing order.
+//
+// The C header calls each `every pub method` claim "not proved". That's wrong: see README.md.
 pub type World { scene: Scene, minds: Map<Id, Mind> = Map(), vocabularies: List<Vocabulary> = [] }
   claim every pub method except [add] { succeeds or identical(self, old self) }
   claim every pub method except [add, move] { @scene.places == old @scene.places }
