@@ -120,15 +120,16 @@ These hold for every world that the calls can build. [world/laws.stet](world/law
   object's traits never change.
 - `visible` and `reachable` list exactly the objects in the character's room that no closed
   container cuts off. For sight, only opaque containers count, and a light has to reach the character.
-- The barrier that's reported really is in the way, and `clear` means that nothing is. It's the first
-  that applies, so a container is only named if it's the nearest, and never by sight in the dark.
+- The barrier that's reported really is in the way, and `clear` means that nothing is. It's the
+  first that applies, so a container is only named if it's the nearest, and `sight_barrier` names
+  none in the dark.
 - A remembered place changes only to something true that the character perceives at that moment.
   `missing_from` names the place where they last perceived the object, and no other. An object
   counts as seen only once it has been visible to them. Nothing they perceive is missed.
 - An object starts with no words, and only `set_words` for that object changes them.
-- Once text is split into words, only articles are skipped, and `resolve` gives exactly the meaning in the table above, with the
-  preferences in that order. So an object that's named fits every word, and the answer is `unknown`
-  only if nothing that they've seen or can feel does.
+- Once text is split into words, `resolve` gives exactly the meaning that's described above. So an
+  object that it names fits every word but the skipped articles, and it answers `unknown` only if
+  nothing that they've seen or can feel does.
 - An object that a character has never seen and can't feel makes no difference to `resolve`. Two
   worlds give the same answer if the character has seen and now perceives the same objects in both,
   and those have the same words.
@@ -136,6 +137,14 @@ These hold for every world that the calls can build. [world/laws.stet](world/law
 - Every list of ids is in increasing order, with no repeats.
 - A change that's refused changes nothing.
 - No index or lookup in this library's own code is out of range, whatever ids you pass.
+
+### Where the proofs stop
+
+- Words are taken as Stet's Unicode library splits and compares them.
+- A hidden object can still change what's perceived, as when an unseen chest shuts out the light.
+  That can change a phrase's meaning.
+- They say when a call is refused, but not which reason it gives.
+- They're about the Stet source. They don't cover the C interface, time or running out of memory.
 
 ### Where the C header says "not proved"
 
@@ -149,9 +158,13 @@ A header from `stet build` calls every claim "not proved", since a build doesn't
 
 ## What's only tested
 
-- Generated stories are compared with a separate, plain model.
-- Examples check how text is split into words, how case and accents are compared, and the reason for each refusal.
+- Examples check how text is split into words, that case doesn't count and accents do, and the
+  reason for each refusal.
 - The C interface and the game are run with checks for leaks and bad memory use.
+
+As a check on the laws themselves, generated stories are compared with a separate, plain model. They
+add, move, close, light and rename objects, and each character resolves phrases of up to four words
+after every change. No rule relies on a check at run time.
 
 Queries scan the world's objects, as does each witness of a change. With 10,000 objects, a turn of
 one move, both lists and a phrase takes about a millisecond.
