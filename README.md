@@ -143,8 +143,11 @@ These hold for every world that the calls can build. [world/laws.stet](world/law
 - Words are taken as Stet's Unicode library splits and compares them.
 - A hidden object can still change what's perceived, as when an unseen chest shuts out the light.
   That can change a phrase's meaning.
-- They say when a call is refused, but not which reason it gives.
-- They're about the Stet source. They don't cover the C interface, time or running out of memory.
+- The proofs say when a call is refused, but not which reason it gives.
+- The rules about changes cover each method of `World`, so write any new call that changes a world
+  as a method.
+- The proofs are about the Stet source, so they don't cover the C interface. Nor do they cover time
+  or running out of memory.
 
 ### Where the C header says "not proved"
 
