@@ -12,10 +12,12 @@ compile() {
 compile api_test
 dist/api_test
 
-# The demo has to answer the transcript's commands exactly as the transcript does.
+# The demo has to answer each transcript's commands exactly as the transcript does.
 compile cellar
-sed -n 's/^> //p' hosts/c/cellar.txt | dist/cellar > dist/cellar.txt
-diff hosts/c/cellar.txt dist/cellar.txt
+for transcript in hosts/c/cellar*.txt; do
+  sed -n 's/^> //p' "$transcript" | dist/cellar > dist/played.txt
+  diff "$transcript" dist/played.txt
+done
 
 compile scale_test
 dist/scale_test
