@@ -19,5 +19,8 @@ for transcript in hosts/c/cellar*.txt; do
   diff "$transcript" dist/played.txt
 done
 
+compile cellar_test
+dist/cellar_test < /dev/null > /dev/null
+
 compile scale_test
 dist/scale_test

@@ -261,4 +261,5 @@ int main(void) {
   }
   free(line);
   story_drop_World(&world);
+  return 0;
 }

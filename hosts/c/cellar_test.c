@@ -1,0 +1,85 @@
+// Plays the sample game at random, and checks that nothing ever passes through a closed lid,
+// whoever acts. It goes only by where things are, and asks the library about no barrier.
+
+#define main play_from_input
+#include "cellar.c"
+#undef main
+
+enum { GAMES = 300, TURNS = 100, LINE_SIZE = 64 };
+
+// The commands of the game that's being played, to print if it goes wrong.
+static char commands[TURNS][LINE_SIZE];
+static int turn;
+
+static bool is_within(story_Id id, story_Id container) {
+  story_Place place = MUST(story_World_place(&world, id)).ok;
+  if (place.kind == story_Place_inside && place.inside == container) return true;
+  story_IntOrNone holder = story_Place_holder(&place);
+  return holder.is_some && is_within(holder.value, container);
+}
+
+typedef struct {
+  bool is_closed[COUNT];
+  bool contains[COUNT][COUNT];
+} Snapshot;
+
+static Snapshot take_snapshot(void) {
+  Snapshot snapshot;
+  for (story_Id container = 0; container < COUNT; container++) {
+    snapshot.is_closed[container] = MUST(story_World_is_closed(&world, container)).ok;
+    for (story_Id id = 0; id < COUNT; id++) {
+      snapshot.contains[container][id] = is_within(id, container);
+    }
+  }
+  return snapshot;
+}
+
+// No single action both opens a container and moves something into or out of it.
+static void check_lids_held(const Snapshot *before, story_Id actor) {
+  for (story_Id container = 0; container < COUNT; container++) {
+    if (!before->is_closed[container]) continue;
+    for (story_Id id = 0; id < COUNT; id++) {
+      if (is_within(id, container) == before->contains[container][id]) continue;
+      for (int i = 0; i <= turn; i++) fprintf(stderr, "> %s\n", commands[i]);
+      fprintf(stderr, "\"%s\" moved \"%s\" through the closed %s\n", names[actor], names[id],
+              names[container]);
+      exit(1);
+    }
+  }
+}
+
+// Objects get their full names, so that no command raises a question.
+static void draw_command(char line[LINE_SIZE]) {
+  static const char *const forms[] = {
+      "up",      "down",     "take %s",      "wear %s",      "drop %s",      "open %s",
+      "open %s", "close %s", "put %s in %s", "put %s in %s", "put %s on %s",
+  };
+  const char *form = forms[rand() % (sizeof forms / sizeof *forms)];
+  const char *first = names[rand() % COUNT], *second = names[rand() % COUNT];
+  snprintf(line, LINE_SIZE, form, first, second);
+}
+
+static void play_at_random(void) {
+  build_world();
+  for (turn = 0; turn < TURNS; turn++) {
+    char line[LINE_SIZE];
+    draw_command(line);
+    strcpy(commands[turn], line);
+
+    Snapshot before = take_snapshot();
+    obey(line);
+    check_lids_held(&before, YOU);
+
+    before = take_snapshot();
+    let_magpie_act();
+    check_lids_held(&before, MAGPIE);
+  }
+  story_drop_World(&world);
+}
+
+int main(void) {
+  for (int game = 1; game <= GAMES; game++) {
+    srand(game);
+    play_at_random();
+  }
+}
