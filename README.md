@@ -65,15 +65,16 @@ Each name begins with `story_World_`, and out/story.h describes it.
 |-|-|
 | Build and change a world | `new`, `add`, `move`, `set_closed`, `set_lit`, `set_words` |
 | Read its true state | `place`, `room`, `objects_at`, `traits`, `is_closed`, `is_lit` |
-| Ask what a character can see or reach | `visible`, `reachable`, `sight_barrier`, `reach_barrier` |
+| Ask what a character can see or reach | `visible`, `reachable`, `sight_barrier`, `reach_barrier`, `reach_barrier_at` |
 | Ask what they know | `recall`, `has_seen`, `resolve` |
 
 - A bad id, an impossible change or text that isn't UTF-8 comes back as a `story_Refusal`. Running
   out of memory, or passing a `kind` that isn't one of the header's constants, aborts the process.
 - Free each world, list and meaning with its `story_drop_` function. Nothing else may use a world
   while a call changes it.
-- `move` and `set_closed` are the author's hand, and ignore barriers. Ask `reach_barrier` first when
-  a character acts.
+- `move` and `set_closed` are the author's hand, and ignore barriers. When a character acts, first
+  ask `reach_barrier` about the object. If they move it, also ask `reach_barrier_at` about the place
+  where it's going, since they can touch a closed jar but can't put anything in it.
 - Barriers and `reachable` tell the engine the truth, even about hidden things. Check that the
   character can see an object before you tell the player what's in its way.
 

@@ -195,7 +195,7 @@ export fn World.objects_at(self, place: Place) -> List<Id> fails Refusal {
     }
   }
 
-  if place.holder() is some(holder) { @scene.check_id(holder) }
+  @scene.check_place(place)
   @scene.ids().filter(id => @scene.places[id] == place and @scene.traits[id].kind is not :room)
 }
 
@@ -235,12 +235,32 @@ export fn World.sight_barrier(self, character: Id, target: Id) -> Barrier fails 
   @barrier(character, target, :sight)
 }
 
-// Returns what stops a character from touching an object.
+// Returns what stops a character from touching an object. A closed box can be touched, so before
+// they put something in it, ask `reach_barrier_at` too.
 export fn World.reach_barrier(self, character: Id, target: Id) -> Barrier fails Refusal {
   claim succeeds == (@scene.is_character(character) and @scene.has(target))
   claim if succeeds { laws.explains(@scene, result, character, :reach, target) }
 
   @barrier(character, target, :reach)
+}
+
+// Returns what stops a character from reaching a place, as they must to put something there.
+// Whether the thing can go there at all is for `move` to say.
+export fn World.reach_barrier_at(self, character: Id, place: Place) -> Barrier fails Refusal {
+  claim succeeds == (@scene.is_character(character) and @scene.has_place(place))
+  claim if succeeds { laws.explains_place(@scene, result, character, place) }
+
+  // Nobody is told that they can reach into a closed container, or out of one.
+  claim if succeeds and result is :clear {
+    every container in @scene.closed {
+      laws.encloses(@scene, container, place)
+        == laws.encloses(@scene, container, @scene.places[character])
+    }
+  }
+
+  @scene.check_character(character)
+  @scene.check_place(place)
+  Zone(@scene, character, :reach).barrier_at(@scene, place)
 }
 
 // Returns where a character believes that an object is. For a room, that's always unknown.

@@ -124,6 +124,10 @@ fn View.barrier(self, id: Id) -> Barrier {
   if @is_dark { :darkness } else if is_clear(@flood, id) { :clear } else { @flood[:outer(id)] }
 }
 
+fn View.barrier_at(self, surface: Surface) -> Barrier {
+  if @is_in_play and @flood.get(surface) is some(barrier) { barrier } else { :elsewhere }
+}
+
 fn View.shows_place(self, place: Place) -> Bool {
   not @is_dark and surface_at(place) is some(surface) and @flood.get(surface) == :clear
 }
@@ -270,6 +274,8 @@ fn expect_same_answers(world: World, model: Model, character: Id, sight: View) {
     expect world.is_closed(id) == model.is_closed[id] and world.is_lit(id) == model.is_lit[id]
     expect world.sight_barrier(character, id) == sight.barrier(id)
     expect world.reach_barrier(character, id) == reach.barrier(id)
+    expect world.reach_barrier_at(character, :inside(id)) == reach.barrier_at(:inner(id))
+    expect world.reach_barrier_at(character, :on(id)) == reach.barrier_at(:outer(id))
     expect world.has_seen(character, id) == model.seen.has((character, id))
     expect world.recall(character, id) == (model.memories.get((character, id)) else :unknown)
   }

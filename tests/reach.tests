@@ -34,6 +34,19 @@ test "someone who's shut in a chest reaches just the chest and its contents" {
   expect world.reach_barrier(ann, each(chest, iron_key)) == :clear
 }
 
+test "a closed container can be touched from either side, but its other side is out of reach" {
+  var world = house()
+  expect world.reach_barrier_at(ann, each(:inside(chest), :on(chest))) == :clear
+  world.set_closed(chest, true)
+  world.set_lit(hall, each(true, false))
+  expect world.reach_barrier_at(ann, :inside(chest)) == :closed(chest)
+  expect world.reach_barrier_at(ann, :on(chest)) == :clear
+
+  world.move(ann, :inside(chest))
+  expect world.reach_barrier_at(ann, each(:on(chest), :inside(hall))) == :closed(chest)
+  expect world.reach_barrier_at(ann, each(:inside(chest), :carried_by(ann))) == :clear
+}
+
 test "of several barriers, the one nearest the character is named" {
   var world = house()
   world.move(glass_box, :inside(chest))
@@ -52,6 +65,7 @@ test "other rooms are elsewhere" {
   world = house()
   expect world.room(each(bob, cellar)) == cellar and world.room(brass_key) == hall
   expect world.reach_barrier(ann, each(bob, cellar)) == :elsewhere
+  expect world.reach_barrier_at(ann, each(:inside(cellar), :offstage)) == :elsewhere
 }
 
 test "offstage isn't a room" {
@@ -70,5 +84,7 @@ test "only containers close, and only characters reach" {
   expect world.reach_barrier(desk, lamp) fails :not_a_character
   expect world.set_closed(-1, true) fails :no_such_object
   expect world.reach_barrier(ann, -1) fails :no_such_object
+  expect world.reach_barrier_at(desk, :inside(hall)) fails :not_a_character
+  expect world.reach_barrier_at(ann, :inside(-1)) fails :no_such_object
   expect world.reachable(-1) fails :no_such_object
 }

@@ -63,6 +63,21 @@ pub spec fn comes_before(scene: Scene, here: Place, wall: Id, other: Id) -> Bool
   }
 }
 
+// Tests whether a wall is the first of those between two places.
+pub spec fn is_first_wall_between(
+  scene: Scene,
+  wall: Id,
+  sense: Sense,
+  here: Place,
+  there: Place,
+) -> Bool {
+  separates(scene, wall, sense, here, there) and every other: Id {
+    if other != wall and separates(scene, other, sense, here, there) {
+      comes_before(scene, here, wall, other)
+    }
+  }
+}
+
 // Tests whether a wall is the first of those between a place and an object.
 pub spec fn is_first_wall(scene: Scene, wall: Id, sense: Sense, here: Place, id: Id) -> Bool {
   there = scene.places.get(id) else return false
@@ -84,6 +99,19 @@ pub spec fn explains(scene: Scene, barrier: Barrier, character: Id, sense: Sense
     :elsewhere => not is_near
     :darkness => is_near and is_dark
     :closed(wall) => is_near and not is_dark and is_first_wall(scene, wall, sense, here, id)
+  }
+}
+
+// Tests whether a barrier is the first thing that stops a character's hand on its way to a place.
+// Unlike an object, a place can be cut off by its own holder.
+pub spec fn explains_place(scene: Scene, barrier: Barrier, character: Id, there: Place) -> Bool {
+  here = scene.places.get(character) else return false
+  match barrier {
+    :clear => has_way_between(scene, here, :reach, there)
+    :elsewhere => not share_room(scene, here, there)
+    :darkness => false
+    :closed(wall) =>
+      share_room(scene, here, there) and is_first_wall_between(scene, wall, :reach, here, there)
   }
 }
 

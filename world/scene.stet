@@ -137,6 +137,10 @@ pub fn Scene.check_id(self, id: Id) fails Refusal {
   if not @has(id) { fail :no_such_object }
 }
 
+pub fn Scene.check_place(self, place: Place) fails Refusal {
+  if place.holder() is some(holder) { @check_id(holder) }
+}
+
 pub spec fn Scene.is_character(self, id: Id) -> Bool { @has(id) and @traits[id].kind is :character }
 
 pub fn Scene.check_character(self, id: Id) fails Refusal {

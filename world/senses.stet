@@ -5,7 +5,7 @@ import ./scene { Id, Place, Scene }
 
 pub type Sense = sight | reach
 
-// What lies between a character and an object.
+// What lies between a character and an object or a place.
 pub type Barrier =
   // Nothing is in the way.
   | clear
@@ -13,7 +13,7 @@ pub type Barrier =
   | elsewhere
   // The character has no light. This never blocks reach.
   | darkness
-  // This is the first closed container on the way from the character to the object.
+  // This is the first closed container on the way from the character.
   | closed(Id)
 
 // The part of a room that's open to one of a character's senses. It's every place that has the
@@ -133,13 +133,30 @@ pub fn Zone.barrier(self, scene: Scene, target: Id) -> Barrier {
     }
   }
 
-  if @room is none or scene.room_of(target) != @room { return :elsewhere }
+  // It's enough to get to the side of the target that faces the character.
+  @barrier_at(scene, if @walls.has(target) { :inside(target) } else { :on(target) })
+}
+
+pub fn Zone.barrier_at(self, scene: Scene, place: Place) -> Barrier {
+  proved require scene.has_place(place)
+  claim if @fits(scene) {
+    match result {
+      :clear => not @is_dark and laws.has_way_between(scene, @origin, @sense, place)
+      :elsewhere => not laws.share_room(scene, @origin, place)
+      :darkness => laws.share_room(scene, @origin, place) and @is_dark
+      :closed(wall) => laws.share_room(scene, @origin, place)
+        and not @is_dark
+        and laws.is_first_wall_between(scene, wall, @sense, @origin, place)
+    }
+  }
+
+  if @room is none or scene.room_at(place) != @room { return :elsewhere }
   if @is_dark { return :darkness }
 
-  // The way leads out through the character's own walls, and then in through the target's.
-  far_walls = walls_around(scene, scene.places[target], @sense)
+  // The way leads out through the character's own walls, and then in through the place's.
+  far_walls = walls_around(scene, place, @sense)
   for wall in @walls {
-    if wall != target and not far_walls.has(wall) { return :closed(wall) }
+    if not far_walls.has(wall) { return :closed(wall) }
   }
 
   for wall in reverse far_walls.keys() {

@@ -68,6 +68,9 @@ static void test_reach(void) {
   story_Barrier barrier = MUST(story_World_reach_barrier(&world, ANN, BRASS_KEY)).ok;
   assert(barrier.kind == story_Barrier_closed && barrier.closed == JAR);
   assert(MUST(story_World_reach_barrier(&world, ANN, IRON_KEY)).ok.kind == story_Barrier_elsewhere);
+
+  barrier = MUST(story_World_reach_barrier_at(&world, ANN, INSIDE(JAR))).ok;
+  assert(barrier.kind == story_Barrier_closed && barrier.closed == JAR);
 }
 
 static void test_sight(void) {
