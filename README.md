@@ -123,7 +123,7 @@ These hold for every world that the calls can build. [world/laws.stet](world/law
   container cuts off. For sight, only opaque containers count, and a light has to reach the character.
 - The barrier that's reported really is in the way, and `clear` means that nothing is. It's the
   first that applies, so a container is only named if it's the nearest, and `sight_barrier` names
-  none in the dark.
+  none in the dark. `reach_barrier_at` is never `clear` into or out of a closed container.
 - A remembered place changes only to something true that the character perceives at that moment.
   `missing_from` names the place where they last perceived the object, and no other. An object
   counts as seen only once it has been visible to them. Nothing they perceive is missed.
@@ -144,6 +144,7 @@ These hold for every world that the calls can build. [world/laws.stet](world/law
 - Words are taken as Stet's Unicode library splits and compares them.
 - A hidden object can still change what's perceived, as when an unseen chest shuts out the light.
   That can change a phrase's meaning.
+- `move` ignores barriers, so a character only stops at a lid if the engine asks about it.
 - The proofs say when a call is refused, but not which reason it gives.
 - The rules about changes cover each method of `World`, so write any new call that changes a world
   as a method.
@@ -165,6 +166,7 @@ A header from `stet build` calls every claim "not proved", since a build doesn't
 - Examples check how text is split into words, that case doesn't count and accents do, and the
   reason for each refusal.
 - The C interface and the game are run with checks for leaks and bad memory use.
+- Random games check that neither the player nor the magpie moves anything through a closed lid.
 
 As a check on the laws themselves, generated stories are compared with a separate, plain model. They
 add, move, close, light and rename objects, and each character resolves phrases of up to four words

@@ -182,7 +182,13 @@ static void report(story_NothingOrRefusal result) {
 
 static void move(const char *phrase, const story_Place *place) {
   story_Id id = find_in_reach(phrase);
-  if (id != NOTHING) report(story_World_move(&world, id, place));
+  if (id == NOTHING) return;
+
+  // Each command's place is in, on or held by something in reach, or else is the room itself. So
+  // the only barrier that it can have is a container that's right at hand.
+  story_Barrier barrier = MUST(story_World_reach_barrier_at(&world, YOU, place)).ok;
+  if (barrier.kind == story_Barrier_clear) report(story_World_move(&world, id, place));
+  else printf("The %s is in the way.\n", names[barrier.closed]);
 }
 
 static void set_closed(const char *phrase, bool is_closed) {
@@ -211,6 +217,11 @@ static story_Id your_room(void) { return MUST(story_World_room(&world, YOU)).ok.
 
 static bool can_reach(story_Id character, story_Id id) {
   return MUST(story_World_reach_barrier(&world, character, id)).ok.kind == story_Barrier_clear;
+}
+
+static bool can_reach_place(story_Id character, const story_Place *place) {
+  story_Barrier barrier = MUST(story_World_reach_barrier_at(&world, character, place)).ok;
+  return barrier.kind == story_Barrier_clear;
 }
 
 static void go(story_Id room) {
@@ -242,7 +253,8 @@ static void obey(char *verb) {
 
 // The magpie hides the brass key in the satchel whenever it thinks that it's alone.
 static void let_magpie_act(void) {
-  if (!can_see(MAGPIE, YOU) && can_reach(MAGPIE, BRASS_KEY) && can_reach(MAGPIE, SATCHEL)) {
+  if (can_see(MAGPIE, YOU)) return;
+  if (can_reach(MAGPIE, BRASS_KEY) && can_reach_place(MAGPIE, INSIDE(SATCHEL))) {
     MUST(story_World_move(&world, BRASS_KEY, INSIDE(SATCHEL)));
     MUST(story_World_set_closed(&world, SATCHEL, true));
   }
