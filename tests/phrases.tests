@@ -1,4 +1,5 @@
 import ../story { World }
+import ../world/phrases { Meaning }
 import ../world/scene { Id, Place, Traits }
 import ./house { ann, bob, brass_key, cellar, chest, desk, glass_box, house, iron_key }
 
@@ -7,6 +8,12 @@ fn add_thing(edit world: World, nouns: Str, adjectives: Str, place: Place) -> Id
   world.set_words(id, nouns, adjectives)
   world.move(id, place)
   id
+}
+
+// Has Ann answer the question that a phrase raises, in the way that README.md gives.
+fn answer(world: World, phrase: Str, reply: Str) -> Meaning {
+  expect world.resolve(ann, phrase) is :which(_)
+  world.resolve(ann, "{phrase} {reply}")
 }
 
 test "every word has to fit, apart from articles, in any order or case" {
@@ -94,6 +101,23 @@ test "a last word isn't taken for an article" {
   locker_b = add_thing(edit world, "locker", "B", :on(desk))
   expect world.resolve(ann, "locker a") == :present(locker_a)
   expect world.resolve(ann, "a locker") == :which([locker_a, locker_b])
+}
+
+test "an answer about locker A never means locker B" {
+  var world = house()
+  red_a = add_thing(edit world, "locker", "red A", :on(desk))
+  _ = add_thing(edit world, "locker", "blue A", :on(desk))
+  _ = add_thing(edit world, "locker", "red green B", :on(desk))
+  expect answer(world, "locker a", "red") == :present(red_a)
+  expect answer(world, "locker a", "green") == :unknown
+}
+
+test "an answer means what was offered, even if something else has that word as its noun" {
+  var world = house()
+  key_ring = add_thing(edit world, "ring", "brass key", :on(desk))
+  _ = add_thing(edit world, "bell", "brass", :on(desk))
+  world.move(brass_key, :offstage)
+  expect answer(world, "brass", "key") == :present(key_ring)
 }
 
 test "words are split at any whitespace, and at nothing else" {
