@@ -1,3 +1,5 @@
+import random
+
 import ../story { World }
 import ../world/phrases { Meaning }
 import ../world/scene { Id, Place, Traits }
@@ -118,6 +120,36 @@ test "an answer means what was offered, even if something else has that word as 
   _ = add_thing(edit world, "bell", "brass", :on(desk))
   world.move(brass_key, :offstage)
   expect answer(world, "brass", "key") == :present(key_ring)
+}
+
+const few_words: List<Text> = ["ring", "bell", "red", "a"]
+
+fn draw_words(edit rng: random.Rng) -> List<Text> { few_words.filter(_ => rng.below(3) == 0) }
+
+test "an answer only means what was offered, and picks any choice that it alone fits" {
+  var rng = random.new(each(0..200)), world = house(), words_of = Map<Id, List<Text>>()
+  for _ in 0..6 {
+    nouns = draw_words(edit rng)
+    adjectives = draw_words(edit rng)
+    id = add_thing(edit world, nouns.join(" "), adjectives.join(" "), :on(desk))
+    words_of[id] = nouns + adjectives
+    if rng.below(3) == 0 { world.move(id, :offstage) }
+  }
+
+  for phrase in ["ring", "red", "a", "ring a", "a red bell"] {
+    :which(choices) = world.resolve(ann, phrase) else continue
+    for reply in few_words {
+      meant: List<Id> = match answer(world, phrase, reply) {
+        :unknown | :indistinct => []
+        :present(id) | :remembered(id) => [id]
+        :which(ids) => ids
+      }
+
+      fitting = choices.filter(id => words_of[id].has(reply))
+      expect meant.all(id => fitting.has(id))
+      expect meant.is_empty() == fitting.is_empty()
+    }
+  }
 }
 
 test "words are split at any whitespace, and at nothing else" {
