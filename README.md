@@ -66,7 +66,7 @@ Each name begins with `story_World_`, and out/story.h describes it.
 | Build and change a world | `new`, `add`, `move`, `set_closed`, `set_lit`, `set_words` |
 | Read its true state | `place`, `room`, `objects_at`, `traits`, `is_closed`, `is_lit` |
 | Ask what a character can see or reach | `visible`, `reachable`, `sight_barrier`, `reach_barrier`, `reach_barrier_at` |
-| Ask what they know | `recall`, `has_seen`, `resolve` |
+| Ask what they know | `recall`, `has_seen`, `resolve`, `resolve_answer` |
 
 - A bad id, an impossible change or text that isn't UTF-8 comes back as a `story_Refusal`. Running
   out of memory, or passing a `kind` that isn't one of the header's constants, aborts the process.
@@ -103,8 +103,10 @@ then those that have been seen.
 | `unknown` | Nothing |
 | `present` | One object, which they can see or feel now |
 | `remembered` | One object, which they saw earlier |
-| `which` | Several that they've seen. Ask, add the answer to the phrase, and resolve it again |
+| `which` | Several that they've seen. Ask, and give the list and their answer to `resolve_answer` |
 | `indistinct` | Several that they've only felt, so there's nothing to ask |
+
+An answer is read by the same rules, as a phrase of its own that can only mean one of the choices.
 
 ## What's proved
 
@@ -135,6 +137,7 @@ These hold for every world that the calls can build. [world/laws.stet](world/law
   worlds give the same answer if the character has seen and now perceives the same objects in both,
   and those have the same words.
 - A `which` question offers at least two different objects, and the character has seen them all.
+- `resolve_answer` follows the same rules among the choices, and never names anything else.
 - Every list of ids is in increasing order, with no repeats.
 - A change that's refused changes nothing.
 - No index or lookup in this library's own code is out of range, whatever ids you pass.

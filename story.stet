@@ -287,13 +287,40 @@ export fn World.has_seen(self, character: Id, id: Id) -> Bool fails Refusal {
 export fn World.resolve(self, character: Id, phrase: [u8]) -> Meaning fails Refusal {
   claim succeeds == (@scene.is_character(character) and phrase.utf8() is not none)
   claim if succeeds {
-    if Phrase(phrase) returns parsed { @utterance(character, parsed).means(result) }
+    if Phrase(phrase) returns parsed { @utterance(character, parsed, none).means(result) }
   }
 
   claim if succeeds { result.reveals_nothing(@scene, character, @minds[character]) }
 
   @scene.check_character(character)
-  Phrase(phrase).meaning(@vocabularies, @scene, character, @minds[character])
+  Phrase(phrase).meaning(none, @vocabularies, @scene, character, @minds[character])
+}
+
+// Returns which of a question's choices a character means by their answer, such as "the brass".
+export fn World.resolve_answer(self, character: Id, choices: [Id], answer: [u8]) -> Meaning
+    fails Refusal {
+  claim succeeds
+    == (@scene.is_character(character)
+      and choices.all(id => @scene.has(id))
+      and answer.utf8() is not none)
+  claim if succeeds {
+    if Phrase(answer) returns parsed {
+      @utterance(character, parsed, Set.of(choices)).means(result)
+    }
+  }
+
+  claim if succeeds { result.reveals_nothing(@scene, character, @minds[character]) }
+
+  // Nobody is given an object that they weren't offered.
+  claim if succeeds {
+    every id: Id {
+      if result.names(id) { choices.has(id) }
+    }
+  }
+
+  @scene.check_character(character)
+  if not choices.all(id => @scene.has(id)) { fail :no_such_object }
+  Phrase(answer).meaning(Set.of(choices), @vocabularies, @scene, character, @minds[character])
 }
 
 // An object that a character has never seen and can't feel makes no difference to what they mean.
@@ -315,15 +342,18 @@ pub proof fn hidden_objects_make_no_difference(a: World, b: World, character: Id
   if Phrase(phrase) returns parsed
       and a.resolve(character, phrase) returns in_a
       and b.resolve(character, phrase) returns in_b {
-    secrecy.same_meaning(a.utterance(character, parsed), b.utterance(character, parsed), in_a, in_b)
+    said_in_a = a.utterance(character, parsed, none)
+    said_in_b = b.utterance(character, parsed, none)
+    secrecy.same_meaning(said_in_a, said_in_b, in_a, in_b)
   }
 }
 
-spec fn World.utterance(self, character: Id, phrase: Phrase) -> Utterance {
+spec fn World.utterance(self, character: Id, phrase: Phrase, choices: Set<Id>?) -> Utterance {
   require @minds.has(character)
 
   Utterance {
     phrase,
+    choices,
     vocabularies: @vocabularies,
     scene: @scene,
     character,

@@ -5,7 +5,7 @@ import ../world/phrases { Meaning }
 import ../world/scene { Id }
 
 pub proof fn same_meaning(a: Utterance, b: Utterance, in_a: Meaning, in_b: Meaning) {
-  require a.phrase == b.phrase, a.means(in_a), b.means(in_b)
+  require a.phrase == b.phrase, a.choices == b.choices, a.means(in_a), b.means(in_b)
   require every id: Id {
     a.mind.has_seen(id) == b.mind.has_seen(id)
       and a.is_present(id) == b.is_present(id)

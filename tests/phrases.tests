@@ -12,10 +12,10 @@ fn add_thing(edit world: World, nouns: Str, adjectives: Str, place: Place) -> Id
   id
 }
 
-// Has Ann answer the question that a phrase raises, in the way that README.md gives.
+// Has Ann answer the question that a phrase raises.
 fn answer(world: World, phrase: Str, reply: Str) -> Meaning {
-  expect world.resolve(ann, phrase) is :which(_)
-  world.resolve(ann, "{phrase} {reply}")
+  :which(choices) = world.resolve(ann, phrase) else panic("the phrase raises no question")
+  world.resolve_answer(ann, choices, reply)
 }
 
 test "every word has to fit, apart from articles, in any order or case" {
@@ -122,6 +122,26 @@ test "an answer means what was offered, even if something else has that word as 
   expect answer(world, "brass", "key") == :present(key_ring)
 }
 
+test "an answer may have articles, be an article, or leave a smaller question" {
+  var world = house()
+  red_a = add_thing(edit world, "locker", "red A", :on(desk))
+  red_b = add_thing(edit world, "locker", "red B", :on(desk))
+  blue_b = add_thing(edit world, "locker", "blue B", :on(desk))
+  expect answer(world, "locker", each("the blue", "a blue locker")) == :present(blue_b)
+  expect answer(world, "locker", "a") == :present(red_a)
+  expect answer(world, "locker", "red") == :which([red_a, red_b])
+  expect answer(world, "locker", each("", "brass key")) == :unknown
+}
+
+test "choices may come in any order, and one that's hidden is still never offered" {
+  var world = house()
+  gold_key = add_thing(edit world, "key", "gold", :inside(cellar))
+  choices = [gold_key, iron_key, brass_key, iron_key]
+  expect world.resolve_answer(ann, choices, "key") == :which([brass_key, iron_key])
+  expect world.resolve_answer(ann, choices, "gold") == :unknown
+  expect world.resolve_answer(ann, [], "key") == :unknown
+}
+
 const few_words: List<Text> = ["ring", "bell", "red", "a"]
 
 fn draw_words(edit rng: random.Rng) -> List<Text> { few_words.filter(_ => rng.below(3) == 0) }
@@ -173,6 +193,9 @@ test "bad text and bad ids are refused" {
   expect world.set_words(brass_key, "spoon", [0xff]) fails :not_utf8
   expect world.set_words(-1, "spoon", "") fails :no_such_object
   expect world.resolve(desk, "key") fails :not_a_character
+  expect world.resolve_answer(ann, [brass_key], [0xff]) fails :not_utf8
+  expect world.resolve_answer(ann, [brass_key, -1], "key") fails :no_such_object
+  expect world.resolve_answer(desk, [brass_key], "key") fails :not_a_character
   expect world.resolve(ann, "brass key") == :present(brass_key)
   expect world.resolve(ann, "spoon") == :unknown
 }

@@ -1,5 +1,5 @@
-// Says exactly what a phrase means, for the claims on `resolve`. None of this is built. It's kept
-// apart from the code that it checks, and shouldn't be merged with it.
+// Says exactly what a phrase means, for the claims on `resolve` and `resolve_answer`. None of this
+// is built. It's kept apart from the code that it checks, and shouldn't be merged with it.
 
 import ./laws
 import ./memory { Mind }
@@ -15,6 +15,8 @@ pub spec fn counts(word: Text, typed: [Text]) -> Bool {
 // A phrase, and the circumstances in which a character says it.
 pub spec data Utterance {
   phrase: Phrase,
+  // If it answers a question, these are the objects that were offered.
+  choices: Set<Id>?,
   vocabularies: List<Vocabulary>,
   scene: Scene,
   character: Id,
@@ -35,8 +37,12 @@ pub spec fn Utterance.uses_noun_of(self, id: Id) -> Bool {
 
 pub spec fn Utterance.is_present(self, id: Id) -> Bool { laws.perceives(@scene, @character, id) }
 
+pub spec fn Utterance.allows(self, id: Id) -> Bool {
+  if @choices is some(offered) { offered.has(id) } else { true }
+}
+
 pub spec fn Utterance.could_mean(self, id: Id) -> Bool {
-  @fits(id) and (@mind.has_seen(id) or @is_present(id))
+  @allows(id) and @fits(id) and (@mind.has_seen(id) or @is_present(id))
 }
 
 // Being named by a noun outweighs all else, and being present outweighs having been seen.

@@ -10,14 +10,15 @@ import ./senses { Zone }
 
 // What a character means by a phrase.
 pub type Meaning =
-  // It fits nothing that they know of, whether or not there is such a thing.
+  // It fits nothing that they know of, whether or not there is such a thing. For an answer, it fits
+  // none of the choices.
   | unknown
   // It's this object, which they can see or feel now.
   | present(Id)
   // It's this object, which they've seen before, but can't see or feel now.
   | remembered(Id)
-  // Ask which of these they mean. There are at least two, and they've seen them all. A caller in C
-  // has to free this list.
+  // Ask which of these they mean, and pass the reply to `resolve_answer`. There are at least two,
+  // and they've seen them all. A caller in C has to free this list.
   | which(List<Id>)
   // It fits several things that they can feel but have never seen, so there's nothing to ask.
   | indistinct
@@ -29,6 +30,14 @@ pub spec fn Meaning.reveals_nothing(self, scene: Scene, character: Id, mind: Min
     :present(id) => laws.perceives(scene, character, id)
     :remembered(id) => mind.has_seen(id)
     :which(ids) => ids.size >= 2 and every id in ids { mind.has_seen(id) }
+  }
+}
+
+pub spec fn Meaning.names(self, id: Id) -> Bool {
+  match self {
+    :unknown | :indistinct => false
+    :present(named) | :remembered(named) => named == id
+    :which(ids) => ids.has(id)
   }
 }
 
@@ -148,16 +157,18 @@ fn choose(take candidates: List<Candidate>, utterance: ProofOnly<Utterance>) -> 
   }
 }
 
-// `vocabularies` has one for each of the scene's objects, and `mind` is the character's.
+// `vocabularies` has one for each of the scene's objects, and `mind` is the character's. If there
+// are `choices`, it means nothing else.
 pub fn Phrase.meaning(
   self,
+  choices: Set<Id>?,
   vocabularies: [Vocabulary],
   scene: Scene,
   character: Id,
   mind: Mind,
 ) -> Meaning {
   proved require scene.has(character), vocabularies.size == scene.size()
-  spec utterance = Utterance { phrase: self, vocabularies, scene, character, mind }
+  spec utterance = Utterance { phrase: self, choices, vocabularies, scene, character, mind }
   claim utterance.means(result)
   claim result.reveals_nothing(scene, character, mind)
 
@@ -172,6 +183,7 @@ pub fn Phrase.meaning(
       }
     }
 
+    if choices is some(offered) and not offered.has(id) { continue }
     if not @fits(vocabulary) { continue }
     is_seen = mind.has_seen(id)
     is_present = sight.has_object(scene, id) or senses.feels_object(scene, character, id)

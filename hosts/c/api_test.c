@@ -107,6 +107,10 @@ static void test_phrases(void) {
   MUST(story_World_move(&world, IRON_KEY, ON(TABLE)));
   meaning = MUST(story_World_resolve(&world, ANN, words("the key"))).ok;
   assert(meaning.kind == story_Meaning_which);
+  story_IntSlice choices = {.data = meaning.which.data, .size = meaning.which.size};
+  story_Meaning answer = MUST(story_World_resolve_answer(&world, ANN, choices, words("brass"))).ok;
+  assert(answer.kind == story_Meaning_present && answer.present == BRASS_KEY);
+  story_drop_Meaning(&answer);
   ASSERT_IDS(meaning.which, BRASS_KEY, IRON_KEY);
 
   ASSERT_REFUSED(story_World_resolve(&world, ANN, words("cl\xe9")), not_utf8);

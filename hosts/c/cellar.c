@@ -110,10 +110,9 @@ static char *read_line(void) {
   return line;
 }
 
-static story_Id resolve(const char *phrase, bool may_ask);
+static story_Id interpret(story_MeaningOrRefusal result, bool is_answer);
 
-// The answer to a question is resolved together with the phrase that raised it.
-static story_Id ask_which(const char *phrase, story_IntList choices) {
+static story_Id ask_which(story_IntList choices) {
   printf("Which do you mean:");
   for (size_t i = 0; i < choices.size; i++) {
     printf("%s the %s", i > 0 ? " or" : "", names[choices.data[i]]);
@@ -122,18 +121,14 @@ static story_Id ask_which(const char *phrase, story_IntList choices) {
 
   char *answer = read_line();
   if (!answer) return NOTHING;
-  char *both = malloc(strlen(answer) + strlen(phrase) + 2);
-  if (!both) abort();
-  sprintf(both, "%s %s", phrase, answer);
-  story_Id id = resolve(both, false);
-  free(both);
+  story_IntSlice offered = {.data = choices.data, .size = choices.size};
+  story_Id id = interpret(story_World_resolve_answer(&world, YOU, offered, words(answer)), true);
   free(answer);
   return id;
 }
 
 // Returns the object that the player means, or else says why not and returns NOTHING.
-static story_Id resolve(const char *phrase, bool may_ask) {
-  story_MeaningOrRefusal result = story_World_resolve(&world, YOU, words(phrase));
+static story_Id interpret(story_MeaningOrRefusal result, bool is_answer) {
   if (result.kind == story_MeaningOrRefusal_failed && result.failed == story_Refusal_not_utf8) {
     puts("Please type in UTF-8.");
     return NOTHING;
@@ -142,12 +137,14 @@ static story_Id resolve(const char *phrase, bool may_ask) {
   story_Meaning meaning = MUST(result).ok;
   story_Id id = NOTHING;
   switch (meaning.kind) {
-    case story_Meaning_unknown: puts("You know of no such thing."); break;
+    case story_Meaning_unknown:
+      puts(is_answer ? "That isn't one of them." : "You know of no such thing.");
+      break;
     case story_Meaning_present: id = meaning.present; break;
     case story_Meaning_remembered: id = meaning.remembered; break;
     case story_Meaning_which:
-      if (may_ask) id = ask_which(phrase, meaning.which);
-      else puts("That doesn't settle it.");
+      if (is_answer) puts("That doesn't settle it.");
+      else id = ask_which(meaning.which);
       break;
     case story_Meaning_indistinct: puts("You can't tell them apart by touch."); break;
   }
@@ -155,7 +152,9 @@ static story_Id resolve(const char *phrase, bool may_ask) {
   return id;
 }
 
-static story_Id find(const char *phrase) { return resolve(phrase, true); }
+static story_Id find(const char *phrase) {
+  return interpret(story_World_resolve(&world, YOU, words(phrase)), false);
+}
 
 // Like find, for something that has to be touched.
 static story_Id find_in_reach(const char *phrase) {

@@ -56,6 +56,14 @@ The magpie is in the kitchen.
 Done.
 > put key on table
 Which do you mean: the brass key or the silver key?
+> the jar
+That isn't one of them.
+> put key on table
+Which do you mean: the brass key or the silver key?
+> key
+That doesn't settle it.
+> put key on table
+Which do you mean: the brass key or the silver key?
 > the brass
 Done.
 > wear jar
