@@ -1,36 +1,46 @@
 # Notes
 
 ## Open questions
+- **Should "a" count as a word in the middle of a phrase?** Taken as no, so that "half a loaf" works
+  without it. But then "vitamin a pill" also fits a vitamin B pill, and means that one, with no
+  question, if only B is at hand. The alternative is to skip "a" only as the first word.
+- **What if no answer can settle a question?** Two identical coins, or a plain "key" beside a "brass
+  key", give `which` however the coin or the plain key is named. It's left to the engine to pick from
+  the list. The alternative is to prefer an object with no other words, and then the first.
+- **Should a character go by the words that they knew?** Taken as no: a phrase is matched against an
+  object's present words. If a white rose is renamed out of sight, "white rose" is unknown and "red
+  rose" is remembered, which gives the change away. The alternative is to remember words too.
 - **Does touch count as perceiving?** Taken as yes, but only for a character's own place and for
   what they directly carry or wear. So a candle that's picked up in the dark can be named and lit.
-  It still hasn't been seen, so it's never offered in a question.
+  It still hasn't been seen, so it's never offered in a question. It can't be named once it has been
+  put down, and someone who wakes in a dark coffin can't name the coffin. The alternative is to let
+  them name whatever they've felt, including what they're in or on.
 - **Does darkness block reach?** Taken as no. An engine that forbids groping asks about sight too.
 - **What does someone remember on finding that a thing has gone?** Taken as the place where they
   last perceived it, marked as missing. They don't learn where it went.
-- **Should "a" count as a word wherever an object has it?** Taken as no, unless it comes last. So if
-  "locker a" asks "red or blue?", then "locker a red" loses its "a", and also fits a red locker B.
-  "Red locker a" works.
 - **Are doors, windows, saved games and undo wanted?** The spec names none, so there are none.
   Nothing passes between rooms, and a world lasts only as long as its process.
 
 ## Rules that must always hold
 1. Each object is in one place, and is never in, on or held by itself, however indirectly.
-2. Nobody reaches through a closed container, even a glass one, and nothing else in a room stops
-   a hand.
+2. Nobody reaches through a closed container, even a glass one, to take a thing or to put it there.
+   Nothing else in a room stops a hand.
 3. Light and sight pass through closed glass, but never through a closed opaque container, and
    nobody sees without light.
 4. The barrier that I'm told about really is in the way, and is the first that is.
 5. Where I remember a thing changes only when I perceive it somewhere, or perceive that it's gone.
    I only miss it from the place where I last perceived it.
-6. A clarifying question never offers me an object that I haven't seen.
+6. A clarifying question never offers me an object that I haven't seen, and my answer never means
+   one that wasn't offered.
 7. A change that's refused changes nothing. One that's made does just what was asked.
 8. An object that I've never seen and can't feel makes no difference to what my phrase means.
 9. A phrase only means objects that fit its words, and is never unknown if one that I've seen or can
    feel does.
 
 ## Other rules
-- A phrase is matched against an object's present words, even if they were changed out of sight.
-- Words are split only at whitespace, so the engine strips any punctuation. Accents count.
-- An object that was felt but never seen can't be named once it has been put down.
+- Words are split only at whitespace, so the engine strips any punctuation. Accents count, a curly
+  apostrophe differs from a straight one, and Turkish dotless ı doesn't match its capital.
+- The library isn't told who makes a move. So someone who puts a thing down in the dark remembers it
+  as missing from their hands, and not where they put it.
 - A change is perceived by the light that's left after it. Someone who is left in the dark as the
   only lamp is carried out still remembers it as being there.

@@ -107,6 +107,7 @@ then those that have been seen.
 | `indistinct` | Several that they've only felt, so there's nothing to ask |
 
 An answer is read by the same rules, as a phrase of its own that can only mean one of the choices.
+No answer can tell identical objects apart, so be ready to pick from the list yourself.
 
 ## What's proved
 
