@@ -43,7 +43,12 @@ const sample_phrases: List<List<Word>> = [
   [:key, :box],
   [:box, :box],
   [:box, :a],
+  [:a],
   [:a, :box],
+  [:a, :a, :box],
+  [:the, :a, :box],
+  [:key, :a, :box],
+  [:key, :the, :box],
   [:the, :iron, :key, :box],
 ]
 
@@ -155,7 +160,8 @@ fn Model.perceive(edit self, character: Id, sight: View) {
 fn Model.meaning(self, character: Id, sight: View, phrase: [Word]) -> Meaning {
   var words = List<Word>()
   for at, word in phrase {
-    if word is not :a | :the or at == phrase.size - 1 { words.push(word) }
+    is_article = word is :the or (word is :a and at == 0)
+    if not is_article or at == phrase.size - 1 { words.push(word) }
   }
 
   var best = List<Id>(), best_rank = (false, false, false)

@@ -8,8 +8,10 @@ import ./scene { Id, Scene }
 
 // Tests whether a word is one of those typed that an object has to answer to.
 pub spec fn counts(word: Text, typed: [Text]) -> Bool {
-  is_article = word == "the" or word == "a" or word == "an"
-  typed.has(word) and (not is_article or word == typed[typed.size - 1])
+  any at in 0..typed.size {
+    is_article = word == "the" or word == "an" or (word == "a" and at == 0)
+    typed[at] == word and (not is_article or at == typed.size - 1)
+  }
 }
 
 // A phrase, and the circumstances in which a character says it.
