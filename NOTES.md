@@ -1,9 +1,6 @@
 # Notes
 
 ## Open questions
-- **Should "a" count as a word in the middle of a phrase?** Taken as no, so that "half a loaf" works
-  without it. But then "vitamin a pill" also fits a vitamin B pill, and means that one, with no
-  question, if only B is at hand. The alternative is to skip "a" only as the first word.
 - **What if no answer can settle a question?** Two identical coins, or a plain "key" beside a "brass
   key", give `which` however the coin or the plain key is named. It's left to the engine to pick from
   the list. The alternative is to prefer an object with no other words, and then the first.
@@ -34,8 +31,8 @@
    one that wasn't offered.
 7. A change that's refused changes nothing. One that's made does just what was asked.
 8. An object that I've never seen and can't feel makes no difference to what my phrase means.
-9. A phrase only means objects that fit its words, and is never unknown if one that I've seen or can
-   feel does.
+9. A phrase never means an object that lacks a word of mine, other than a skipped article. It's never
+   unknown if one that I've seen or can feel has them all.
 
 ## Other rules
 - Words are split only at whitespace, so the engine strips any punctuation. Accents count, a curly

@@ -94,9 +94,9 @@ where they are and what they directly carry or wear. `recall` gives `at` the pla
 perceived an object, or `missing_from` it once they've found it gone, or `unknown`.
 
 **Phrases.** Every word has to be one of the object's nouns or adjectives, in any order or case.
-"The", "a" and "an" are skipped, except as the last word. Only objects that the character has seen
-or can feel are considered. Those named by a noun are preferred, then those that are present, and
-then those that have been seen.
+"The" and "an" are skipped, and so is "a" as the first word, but the last word always counts. Only
+objects that the character has seen or can feel are considered. Those named by a noun are preferred,
+then those that are present, and then those that have been seen.
 
 | Meaning | What's left |
 |-|-|
@@ -108,6 +108,11 @@ then those that have been seen.
 
 An answer is read by the same rules, as a phrase of its own that can only mean one of the choices.
 No answer can tell identical objects apart, so be ready to pick from the list yourself.
+
+**Limits of phrases.**
+
+- "Half a loaf" needs "a" among the loaf's words.
+- "A pill" never singles out pill A, though "the A pill" and "pill A" do.
 
 ## What's proved
 

@@ -20,9 +20,10 @@ fn answer(world: World, phrase: Str, reply: Str) -> Meaning {
 
 test "every word has to fit, apart from articles, in any order or case" {
   world = house()
-  phrase = each("brass key", "  The BRASS\tKey\n", "key brass", "brass", "the brass a key")
+  phrase = each("brass key", "  The BRASS\tKey\n", "key brass", "brass", "a brass the key")
   expect world.resolve(ann, phrase) == :present(brass_key)
   expect world.resolve(ann, each("brass iron key", "bras", "the", " ", "")) == :unknown
+  expect world.resolve(ann, "the brass a key") == :unknown
 }
 
 test "a phrase that fits two things asks which, even if one is behind glass" {

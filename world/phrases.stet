@@ -72,9 +72,11 @@ pub fn Phrase.new(typed: [u8]) -> Phrase fails Refusal {
 
   var words = split_words(typed)
 
-  // The last word is never an article, as in "locker a".
+  // The last word is never an article, as in "locker a". Nor is an "a" after the first word, as in
+  // "vitamin a pill".
   if words.pop() is some(last) {
-    words.retain(word => word is not "the" | "a" | "an")
+    if words.first() is some("a") { words.remove(0) }
+    words.retain(word => word is not "the" | "an")
     words.push(last)
   }
 
