@@ -65,3 +65,63 @@ test "an 'a' within a phrase has to be one of the object's words, and a 'the' or
   world.set_words(loaf, "loaf", "half a")
   expect world.resolve(ann, "half a loaf") == :present(loaf)
 }
+
+test "an answer picks a plain key from among keys with more words" {
+  var world = bare_rooms()
+  brass = add(edit world, "brass key")
+  plain = add(edit world, "key")
+  iron = add(edit world, "iron key")
+  world.set_words(brass, "key latchkey", "brass")
+  world.set_words(plain, "key latchkey", "")
+  world.set_words(iron, "key latchkey", "iron")
+  ann = add_ann(edit world)
+  keys: List<Id> = [brass, plain, iron]
+  expect world.resolve(ann, "key") == :which(keys)
+  expect world.resolve_answer(ann, keys, "the key") == :present(plain)
+  expect world.resolve_answer(ann, keys, "brass") == :present(brass)
+  expect world.resolve_answer(ann, [brass, iron], "key") == :which([brass, iron])
+
+  world.move(ann, :inside(cellar))
+  expect world.resolve_answer(ann, keys, "key") == :remembered(plain)
+}
+
+test "an answer picks the first of two identical coins, unless only the other is present" {
+  var world = bare_rooms()
+  silver = add(edit world, "silver coin")
+  gold = add(edit world, "gold coin")
+  twin = add(edit world, "gold coin")
+  ann = add_ann(edit world)
+  coins = [twin, gold, silver]
+  expect world.resolve(ann, "gold coin") == :which([gold, twin])
+  expect world.resolve_answer(ann, coins, "gold") == :present(gold)
+  expect world.resolve_answer(ann, coins, "coin") == :which([silver, gold, twin])
+  expect world.resolve_answer(ann, [twin, silver], "gold") == :present(twin)
+
+  world.move(gold, :inside(cellar))
+  expect world.resolve_answer(ann, coins, "gold") == :present(twin)
+}
+
+test "the plainest choice goes by which words it has, and not their kind, order, case or number" {
+  var world = bare_rooms()
+  fancy = add(edit world, "old brass key")
+  plain = add(edit world, "key KEY Key Brass")
+  twin = add(edit world, "brass key")
+  iron = add(edit world, "big old iron key")
+  ann = add_ann(edit world)
+  expect world.resolve_answer(ann, [fancy, plain, twin], "brass key") == :present(plain)
+  expect world.resolve_answer(ann, [fancy, twin, iron], "key") == :which([fancy, twin, iron])
+}
+
+test "an answer doesn't pick a plain key that's hidden, or one of two coins that are only felt" {
+  var world = bare_rooms()
+  plain = add(edit world, "key", :inside(cellar))
+  brass = add(edit world, "brass key")
+  iron = add(edit world, "iron key")
+  ann = add_ann(edit world)
+  expect world.resolve_answer(ann, [plain, brass, iron], "key") == :which([brass, iron])
+
+  world.move(ann, :inside(cellar))
+  coin = add(edit world, "coin", :carried_by(ann))
+  twin = add(edit world, "coin", :carried_by(ann))
+  expect world.resolve_answer(ann, [coin, twin], "coin") == :indistinct
+}
