@@ -323,6 +323,33 @@ export fn World.resolve_answer(self, character: Id, choices: [Id], answer: [u8])
   Phrase(answer).meaning(Set.of(choices), @vocabularies, @scene, character, @minds[character])
 }
 
+// No question is a trap. An answer that has all of a choice's words picks it, or one with the same
+// words, if it has a noun. The question may come from an earlier answer, and the engine may leave
+// out some of what it offered.
+pub proof fn every_choice_can_be_picked(
+  world: World,
+  character: Id,
+  phrase: Phrase,
+  earlier_choices: Set<Id>?,
+  offered: List<Id>,
+  choices: [Id],
+  wanted: Id,
+  answer: [u8],
+) {
+  require world.scene.is_character(character), world.scene.has(wanted)
+  require world.utterance(character, phrase, earlier_choices).means(:which(offered))
+  require choices.has(wanted), every id in choices { offered.has(id) }
+  require not world.vocabularies[wanted].nouns.is_empty()
+  spec words = world.vocabularies[wanted].words()
+
+  claim if Phrase(answer) returns parsed
+      and phrase_laws.are_same_words(parsed.words, words)
+      and world.resolve_answer(character, choices, answer) returns meaning {
+    meaning is :present(id) | :remembered(id)
+      and phrase_laws.are_same_words(world.vocabularies[id].words(), words)
+  }
+}
+
 // An object that a character has never seen and can't feel makes no difference to what they mean.
 // The two worlds may differ in how many of those they have, where they are and what they're called.
 pub proof fn hidden_objects_make_no_difference(a: World, b: World, character: Id, phrase: [u8]) {

@@ -173,6 +173,25 @@ test "an answer only means what was offered, and picks any choice that it alone 
   }
 }
 
+test "each choice that has a noun, or one with the same words, is picked by saying them all" {
+  var rng = random.new(each(0..200)), world = house(), words_of = Map<Id, Set<Text>>()
+  for _ in 0..6 {
+    nouns = draw_words(edit rng) + [few_words[rng.below(few_words.size)]]
+    adjectives = draw_words(edit rng)
+    id = add_thing(edit world, nouns.join(" "), adjectives.join(" "), :on(desk))
+    words_of[id] = Set.of(adjectives + nouns)
+    if rng.below(3) == 0 { world.move(id, :offstage) }
+  }
+
+  for phrase in few_words {
+    :which(choices) = world.resolve(ann, phrase) else continue
+    for wanted in choices {
+      meaning = world.resolve_answer(ann, choices, "the " + words_of[wanted].keys().join(" "))
+      expect meaning is :present(id) | :remembered(id) and words_of[id] == words_of[wanted]
+    }
+  }
+}
+
 test "words are split at any whitespace, and at nothing else" {
   var world = house()
   world.set_words(brass_key, "\tkey\u{a0}latch-key ", "ann's\nbrass")

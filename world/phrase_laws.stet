@@ -14,6 +14,12 @@ pub spec fn counts(word: Text, typed: [Text]) -> Bool {
   }
 }
 
+pub spec fn are_among(words: [Text], others: [Text]) -> Bool {
+  every word in words { others.has(word) }
+}
+
+pub spec fn are_same_words(a: [Text], b: [Text]) -> Bool { are_among(a, b) and are_among(b, a) }
+
 // A phrase, and the circumstances in which a character says it.
 pub spec data Utterance {
   phrase: Phrase,

@@ -57,6 +57,8 @@ pub fn Vocabulary.new(nouns: [u8], adjectives: [u8]) -> Vocabulary fails Refusal
   Vocabulary { nouns: split_words(nouns), adjectives: split_words(adjectives) }
 }
 
+pub spec fn Vocabulary.words(self) -> [Text] { @nouns + @adjectives }
+
 // Text arrives as bytes, since C's process would abort if it passed a player's bad UTF-8 as a Str.
 fn split_words(bytes: [u8]) -> List<Text> fails Refusal {
   text = bytes.utf8() else fail :not_utf8
