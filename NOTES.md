@@ -1,9 +1,6 @@
 # Notes
 
 ## Open questions
-- **What if no answer can settle a question?** Two identical coins, or a plain "key" beside a "brass
-  key", give `which` however the coin or the plain key is named. It's left to the engine to pick from
-  the list. The alternative is to prefer an object with no other words, and then the first.
 - **Should a character go by the words that they knew?** Taken as no: a phrase is matched against an
   object's present words. If a white rose is renamed out of sight, "white rose" is unknown and "red
   rose" is remembered, which gives the change away. The alternative is to remember words too.
@@ -33,6 +30,8 @@
 8. An object that I've never seen and can't feel makes no difference to what my phrase means.
 9. A phrase never means an object that lacks a word of mine, other than a skipped article. It's never
    unknown if one that I've seen or can feel has them all.
+10. In an unchanged world, some answer picks each choice offered, or one with identical words, if it
+    has a noun and neither "the" nor "an".
 
 ## Other rules
 - Words are split only at whitespace, so the engine strips any punctuation. Accents count, a curly

@@ -107,7 +107,11 @@ then those that are present, and then those that have been seen.
 | `indistinct` | Several that they've only felt, so there's nothing to ask |
 
 An answer is read by the same rules, as a phrase of its own that can only mean one of the choices.
-No answer can tell identical objects apart, so be ready to pick from the list yourself.
+Where that would give `which`, there's one more step. If one of the objects left has no word that any
+of the others lacks, the answer means that one, or the lowest id if several qualify. Nouns and
+adjectives count alike. So "the key" picks a plain key over a brass key, and "coin" picks the first of
+two identical coins. You can leave out choices that don't suit your verb, such as a coin that's
+already in hand for "take".
 
 **Limits of phrases.**
 
@@ -139,11 +143,14 @@ These hold for every world that the calls can build. [world/laws.stet](world/law
 - Once text is split into words, `resolve` gives exactly the meaning that's described above. So an
   object that it names fits every word but the skipped articles, and it answers `unknown` only if
   nothing that they've seen or can feel does.
-- An object that a character has never seen and can't feel makes no difference to `resolve`. Two
-  worlds give the same answer if the character has seen and now perceives the same objects in both,
-  and those have the same words.
+- An object that a character has never seen and can't feel makes no difference to what a phrase or
+  an answer means. Two worlds give the same meaning if the character has seen and now perceives the
+  same objects in both, and those have the same words.
 - A `which` question offers at least two different objects, and the character has seen them all.
-- `resolve_answer` follows the same rules among the choices, and never names anything else.
+- `resolve_answer` follows the same rules among the choices, then takes its last step, and never
+  names anything else.
+- In an unchanged world, an answer picks a choice that has a noun, or one with identical words, if
+  the words that count in it are just that choice's.
 - Every list of ids is in increasing order, with no repeats.
 - A change that's refused changes nothing.
 - No index or lookup in this library's own code is out of range, whatever ids you pass.
@@ -174,12 +181,14 @@ A header from `stet build` calls every claim "not proved", since a build doesn't
 
 - Examples check how text is split into words, that case doesn't count and accents do, and the
   reason for each refusal.
+- Drawn objects check that an answer with all of a choice's words can be typed, by putting "the"
+  before them.
 - The C interface and the game are run with checks for leaks and bad memory use.
 - Random games check that neither the player nor the magpie moves anything through a closed lid.
 
 As a check on the laws themselves, generated stories are compared with a separate, plain model. They
-add, move, close, light and rename objects, and each character resolves phrases of up to four words
-after every change. No rule relies on a check at run time.
+add, move, close, light and rename objects, and each character resolves phrases and answers of up to
+four words after every change. No rule relies on a check at run time.
 
 Queries scan the world's objects, as does each witness of a change. With 10,000 objects, a turn of
 one move, both lists and a phrase takes about a millisecond.

@@ -4,6 +4,7 @@
 // A panic would abort the engine's process, so every index and lookup has to be proved.
 must only panic explicitly
 
+import ./proofs/answers
 import ./proofs/rooms
 import ./proofs/secrecy
 import ./world/laws
@@ -297,6 +298,7 @@ export fn World.resolve(self, character: Id, phrase: [u8]) -> Meaning fails Refu
 }
 
 // Returns which of a question's choices a character means by their answer, such as "the brass".
+// Rather than ask again, it takes the first of those left that has no word which another lacks.
 export fn World.resolve_answer(self, character: Id, choices: [Id], answer: [u8]) -> Meaning
     fails Refusal {
   claim succeeds
@@ -305,7 +307,7 @@ export fn World.resolve_answer(self, character: Id, choices: [Id], answer: [u8])
       and answer.utf8() is not none)
   claim if succeeds {
     if Phrase(answer) returns parsed {
-      @utterance(character, parsed, Set.of(choices)).means(result)
+      @utterance(character, parsed, Set.of(choices)).means_as_answer(result)
     }
   }
 
@@ -320,7 +322,8 @@ export fn World.resolve_answer(self, character: Id, choices: [Id], answer: [u8])
 
   @scene.check_character(character)
   if not choices.all(id => @scene.has(id)) { fail :no_such_object }
-  Phrase(answer).meaning(Set.of(choices), @vocabularies, @scene, character, @minds[character])
+  offered = Set.of(choices)
+  Phrase(answer).meaning_as_answer(offered, @vocabularies, @scene, character, @minds[character])
 }
 
 // No question is a trap. An answer that has all of a choice's words picks it, or one with the same
@@ -340,6 +343,7 @@ pub proof fn every_choice_can_be_picked(
   require world.utterance(character, phrase, earlier_choices).means(:which(offered))
   require choices.has(wanted), every id in choices { offered.has(id) }
   require not world.vocabularies[wanted].nouns.is_empty()
+
   spec words = world.vocabularies[wanted].words()
 
   claim if Phrase(answer) returns parsed
@@ -348,11 +352,23 @@ pub proof fn every_choice_can_be_picked(
     meaning is :present(id) | :remembered(id)
       and phrase_laws.are_same_words(world.vocabularies[id].words(), words)
   }
+
+  if Phrase(answer) returns parsed
+      and phrase_laws.are_same_words(parsed.words, words)
+      and world.resolve_answer(character, choices, answer) returns meaning {
+    answers.all_words_pick(world.utterance(character, parsed, Set.of(choices)), wanted, meaning)
+  }
 }
 
 // An object that a character has never seen and can't feel makes no difference to what they mean.
 // The two worlds may differ in how many of those they have, where they are and what they're called.
-pub proof fn hidden_objects_make_no_difference(a: World, b: World, character: Id, phrase: [u8]) {
+pub proof fn hidden_objects_make_no_difference(
+  a: World,
+  b: World,
+  character: Id,
+  choices: [Id],
+  phrase: [u8],
+) {
   require a.scene.is_character(character), b.scene.is_character(character)
   require every id: Id {
     is_seen = a.minds[character].has_seen(id)
@@ -366,12 +382,25 @@ pub proof fn hidden_objects_make_no_difference(a: World, b: World, character: Id
     in_a == in_b
   }
 
+  claim if a.resolve_answer(character, choices, phrase) returns in_a
+      and b.resolve_answer(character, choices, phrase) returns in_b {
+    in_a == in_b
+  }
+
   if Phrase(phrase) returns parsed
       and a.resolve(character, phrase) returns in_a
       and b.resolve(character, phrase) returns in_b {
     said_in_a = a.utterance(character, parsed, none)
     said_in_b = b.utterance(character, parsed, none)
     secrecy.same_meaning(said_in_a, said_in_b, in_a, in_b)
+  }
+
+  if Phrase(phrase) returns parsed
+      and a.resolve_answer(character, choices, phrase) returns in_a
+      and b.resolve_answer(character, choices, phrase) returns in_b {
+    said_in_a = a.utterance(character, parsed, Set.of(choices))
+    said_in_b = b.utterance(character, parsed, Set.of(choices))
+    secrecy.same_answer(said_in_a, said_in_b, in_a, in_b)
   }
 }
 

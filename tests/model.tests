@@ -33,7 +33,7 @@ const first_props: List<Prop> = [
   Prop { traits: Traits { kind: :thing, is_supporter: true }, nouns: [:key], adjectives: [:box] },
 ]
 
-// Each character resolves all of these after every change.
+// Each character resolves all of these after every change, as phrases and as answers.
 const sample_phrases: List<List<Word>> = [
   [],
   [:box],
@@ -157,7 +157,7 @@ fn Model.perceive(edit self, character: Id, sight: View) {
   }
 }
 
-fn Model.meaning(self, character: Id, sight: View, phrase: [Word]) -> Meaning {
+fn Model.meaning(self, character: Id, sight: View, choices: [Id], phrase: [Word]) -> Meaning {
   var words = List<Word>()
   for at, word in phrase {
     is_article = word is :the or (word is :a and at == 0)
@@ -166,6 +166,7 @@ fn Model.meaning(self, character: Id, sight: View, phrase: [Word]) -> Meaning {
 
   var best = List<Id>(), best_rank = (false, false, false)
   for id, prop in @props {
+    if not choices.has(id) { continue }
     is_seen = @seen.has((character, id))
     is_felt = sight.is_in_play and (id == character or is_held(@places[id], character))
     misfits = words.count(word => not (prop.nouns + prop.adjectives).has(word))
@@ -188,6 +189,15 @@ fn Model.meaning(self, character: Id, sight: View, phrase: [Word]) -> Meaning {
   }
 
   if are_present { :present(best[0]) } else { :remembered(best[0]) }
+}
+
+fn Model.words(self, id: Id) -> Set<Word> { Set.of(@props[id].nouns + @props[id].adjectives) }
+
+fn Model.answer(self, character: Id, sight: View, choices: [Id], phrase: [Word]) -> Meaning {
+  meaning = @meaning(character, sight, choices, phrase)
+  :which(ids) = meaning else return meaning
+  plainest = ids.filter(id => ids.all(other => @words(other).has_all(@words(id))))
+  if plainest.min() is some(id) { @meaning(character, sight, [id], phrase) } else { meaning }
 }
 
 const max_id = 12
@@ -286,8 +296,14 @@ fn expect_same_answers(world: World, model: Model, character: Id, sight: View) {
     expect world.recall(character, id) == (model.memories.get((character, id)) else :unknown)
   }
 
-  for phrase in sample_phrases {
-    expect world.resolve(character, spell(phrase)) == model.meaning(character, sight, phrase)
+  for at, phrase in sample_phrases {
+    text = spell(phrase)
+    expect world.resolve(character, text) == model.meaning(character, sight, model.ids(), phrase)
+
+    // Which object is left out of the choices varies with the phrase.
+    choices = model.ids().filter(id => id != at).reversed()
+    expect world.resolve_answer(character, choices, text)
+      == model.answer(character, sight, choices, phrase)
   }
 }
 

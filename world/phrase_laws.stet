@@ -93,3 +93,34 @@ pub spec fn Utterance.means(self, meaning: Meaning) -> Bool {
     }
   }
 }
+
+// Tests whether one of some objects has no word that any of the others lacks.
+pub spec fn is_plainest(vocabularies: [Vocabulary], ids: [Id], id: Id) -> Bool {
+  ids.has(id) and every other in ids {
+    are_among(words_of(vocabularies, id), words_of(vocabularies, other))
+  }
+}
+
+pub spec fn words_of(vocabularies: [Vocabulary], id: Id) -> [Text] {
+  vocabulary = vocabularies.get(id) else return []
+  vocabulary.words()
+}
+
+// An answer means what it would as a phrase, unless that's a question with a plainest object. Then
+// it means that one, or the first if there are several.
+pub spec fn Utterance.means_as_answer(self, meaning: Meaning) -> Bool {
+  any as_phrase: Meaning { @means(as_phrase) and @settles(as_phrase, meaning) }
+}
+
+pub spec fn Utterance.settles(self, as_phrase: Meaning, meaning: Meaning) -> Bool {
+  :which(ids) = as_phrase else return meaning == as_phrase
+  if meaning is :present(id) | :remembered(id) {
+    (meaning is :present(_)) == @is_present(id)
+      and is_plainest(@vocabularies, ids, id)
+      and every other in ids {
+        if is_plainest(@vocabularies, ids, other) { id <= other }
+      }
+  } else {
+    meaning == as_phrase and every id in ids { not is_plainest(@vocabularies, ids, id) }
+  }
+}

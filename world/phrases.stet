@@ -59,6 +59,14 @@ pub fn Vocabulary.new(nouns: [u8], adjectives: [u8]) -> Vocabulary fails Refusal
 
 pub spec fn Vocabulary.words(self) -> [Text] { @nouns + @adjectives }
 
+fn Vocabulary.has(self, word: Text) -> Bool { @nouns.has(word) or @adjectives.has(word) }
+
+fn Vocabulary.has_all(self, other: Vocabulary) -> Bool {
+  claim result == phrase_laws.are_among(other.words(), @words())
+
+  other.nouns.all(word => @has(word)) and other.adjectives.all(word => @has(word))
+}
+
 // Text arrives as bytes, since C's process would abort if it passed a player's bad UTF-8 as a Str.
 fn split_words(bytes: [u8]) -> List<Text> fails Refusal {
   text = bytes.utf8() else fail :not_utf8
@@ -86,8 +94,7 @@ pub fn Phrase.new(typed: [u8]) -> Phrase fails Refusal {
 }
 
 fn Phrase.fits(self, vocabulary: Vocabulary) -> Bool {
-  not @words.is_empty()
-    and @words.all(word => vocabulary.nouns.has(word) or vocabulary.adjectives.has(word))
+  not @words.is_empty() and @words.all(word => vocabulary.has(word))
 }
 
 fn Phrase.has_noun_of(self, vocabulary: Vocabulary) -> Bool {
@@ -161,6 +168,13 @@ fn choose(take candidates: List<Candidate>, utterance: ProofOnly<Utterance>) -> 
   }
 }
 
+// Tests whether a character can see or feel an object now.
+fn is_at_hand(scene: Scene, character: Id, sight: Zone, id: Id) -> Bool {
+  proved require scene.has(character), scene.has(id)
+
+  sight.has_object(scene, id) or senses.feels_object(scene, character, id)
+}
+
 // `vocabularies` has one for each of the scene's objects, and `mind` is the character's. If there
 // are `choices`, it means nothing else.
 pub fn Phrase.meaning(
@@ -190,7 +204,7 @@ pub fn Phrase.meaning(
     if choices is some(offered) and not offered.has(id) { continue }
     if not @fits(vocabulary) { continue }
     is_seen = mind.has_seen(id)
-    is_present = sight.has_object(scene, id) or senses.feels_object(scene, character, id)
+    is_present = is_at_hand(scene, character, sight, id)
     if is_seen or is_present {
       candidates.push(Candidate {
         id,
@@ -202,4 +216,52 @@ pub fn Phrase.meaning(
   }
 
   choose(candidates, proof_only(utterance))
+}
+
+// Returns the first of some objects that has no word which another of them lacks.
+fn plainest(ids: [Id], vocabularies: [Vocabulary]) -> Id? {
+  proved require laws.is_increasing(ids), every id in ids { 0 <= id < vocabularies.size }
+  claim if result is some(found) { phrase_laws.is_plainest(vocabularies, ids, found) }
+  claim every id in ids {
+    if phrase_laws.is_plainest(vocabularies, ids, id) { result is some(found) and found <= id }
+  }
+
+  // The first that qualifies displaces whatever came before it, and is never displaced itself. So
+  // there's no need to compare every pair.
+  var best = try ids.first()
+  for at, id in ids {
+    invariant ids.has(best)
+    invariant every done in 0..at {
+      if phrase_laws.is_plainest(vocabularies, ids, ids[done]) {
+        best <= ids[done] and phrase_laws.is_plainest(vocabularies, ids, best)
+      }
+    }
+
+    invariant every rest in at..ids.size { best <= ids[rest] }
+
+    if not vocabularies[id].has_all(vocabularies[best]) { best = id }
+  }
+
+  if ids.all(id => vocabularies[id].has_all(vocabularies[best])) { best } else { none }
+}
+
+// Like `meaning`, but doesn't ask again if one of the objects that are left is the plainest.
+pub fn Phrase.meaning_as_answer(
+  self,
+  choices: Set<Id>,
+  vocabularies: [Vocabulary],
+  scene: Scene,
+  character: Id,
+  mind: Mind,
+) -> Meaning {
+  proved require scene.has(character), vocabularies.size == scene.size()
+  spec utterance = Utterance { phrase: self, choices, vocabularies, scene, character, mind }
+  claim utterance.means_as_answer(result)
+  claim result.reveals_nothing(scene, character, mind)
+
+  meaning = @meaning(choices, vocabularies, scene, character, mind)
+  :which(ids) = meaning else return meaning
+  id = plainest(ids, vocabularies) else return meaning
+  sight = Zone(scene, character, :sight)
+  if is_at_hand(scene, character, sight, id) { :present(id) } else { :remembered(id) }
 }

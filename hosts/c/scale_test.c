@@ -63,6 +63,17 @@ static void test_wide_world(void) {
     assert(coin.kind == story_Meaning_which && count(coin.which) == BOXES_PER_ROOM);
   }
   print_time("a move, two lists and a phrase", start, TURNS);
+
+  // From offstage, all the coins are remembered alike.
+  MUST(story_World_move(&world, player, OFFSTAGE));
+  story_Meaning coins = MUST(story_World_resolve(&world, player, words("coin"))).ok;
+  assert(coins.kind == story_Meaning_which && coins.which.size == ROOMS * BOXES_PER_ROOM);
+  story_IntSlice choices = {.data = coins.which.data, .size = coins.which.size};
+  start = clock();
+  story_Meaning coin = MUST(story_World_resolve_answer(&world, player, choices, words("gold"))).ok;
+  assert(coin.kind == story_Meaning_remembered && coin.remembered == choices.data[0]);
+  print_time("an answer among 4,800 identical coins", start, 1);
+  story_drop_Meaning(&coins);
   story_drop_World(&world);
 }
 
