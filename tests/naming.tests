@@ -125,3 +125,55 @@ test "an answer doesn't pick a plain key that's hidden, or one of two coins that
   twin = add(edit world, "coin", :carried_by(ann))
   expect world.resolve_answer(ann, [coin, twin], "coin") == :indistinct
 }
+
+test "someone who wakes in a dark coffin can name it, and learns nothing else" {
+  var world = bare_rooms()
+  coffin = add(edit world, "coffin", traits: Traits { kind: :opaque_container })
+  world.set_closed(coffin, true)
+  _ = add(edit world, "nail", :inside(coffin))
+  ann = add_ann(edit world, :inside(coffin))
+  expect world.resolve(ann, "coffin") == :present(coffin)
+  expect world.resolve_answer(ann, [coffin], "coffin") == :present(coffin)
+  expect world.resolve(ann, each("nail", "hall")) == :unknown
+  expect not world.has_seen(ann, coffin) and world.recall(ann, coffin) == :unknown
+  expect world.visible(ann).is_empty()
+
+  world.move(coffin, :offstage)
+  expect world.resolve(ann, "coffin") == :unknown
+}
+
+test "a slab that's felt underfoot counts as one in the hand does, until it's left" {
+  var world = bare_rooms()
+  slab = add(edit world, "stone slab", :inside(cellar), Traits { kind: :thing, is_supporter: true })
+  ann = add_ann(edit world, :on(slab))
+  expect world.resolve(ann, "slab") == :present(slab)
+  expect world.resolve(ann, "cellar") == :unknown
+
+  _ = add(edit world, "toffee slab", :carried_by(ann))
+  expect world.resolve(ann, "slab") == :indistinct
+  expect world.resolve(ann, "stone slab") == :present(slab)
+
+  world.move(ann, :inside(cellar))
+  expect world.resolve(ann, "stone slab") == :unknown
+  expect world.resolve(ann, "cellar") == :present(cellar)
+}
+
+test "a stowaway feels the wardrobe, but not where it has been taken" {
+  var world = bare_rooms()
+  wardrobe = add(edit world, "wardrobe", traits: Traits { kind: :opaque_container })
+  ann = add_ann(edit world)
+  world.move(ann, :inside(wardrobe))
+  world.set_closed(wardrobe, true)
+  world.move(wardrobe, :inside(cellar))
+  expect world.resolve(ann, "wardrobe") == :present(wardrobe)
+  expect world.recall(ann, wardrobe) == :at(:inside(hall))
+}
+
+test "someone feels whoever carries or wears them" {
+  var world = bare_rooms()
+  ann = add_ann(edit world, :inside(cellar))
+  place: Place = each(:carried_by(ann), :worn_by(ann))
+  snake = add(edit world, "snake", place, Traits { kind: :character, is_wearable: true })
+  expect world.resolve(snake, "Ann") == :present(ann)
+  expect world.recall(snake, ann) == :unknown
+}
