@@ -168,7 +168,8 @@ fn Model.meaning(self, character: Id, sight: View, choices: [Id], phrase: [Word]
   for id, prop in @props {
     if not choices.has(id) { continue }
     is_seen = @seen.has((character, id))
-    is_felt = sight.is_in_play and (id == character or is_held(@places[id], character))
+    is_under = surface_at(@places[character]) is some(:inner(owner) | :outer(owner)) and owner == id
+    is_felt = sight.is_in_play and (id == character or is_held(@places[id], character) or is_under)
     misfits = words.count(word => not (prop.nouns + prop.adjectives).has(word))
     if not (is_seen or is_felt) or words.is_empty() or misfits > 0 { continue }
 

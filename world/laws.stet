@@ -131,8 +131,13 @@ pub spec fn locates(scene: Scene, character: Id, id: Id) -> Bool {
   perceives_place(scene, character, place) or (id == character and is_in_play(scene, id))
 }
 
+// Tests whether a character can see or feel an object now. They feel what directly holds them, but
+// that doesn't locate it.
 pub spec fn perceives(scene: Scene, character: Id, id: Id) -> Bool {
-  can_sense(scene, character, :sight, id) or locates(scene, character, id)
+  here = scene.places.get(character) else return false
+  can_sense(scene, character, :sight, id)
+    or locates(scene, character, id)
+    or (here.holder() == id and is_in_play(scene, character))
 }
 
 // Tests whether a character has grounds to replace a memory. The new one has to be true, and they
