@@ -4,11 +4,6 @@
 - **Should a character go by the words that they knew?** Taken as no: a phrase is matched against an
   object's present words. If a white rose is renamed out of sight, "white rose" is unknown and "red
   rose" is remembered, which gives the change away. The alternative is to remember words too.
-- **Does touch count as perceiving?** Taken as yes, but only for a character's own place and for
-  what they directly carry or wear. So a candle that's picked up in the dark can be named and lit.
-  It still hasn't been seen, so it's never offered in a question. It can't be named once it has been
-  put down, and someone who wakes in a dark coffin can't name the coffin. The alternative is to let
-  them name whatever they've felt, including what they're in or on.
 - **Does darkness block reach?** Taken as no. An engine that forbids groping asks about sight too.
 - **What does someone remember on finding that a thing has gone?** Taken as the place where they
   last perceived it, marked as missing. They don't learn where it went.
@@ -32,6 +27,8 @@
    unknown if one that I've seen or can feel has them all.
 10. In an unchanged world, some answer picks each choice offered, or one with identical words, if it
     has a noun and neither "the" nor "an".
+11. Feeling what holds me never tells me where it is, and a question never offers it until I've seen
+    it.
 
 ## Other rules
 - Words are split only at whitespace, so the engine strips any punctuation. Accents count, a curly

@@ -98,6 +98,11 @@ perceived an object, or `missing_from` it once they've found it gone, or `unknow
 objects that the character has seen or can feel are considered. Those named by a noun are preferred,
 then those that are present, and then those that have been seen.
 
+A character in play also feels the one object that directly holds them: a room, a container, a
+supporter, or whoever carries or wears them. So someone who wakes in a dark coffin can name it, just as
+they can a thing that they carry. They don't feel what else it holds, or what holds it. Feeling it
+doesn't count as seeing it, and doesn't tell them where it is.
+
 | Meaning | What's left |
 |-|-|
 | `unknown` | Nothing |
@@ -117,6 +122,7 @@ already in hand for "take".
 
 - "Half a loaf" needs "a" among the loaf's words.
 - "A pill" never singles out pill A, though "the A pill" and "pill A" do.
+- A thing that was only felt can't be named once it's no longer felt.
 
 ## What's proved
 
@@ -138,7 +144,8 @@ These hold for every world that the calls can build. [world/laws.stet](world/law
   none in the dark. `reach_barrier_at` is never `clear` into or out of a closed container.
 - A remembered place changes only to something true that the character perceives at that moment.
   `missing_from` names the place where they last perceived the object, and no other. An object
-  counts as seen only once it has been visible to them. Nothing they perceive is missed.
+  counts as seen only once it has been visible to them. Feeling what holds them adds nothing to
+  their memory of it, and nothing else that they perceive is missed.
 - An object starts with no words, and only `set_words` for that object changes them.
 - Once text is split into words, `resolve` gives exactly the meaning that's described above. So an
   object that it names fits every word but the skipped articles, and it answers `unknown` only if

@@ -172,7 +172,9 @@ fn choose(take candidates: List<Candidate>, utterance: ProofOnly<Utterance>) -> 
 fn is_at_hand(scene: Scene, character: Id, sight: Zone, id: Id) -> Bool {
   proved require scene.has(character), scene.has(id)
 
-  sight.has_object(scene, id) or senses.feels_object(scene, character, id)
+  sight.has_object(scene, id)
+    or senses.feels_object(scene, character, id)
+    or senses.feels_holder(scene, character, id)
 }
 
 // `vocabularies` has one for each of the scene's objects, and `mind` is the character's. If there

@@ -182,3 +182,10 @@ pub fn feels_object(scene: Scene, character: Id, id: Id) -> Bool {
   if id == character { return scene.room_of(character) is not none }
   feels_place(scene, character, scene.places[id])
 }
+
+// They feel what directly holds them too, but unlike the rest, that doesn't tell them where it is.
+pub fn feels_holder(scene: Scene, character: Id, id: Id) -> Bool {
+  proved require scene.has(character)
+
+  scene.places[character].holder() == id and scene.room_of(character) is not none
+}
