@@ -1,14 +1,7 @@
 # Notes
 
 ## Open questions
-- **Should a character go by the words that they knew?** Taken as no: a phrase is matched against an
-  object's present words. If a white rose is renamed out of sight, "white rose" is unknown and "red
-  rose" is remembered, which gives the change away. The alternative is to remember words too.
-- **Does darkness block reach?** Taken as no. An engine that forbids groping asks about sight too.
-- **What does someone remember on finding that a thing has gone?** Taken as the place where they
-  last perceived it, marked as missing. They don't learn where it went.
-- **Are doors, windows, saved games and undo wanted?** The spec names none, so there are none.
-  Nothing passes between rooms, and a world lasts only as long as its process.
+None.
 
 ## Rules that must always hold
 1. Each object is in one place, and is never in, on or held by itself, however indirectly.
@@ -37,3 +30,4 @@
   as missing from their hands, and not where they put it.
 - A change is perceived by the light that's left after it. Someone who is left in the dark as the
   only lamp is carried out still remembers it as being there.
+- There are no doors, windows, saved games or undo. A world lasts only as long as its process.

@@ -122,6 +122,8 @@ already in hand for "take".
 
 - "Half a loaf" needs "a" among the loaf's words.
 - "A pill" never singles out pill A, though "the A pill" and "pill A" do.
+- A phrase goes by an object's present words. To keep a change secret, rename the object once it's
+  seen.
 - A thing that was only felt can't be named once it's no longer felt.
 
 ## What's proved
