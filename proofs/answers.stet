@@ -19,9 +19,6 @@ pub proof fn all_words_pick(answer: Utterance, wanted: Id, meaning: Meaning) {
 
   // Nothing outranks the wanted object, and whatever else fits has all of its words.
   prove words.has(answer.vocabularies[wanted].nouns[0])
-  prove answer.phrase.words.has(answer.vocabularies[wanted].nouns[0])
-  prove answer.uses_noun_of(wanted)
-  prove answer.fits(wanted)
   prove answer.favors(wanted)
   prove every id: Id {
     if answer.fits(id) { are_among(words, words_of(answer.vocabularies, id)) }
