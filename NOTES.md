@@ -16,8 +16,8 @@ None.
    one that wasn't offered.
 7. A change that's refused changes nothing. One that's made does just what was asked.
 8. An object that I've never seen and can't feel makes no difference to what my phrase means.
-9. A phrase never means an object that lacks a word of mine, other than a skipped article. It's never
-   unknown if one that I've seen or can feel has them all.
+9. A phrase never means an object that lacks a word of mine, other than a skipped article. It's
+   never unknown if one that I've seen or can feel has them all.
 10. In an unchanged world, some answer picks each choice offered, or one with identical words, if it
     has a noun and neither "the" nor "an".
 11. Feeling what holds me never tells me where it is, and a question never offers it until I've seen

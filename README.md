@@ -99,9 +99,9 @@ objects that the character has seen or can feel are considered. Those named by a
 then those that are present, and then those that have been seen.
 
 A character in play also feels the one object that directly holds them: a room, a container, a
-supporter, or whoever carries or wears them. So someone who wakes in a dark coffin can name it, just as
-they can a thing that they carry. They don't feel what else it holds, or what holds it. Feeling it
-doesn't count as seeing it, and doesn't tell them where it is.
+supporter, or whoever carries or wears them. So someone who wakes in a dark coffin can name it, just
+as they can a thing that they carry. They don't feel what else it holds, or what holds it. Feeling
+it doesn't count as seeing it, and doesn't tell them where it is.
 
 | Meaning | What's left |
 |-|-|
@@ -112,10 +112,10 @@ doesn't count as seeing it, and doesn't tell them where it is.
 | `indistinct` | Several that they've only felt, so there's nothing to ask |
 
 An answer is read by the same rules, as a phrase of its own that can only mean one of the choices.
-Where that would give `which`, there's one more step. If one of the objects left has no word that any
-of the others lacks, the answer means that one, or the lowest id if several qualify. Nouns and
-adjectives count alike. So "the key" picks a plain key over a brass key, and "coin" picks the first of
-two identical coins. You can leave out choices that don't suit your verb, such as a coin that's
+Where that would give `which`, there's one more step. If one of the objects left has no word that
+any of the others lacks, the answer means that one, or the lowest id if several qualify. Nouns and
+adjectives count alike. So "the key" picks a plain key over a brass key, and "coin" picks the first
+of two identical coins. You can leave out choices that don't suit your verb, such as a coin that's
 already in hand for "take".
 
 **Limits of phrases.**
@@ -158,8 +158,8 @@ These hold for every world that the calls can build. [world/laws.stet](world/law
 - A `which` question offers at least two different objects, and the character has seen them all.
 - `resolve_answer` follows the same rules among the choices, then takes its last step, and never
   names anything else.
-- In an unchanged world, an answer picks a choice that has a noun, or one with identical words, if
-  the words that count in it are just that choice's.
+- In an unchanged world, if a choice has a noun, then answering with exactly its words picks it or
+  one with identical words. That goes by the words that are left once articles are skipped.
 - Every list of ids is in increasing order, with no repeats.
 - A change that's refused changes nothing.
 - No index or lookup in this library's own code is out of range, whatever ids you pass.

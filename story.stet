@@ -326,7 +326,7 @@ export fn World.resolve_answer(self, character: Id, choices: [Id], answer: [u8])
   Phrase(answer).meaning_as_answer(offered, @vocabularies, @scene, character, @minds[character])
 }
 
-// No question is a trap. An answer that has all of a choice's words picks it, or one with the same
+// No question is a trap. An answer with exactly a choice's words picks it, or one with the same
 // words, if it has a noun. The question may come from an earlier answer, and the engine may leave
 // out some of what it offered.
 pub proof fn every_choice_can_be_picked(

@@ -186,6 +186,7 @@ test "each choice that has a noun, or one with the same words, is picked by sayi
   for phrase in few_words {
     :which(choices) = world.resolve(ann, phrase) else continue
     for wanted in choices {
+      // With "the" in front, an "a" is never skipped.
       meaning = world.resolve_answer(ann, choices, "the " + words_of[wanted].keys().join(" "))
       expect meaning is :present(id) | :remembered(id) and words_of[id] == words_of[wanted]
     }
