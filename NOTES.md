@@ -22,6 +22,12 @@ None.
     has a noun and neither "the" nor "an".
 11. Feeling what holds me never tells me where it is, and a question never offers it until I've seen
     it.
+12. A door is always between two different rooms or offstage, and holds nothing. Nothing else is ever
+    between rooms.
+13. While every door of my room is closed and opaque, nothing that happens wholly in other rooms
+    changes what I see or remember.
+14. No hand reaches into another room, and neither sight nor light crosses two doors.
+15. A world without doors gives every answer as it did before there were doors.
 
 ## Other rules
 - Words are split only at whitespace, so the engine strips any punctuation. Accents count, a curly
@@ -30,4 +36,7 @@ None.
   as missing from their hands, and not where they put it.
 - A change is perceived by the light that's left after it. Someone who is left in the dark as the
   only lamp is carried out still remembers it as being there.
-- There are no doors, windows, saved games or undo. A world lasts only as long as its process.
+- The place between two rooms can be reached from both, whether or not a door is there. A `between`
+  that names anything but two different rooms is `elsewhere` for everyone.
+- A door never stops a hand, even on its way to a place in or on that door. It's `move` that refuses.
+- There are no saved games or undo. A world lasts only as long as its process.
