@@ -67,16 +67,18 @@ export fn World.add(edit self, traits: Traits) -> Id {
 // character may make the move is for the engine to decide.
 export fn World.move(edit self, id: Id, place: Place) fails Refusal {
   claim succeeds == (old @scene).can_move(id, place)
-  claim if succeeds { @scene.places == (old @scene.places).with_item_at(id, place) }
+  claim if succeeds {
+    @scene.places == (old @scene.places).with_item_at(id, place.normalized())
+  }
 
   origin = @room(id)
   @scene.move(id, place)
   inform_witnesses(edit @minds, @scene, proof_only(old @scene), [origin, @scene.room_of(id)])
 }
 
-// Closes or opens a container.
+// Closes or opens a container or a door.
 export fn World.set_closed(edit self, id: Id, is_closed: Bool) fails Refusal {
-  claim succeeds == laws.is_container(@scene, id)
+  claim succeeds == (laws.is_container(@scene, id) or laws.is_door(@scene, id))
   claim if succeeds { @scene.closed.has(id) == is_closed }
   claim every other: Id {
     other == id or @scene.closed.has(other) == (old @scene).closed.has(other)
@@ -161,7 +163,7 @@ export fn World.place(self, id: Id) -> Place fails Refusal {
 }
 
 // Returns the room that an object is in at any depth, or none if it's out of play. A room's room is
-// itself.
+// itself, and a door's is the lower of its two.
 export fn World.room(self, id: Id) -> Id? fails Refusal {
   claim if @scene.has(id) { succeeds and result == @scene.room_around(:on(id)) } else { fails }
 
@@ -169,7 +171,7 @@ export fn World.room(self, id: Id) -> Id? fails Refusal {
   @scene.room_of(id)
 }
 
-// Tests whether an object is a closed container.
+// Tests whether an object is a closed container or door.
 export fn World.is_closed(self, id: Id) -> Bool fails Refusal {
   claim if @scene.has(id) { succeeds and result == @scene.closed.has(id) } else { fails }
 
@@ -192,12 +194,14 @@ export fn World.objects_at(self, place: Place) -> List<Id> fails Refusal {
   claim if succeeds { laws.is_increasing(result) }
   claim if succeeds {
     every id: Id {
-      result.has(id) == (@scene.places.get(id) == place and @scene.traits[id].kind is not :room)
+      result.has(id)
+        == (@scene.places.get(id) == place.normalized() and @scene.traits[id].kind is not :room)
     }
   }
 
   @scene.check_place(place)
-  @scene.ids().filter(id => @scene.places[id] == place and @scene.traits[id].kind is not :room)
+  wanted = place.normalized()
+  @scene.ids().filter(id => @scene.places[id] == wanted and @scene.traits[id].kind is not :room)
 }
 
 // Lists what a character can see. That includes themselves, and the room or the closed container

@@ -1,7 +1,7 @@
 // The small world that the example tests start from.
 
 import ../story { World }
-import ../world/scene { Place, Traits }
+import ../world/scene { Id, Place, Traits }
 
 pub const hall = 0
 pub const cellar = 1
@@ -18,6 +18,23 @@ pub const bob = 10
 fn put(edit world: World, traits: Traits, place: Place) {
   id = world.add(traits)
   if place is not :offstage { world.move(id, place) }
+}
+
+// A name's last word is its noun, and the others are adjectives.
+pub fn add(
+  edit world: World,
+  name: Str,
+  place: Place = :inside(hall),
+  traits: Traits = Traits { kind: :thing },
+) -> Id {
+  id = world.add(traits)
+  match name.cut_last(' ') {
+    (adjectives, some(noun)) => world.set_words(id, noun, adjectives)
+    (_, none) => world.set_words(id, name, "")
+  }
+
+  if place is not :offstage { world.move(id, place) }
+  id
 }
 
 pub fn house() -> World {

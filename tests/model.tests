@@ -74,11 +74,15 @@ fn Model.is_container(self, id: Id) -> Bool {
   @is_kind(id, :opaque_container) or @is_kind(id, :transparent_container)
 }
 
+fn Model.is_door(self, id: Id) -> Bool {
+  @is_kind(id, :opaque_door) or @is_kind(id, :transparent_door)
+}
+
 fn Model.characters(self) -> List<Id> { @ids().filter(id => @is_kind(id, :character)) }
 
 fn surface_at(place: Place) -> Surface? {
   match place {
-    :offstage => none
+    :offstage | :between(_, _) => none
     :inside(id) => :inner(id)
     :on(id) | :carried_by(id) | :worn_by(id) => :outer(id)
   }
@@ -228,12 +232,14 @@ fn Spot.place(self) -> Place {
 
 fn Model.can_move(self, id: Id, place: Place) -> Bool {
   prop = @props.get(id) else return false
+  if place is not :offstage and @is_door(id) != (place is :between(_, _)) { return false }
   suits_holder = match place {
     :offstage => true
     :inside(holder) => @is_kind(holder, :room) or @is_container(holder)
-    :on(holder) => @props.get(holder)?.traits.is_supporter == true
+    :on(holder) => @props.get(holder)?.traits.is_supporter == true and not @is_door(holder)
     :carried_by(holder) => @is_kind(holder, :character)
     :worn_by(holder) => @is_kind(holder, :character) and prop.traits.is_wearable
+    :between(a, b) => a != b and @is_kind(a, :room) and @is_kind(b, :room)
   }
 
   // Once it's lifted away, an object is connected only with what it holds.
@@ -253,7 +259,7 @@ fn Model.apply(edit self, change: Change) -> Bool {
       @is_lit.push(false)
     }
     :put(id, spot) if @can_move(id, spot.place()) => @places[id] = spot.place()
-    :close(id, is_closed) if @is_container(id) => @is_closed[id] = is_closed
+    :close(id, is_closed) if @is_container(id) or @is_door(id) => @is_closed[id] = is_closed
     :light(id, is_lit) if id < @props.size => @is_lit[id] = is_lit
     :rename(id, nouns, adjectives) if id < @props.size => @props[id] = Prop {
       traits: @props[id].traits,

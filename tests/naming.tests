@@ -2,6 +2,7 @@
 
 import ../story { World }
 import ../world/scene { Id, Place, Traits }
+import ./house { add }
 
 const hall = 0
 const cellar = 1
@@ -12,23 +13,6 @@ fn bare_rooms() -> World {
   _ = add(edit world, "cellar", :offstage, Traits { kind: :room })
   world.set_lit(hall, true)
   world
-}
-
-// A name's last word is its noun, and the others are adjectives.
-fn add(
-  edit world: World,
-  name: Str,
-  place: Place = :inside(hall),
-  traits: Traits = Traits { kind: :thing },
-) -> Id {
-  id = world.add(traits)
-  match name.cut_last(' ') {
-    (adjectives, some(noun)) => world.set_words(id, noun, adjectives)
-    (_, none) => world.set_words(id, name, "")
-  }
-
-  if place is not :offstage { world.move(id, place) }
-  id
 }
 
 fn add_ann(edit world: World, place: Place = :inside(hall)) -> Id {

@@ -19,6 +19,10 @@ pub spec fn is_container(scene: Scene, id: Id) -> Bool {
   scene.has(id) and scene.traits[id].kind is :opaque_container | :transparent_container
 }
 
+pub spec fn is_door(scene: Scene, id: Id) -> Bool {
+  scene.has(id) and scene.traits[id].kind is :opaque_door | :transparent_door
+}
+
 // Any closed container blocks reach, and only an opaque one blocks sight and light.
 pub spec fn blocks(scene: Scene, id: Id, sense: Sense) -> Bool {
   scene.closed.has(id) and (sense is :reach or scene.traits[id].kind is :opaque_container)

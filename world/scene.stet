@@ -3,16 +3,28 @@
 // An object's number. The first to be added is 0, the next is 1, and so on.
 pub type Id = Int
 
-pub type Kind = thing | opaque_container | transparent_container | room | character
+pub type Kind =
+  | thing
+  | opaque_container
+  | transparent_container
+  | room
+  | character
+  | opaque_door
+  // This also serves as a window.
+  | transparent_door
+
+pub fn Kind.is_door(self) -> Bool { self is :opaque_door | :transparent_door }
 
 pub fn Kind.is_container(self) -> Bool { self is :opaque_container | :transparent_container }
 
 pub fn Kind.has_inside(self) -> Bool { self is :room or @is_container() }
 
+pub fn Kind.can_close(self) -> Bool { @is_container() or @is_door() }
+
 // What an object is, which never changes.
 pub data Traits {
   kind: Kind,
-  // Things can be put on it.
+  // Things can be put on it, unless it's a door.
   is_supporter: Bool = false,
   // A character can wear it.
   is_wearable: Bool = false,
@@ -20,7 +32,14 @@ pub data Traits {
 
 // Where an object is. One that's offstage is out of play, along with all that it holds. Nothing
 // holds a room, so a room's own place is always offstage, though it's in play.
-pub type Place = offstage | inside(Id) | on(Id) | carried_by(Id) | worn_by(Id)
+pub type Place =
+  | offstage
+  | inside(Id)
+  | on(Id)
+  | carried_by(Id)
+  | worn_by(Id)
+  // A door's two rooms. Either order means the same, and the lower id is reported first.
+  | between(Id, Id)
 
 // Why a call was refused.
 pub type Refusal =
@@ -32,18 +51,34 @@ pub type Refusal =
   | room_cannot_move
   | would_hold_itself
   | not_utf8
+  // Only a door can go between rooms.
+  | not_a_door
+  // A door can only go between two different rooms, or offstage.
+  | door_needs_two_rooms
 
-// Returns the object that a place is in, on or held by.
+// Returns the object that a place is in, on or held by. Between two rooms, that's the lower id.
 export fn Place.holder(self) -> Id? {
   claim every id: Id {
     (result == id)
-      == (self == :inside(id) or self == :on(id) or self == :carried_by(id) or self == :worn_by(id))
+      == (self == :inside(id)
+        or self == :on(id)
+        or self == :carried_by(id)
+        or self == :worn_by(id)
+        or (self is :between(a, b) and id == if a < b { a } else { b }))
   }
 
   match self {
     :offstage => none
     :inside(id) | :on(id) | :carried_by(id) | :worn_by(id) => id
+    :between(a, b) => min(a, b)
   }
+}
+
+// Returns a place as it's stored and reported.
+pub fn Place.normalized(self) -> Place {
+  claim result == if self is :between(a, b) and b < a { :between(b, a) } else { self }
+
+  if self is :between(a, b) { :between(min(a, b), max(a, b)) } else { self }
 }
 
 // An object's place is stored once, and no holder lists its contents, so nothing can be in two
@@ -54,6 +89,8 @@ pub type Scene {
   pub readonly closed: Set<Id> = Set(),
   // The objects that give light.
   pub readonly lit: Set<Id> = Set(),
+  // Every door, so that finding a room's doors doesn't take a scan of all the objects.
+  pub readonly doors: Set<Id> = Set(),
   ranks: ProofOnly<List<Rank>> = proof_only([]),
 } where traits.size == places.size
   claim @ranks.size == @places.size
@@ -63,7 +100,10 @@ pub type Scene {
     if place.holder() is some(holder) { @ranks[holder].value < @ranks[id].value }
   }
   claim every rank in @ranks { rank.value >= 0 }
-  claim every id in @closed { 0 <= id < @traits.size and @traits[id].kind.is_container() }
+  claim every id in @closed { 0 <= id < @traits.size and @traits[id].kind.can_close() }
+  claim every id: Id {
+    @doors.has(id) == (0 <= id < @traits.size and @traits[id].kind.is_door())
+  }
   claim every id in @lit { 0 <= id < @traits.size }
 
 spec data Rank { value: Int }
@@ -73,12 +113,14 @@ pub spec fn suits(traits: [Traits], id: Id, place: Place) -> Bool {
   object = traits.get(id) else return false
   holder_id = place.holder() else return true
   holder = traits.get(holder_id) else return false
-  object.kind is not :room and match place {
+  is_door = object.kind is :opaque_door | :transparent_door
+  object.kind is not :room and is_door == (place is :between(_, _)) and match place {
     :offstage => true
     :inside(_) => holder.kind is :room | :opaque_container | :transparent_container
-    :on(_) => holder.is_supporter
+    :on(_) => holder.is_supporter and holder.kind is not :opaque_door | :transparent_door
     :carried_by(_) => holder.kind is :character
     :worn_by(_) => holder.kind is :character and object.is_wearable
+    :between(a, b) => a < b and holder.kind is :room and traits.get(b)?.kind == :room
   }
 }
 
@@ -130,6 +172,7 @@ pub fn Scene.has(self, id: Id) -> Bool {
 }
 
 pub spec fn Scene.has_place(self, place: Place) -> Bool {
+  if place is :between(a, b) { return @has(a) and @has(b) }
   if place.holder() is some(holder) { @has(holder) } else { true }
 }
 
@@ -139,6 +182,13 @@ pub fn Scene.check_id(self, id: Id) fails Refusal {
 
 pub fn Scene.check_place(self, place: Place) fails Refusal {
   if place.holder() is some(holder) { @check_id(holder) }
+  if place is :between(a, b) { @check_id(max(a, b)) }
+}
+
+fn Scene.are_two_rooms(self, a: Id, b: Id) -> Bool {
+  proved require @has(a), @has(b)
+
+  a != b and @traits[a].kind is :room and @traits[b].kind is :room
 }
 
 pub spec fn Scene.is_character(self, id: Id) -> Bool { @has(id) and @traits[id].kind is :character }
@@ -179,6 +229,7 @@ pub fn Scene.ids(self) -> List<Id> {
 }
 
 pub fn Scene.add(edit self, traits: Traits) -> Id {
+  if traits.kind.is_door() { @doors.add(@places.size) }
   @traits.push(traits)
   @places.push(:offstage)
   @ranks = proof_only(@ranks + [Rank { value: 0 }])
@@ -203,7 +254,7 @@ fn Scene.moves_with(self, inner: Id, outer: Id) -> Bool {
 }
 
 pub spec fn Scene.can_move(self, id: Id, place: Place) -> Bool {
-  suits(@traits, id, place) and @traits[id].kind is not :room and not @holds(id, place)
+  suits(@traits, id, place.normalized()) and @traits[id].kind is not :room and not @holds(id, place)
 }
 
 // Returns the reason that an object can't go to a place, if there is one.
@@ -214,8 +265,12 @@ fn Scene.move_refusal(self, id: Id, place: Place) -> Refusal? {
   Traits { kind, is_supporter, .. } = @traits.get(holder) else return :no_such_object
 
   match place {
+    :between(a, b) if not (@has(a) and @has(b)) => :no_such_object
+    :between(_, _) if not @traits[id].kind.is_door() => :not_a_door
+    :between(a, b) if @are_two_rooms(a, b) => none
+    _ if @traits[id].kind.is_door() => :door_needs_two_rooms
     :inside(_) if not kind.has_inside() => :not_a_container
-    :on(_) if not is_supporter => :not_a_supporter
+    :on(_) if not is_supporter or kind.is_door() => :not_a_supporter
     :carried_by(_) | :worn_by(_) if kind is not :character => :not_a_character
     :worn_by(_) if not @traits[id].is_wearable => :not_wearable
     else => if @moves_with(holder, id) { :would_hold_itself } else { none }
@@ -225,7 +280,7 @@ fn Scene.move_refusal(self, id: Id, place: Place) -> Refusal? {
 pub fn Scene.move(edit self, id: Id, place: Place) fails Refusal {
   claim succeeds == (old self).can_move(id, place)
   claim if succeeds {
-    @places == (old @places).with_item_at(id, place)
+    @places == (old @places).with_item_at(id, place.normalized())
   } else {
     identical(self, old self)
   }
@@ -237,13 +292,13 @@ pub fn Scene.move(edit self, id: Id, place: Place) fails Refusal {
     value: @ranks[other].value + if @holds(id, :on(other)) { @depth(place) } else { 0 },
   })
 
-  @places[id] = place
+  @places[id] = place.normalized()
   @ranks = proof_only(raised)
 }
 
 pub fn Scene.set_closed(edit self, id: Id, is_closed: Bool) fails Refusal {
   @check_id(id)
-  if not @traits[id].kind.is_container() { fail :not_a_container }
+  if not @traits[id].kind.can_close() { fail :not_a_container }
   if is_closed { @closed.add(id) } else { @closed.swap_remove(id) }
 }
 

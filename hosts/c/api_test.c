@@ -5,7 +5,7 @@
 
 #include "shorthand.h"
 
-enum { HALL, TABLE, JAR, BRASS_KEY, IRON_KEY, HAT, ANN };
+enum { HALL, TABLE, JAR, BRASS_KEY, IRON_KEY, HAT, ANN, GARDEN, DOOR };
 
 static story_World world;
 
@@ -116,6 +116,17 @@ static void test_phrases(void) {
   ASSERT_REFUSED(story_World_resolve(&world, ANN, words("cl\xe9")), not_utf8);
 }
 
+static void test_doors(void) {
+  add(GARDEN, (story_Traits){.kind = story_Kind_room}, NULL);
+  add(DOOR, (story_Traits){.kind = story_Kind_opaque_door}, BETWEEN(GARDEN, HALL));
+  story_Place place = MUST(story_World_place(&world, DOOR)).ok;
+  assert(place.kind == story_Place_between);
+  assert(place.between.item0 == HALL && place.between.item1 == GARDEN);
+  ASSERT_IDS(MUST(story_World_objects_at(&world, BETWEEN(GARDEN, HALL))).ok, DOOR);
+  ASSERT_REFUSED(story_World_move(&world, DOOR, INSIDE(HALL)), door_needs_two_rooms);
+  ASSERT_REFUSED(story_World_move(&world, HAT, &place), not_a_door);
+}
+
 static void run(void test(void)) {
   build_hall();
   test();
@@ -129,4 +140,5 @@ int main(void) {
   run(test_sight);
   run(test_memory);
   run(test_phrases);
+  run(test_doors);
 }

@@ -16,6 +16,7 @@ typedef int64_t story_Id;
 #define ON(id) (&(story_Place){.kind = story_Place_on, .on = (id)})
 #define CARRIED_BY(id) (&(story_Place){.kind = story_Place_carried_by, .carried_by = (id)})
 #define WORN_BY(id) (&(story_Place){.kind = story_Place_worn_by, .worn_by = (id)})
+#define BETWEEN(a, b) (&(story_Place){.kind = story_Place_between, .between = {(a), (b)}})
 
 // Lends a C string to the library for one call.
 static inline story_Bytes words(const char *text) {
