@@ -71,9 +71,10 @@ export fn World.move(edit self, id: Id, place: Place) fails Refusal {
     @scene.places == (old @scene.places).with_item_at(id, place.normalized())
   }
 
-  origin = @room(id)
+  @scene.check_id(id)
+  origin = @scene.rooms_of(id)
   @scene.move(id, place)
-  inform_witnesses(edit @minds, @scene, proof_only(old @scene), [origin, @scene.room_of(id)])
+  inform_witnesses(edit @minds, @scene, proof_only(old @scene), origin + @scene.rooms_of(id))
 }
 
 // Closes or opens a container or a door.
@@ -85,7 +86,7 @@ export fn World.set_closed(edit self, id: Id, is_closed: Bool) fails Refusal {
   }
 
   @scene.set_closed(id, is_closed)
-  inform_witnesses(edit @minds, @scene, proof_only(old @scene), [@scene.room_of(id)])
+  inform_witnesses(edit @minds, @scene, proof_only(old @scene), @scene.rooms_of(id))
 }
 
 // Sets whether an object gives light. Any object can, and a room that does needs no lamp.
@@ -97,7 +98,7 @@ export fn World.set_lit(edit self, id: Id, is_lit: Bool) fails Refusal {
   }
 
   @scene.set_lit(id, is_lit)
-  inform_witnesses(edit @minds, @scene, proof_only(old @scene), [@scene.room_of(id)])
+  inform_witnesses(edit @minds, @scene, proof_only(old @scene), @scene.rooms_of(id))
 }
 
 // Nothing passes between rooms, so only those in a room that changed have anything new to perceive.
@@ -105,7 +106,7 @@ fn inform_witnesses(
   edit minds: Map<Id, Mind>,
   scene: Scene,
   before: ProofOnly<Scene>,
-  changed_rooms: [Id?],
+  changed_rooms: [Id],
 ) {
   proved require before.size() == scene.size()
   proved require every room: Id {

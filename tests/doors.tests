@@ -87,3 +87,49 @@ test "a bad id is refused on either side of a doorway" {
   expect world.objects_at(place) fails :no_such_object
   expect world.reach_barrier_at(ann, place) fails :no_such_object
 }
+
+test "a door and its place are at hand in both of its rooms, and in no other" {
+  var world = four_rooms()
+  door = add_door(edit world, "oak door", hall, garden, is_closed: each(true, false))
+  ann = add_character(edit world, "Ann", each(hall, garden))
+  bob = add_character(edit world, "Bob", vault)
+  expect world.sight_barrier(ann, door) == :clear and world.reach_barrier(ann, door) == :clear
+  expect world.recall(ann, door) == :at(:between(hall, garden))
+  expect world.sight_barrier(bob, door) == :elsewhere
+    and world.reach_barrier(bob, door) == :elsewhere
+
+  place: Place = each(:between(hall, garden), :between(garden, hall), :on(door), :inside(door))
+  expect world.reach_barrier_at(ann, place) == :clear
+  expect world.reach_barrier_at(bob, place) == :elsewhere
+}
+
+test "a doorway needs two rooms, but no door" {
+  var world = four_rooms()
+  ann = add_character(edit world, "Ann")
+  expect world.reach_barrier_at(ann, :between(vault, hall)) == :clear
+  expect world.reach_barrier_at(ann, :between(hall, each(hall, ann))) == :elsewhere
+}
+
+test "a closed container stands between its occupant and a door" {
+  var world = four_rooms()
+  door = add_door(edit world, "oak door", hall, garden)
+  chest = add_closed_box(edit world, "chest", each(hall, garden))
+  ann = add_character(edit world, "Ann", chest)
+  world.set_lit(ann, true)
+  expect world.sight_barrier(ann, door) == :closed(chest)
+  expect world.reach_barrier(ann, door) == :closed(chest)
+  expect world.reach_barrier_at(ann, :between(hall, garden)) == :closed(chest)
+}
+
+test "a door that's moved is missed from both sides, and isn't felt in the dark" {
+  var world = four_rooms()
+  door = add_door(edit world, "oak door", hall, garden, is_closed: true)
+  ann = add_character(edit world, "Ann", each(hall, garden))
+  bob = add_character(edit world, "Bob", each(cellar, vault))
+  world.move(door, :between(vault, cellar))
+  expect world.recall(ann, door) == :missing_from(:between(hall, garden))
+  expect world.recall(bob, door) == :unknown and world.resolve(bob, "door") == :unknown
+
+  world.set_lit(door, true)
+  expect world.recall(bob, door) == :at(:between(cellar, vault))
+}

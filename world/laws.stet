@@ -25,7 +25,9 @@ pub spec fn is_door(scene: Scene, id: Id) -> Bool {
 
 // Any closed container blocks reach, and only an opaque one blocks sight and light.
 pub spec fn blocks(scene: Scene, id: Id, sense: Sense) -> Bool {
-  scene.closed.has(id) and (sense is :reach or scene.traits[id].kind is :opaque_container)
+  is_container(scene, id)
+    and scene.closed.has(id)
+    and (sense is :reach or scene.traits[id].kind is :opaque_container)
 }
 
 pub spec fn separates(scene: Scene, wall: Id, sense: Sense, here: Place, there: Place) -> Bool {
@@ -33,7 +35,7 @@ pub spec fn separates(scene: Scene, wall: Id, sense: Sense, here: Place, there: 
 }
 
 pub spec fn share_room(scene: Scene, here: Place, there: Place) -> Bool {
-  scene.room_around(here) is not none and scene.room_around(here) == scene.room_around(there)
+  scene.room_around(here) is some(room) and scene.is_in(there, room)
 }
 
 pub spec fn has_way_between(scene: Scene, here: Place, sense: Sense, there: Place) -> Bool {

@@ -152,6 +152,19 @@ pub spec fn Scene.room_around(self, place: Place) -> Id? {
   if traits.kind is :room { holder } else { @room_around(@places[holder]) }
 }
 
+// If a place is between rooms, or on a door that is, returns the two.
+pub spec fn Scene.sides_of(self, place: Place) -> (Id, Id)? {
+  if place is :between(a, b) { return (a, b) }
+  holder = try place.holder()
+  if @places.get(holder) is some(:between(a, b)) { (a, b) } else { none }
+}
+
+// Tests whether a place is in a room, at any depth. A doorway is in both of its rooms.
+pub spec fn Scene.is_in(self, place: Place, room: Id) -> Bool {
+  (a, b) = @sides_of(place) else return @room_around(place) == room
+  a != b and @is_room(a) and @is_room(b) and (room == a or room == b)
+}
+
 pub proof fn nothing_holds_itself(scene: Scene) {
   claim every id, place in scene.places { not scene.holds(id, place) }
 }
@@ -191,6 +204,8 @@ fn Scene.are_two_rooms(self, a: Id, b: Id) -> Bool {
   a != b and @traits[a].kind is :room and @traits[b].kind is :room
 }
 
+pub spec fn Scene.is_room(self, id: Id) -> Bool { @has(id) and @traits[id].kind is :room }
+
 pub spec fn Scene.is_character(self, id: Id) -> Bool { @has(id) and @traits[id].kind is :character }
 
 pub fn Scene.check_character(self, id: Id) fails Refusal {
@@ -219,6 +234,43 @@ pub fn Scene.room_of(self, id: Id) -> Id? {
   proved require @has(id)
 
   if @traits[id].kind is :room { id } else { @room_at(@places[id]) }
+}
+
+// Which rooms a place is in.
+pub type Site = nowhere | room(Id) | doorway(Id, Id)
+
+pub fn Scene.site_at(self, place: Place) -> Site {
+  proved require @has_place(place)
+  claim every room: Id { result.is_in(room) == @is_in(place, room) }
+  claim if result is :room(_) { @sides_of(place) is none }
+  claim if result is :doorway(_, _) { @sides_of(place) is not none }
+
+  if place is :between(a, b) {
+    return if @are_two_rooms(a, b) { :doorway(a, b) } else { :nowhere }
+  }
+
+  if place.holder() is some(door) and @places[door] is :between(a, b) { return :doorway(a, b) }
+  if @room_at(place) is some(room) { :room(room) } else { :nowhere }
+}
+
+pub fn Site.is_in(self, room: Id) -> Bool {
+  match self {
+    :nowhere => false
+    :room(only) => room == only
+    :doorway(a, b) => room == a or room == b
+  }
+}
+
+// Lists the rooms that an object is in. A door has two, and a room is in itself.
+pub fn Scene.rooms_of(self, id: Id) -> List<Id> {
+  proved require @has(id)
+  claim every room: Id { result.has(room) == @is_in(:on(id), room) }
+
+  match @site_at(:on(id)) {
+    :nowhere => []
+    :room(room) => [room]
+    :doorway(a, b) => [a, b]
+  }
 }
 
 pub fn Scene.ids(self) -> List<Id> {

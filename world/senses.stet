@@ -46,7 +46,11 @@ pub spec fn Zone.fits(self, scene: Scene) -> Bool {
 }
 
 fn is_wall(scene: Scene, id: Id, sense: Sense) -> Bool {
-  scene.closed.has(id) and (sense is :reach or scene.traits[id].kind is not :transparent_container)
+  proved require scene.has(id)
+
+  kind = scene.traits[id].kind
+  (kind is :opaque_container or (kind is :transparent_container and sense is :reach))
+    and scene.closed.has(id)
 }
 
 // Returns the containers around a place that block a sense, from the innermost out.
@@ -104,8 +108,8 @@ pub fn Zone.has_place(self, scene: Scene, place: Place) -> Bool {
     result == (not @is_dark and laws.has_way_between(scene, @origin, @sense, place))
   }
 
-  if @room is none or @is_dark { return false }
-  scene.room_at(place) == @room and walls_around(scene, place, @sense) == @walls
+  room = @room else return false
+  not @is_dark and scene.site_at(place).is_in(room) and walls_around(scene, place, @sense) == @walls
 }
 
 // A room or a closed container is also in the zone that it encloses, so someone who's shut in a
@@ -150,7 +154,8 @@ pub fn Zone.barrier_at(self, scene: Scene, place: Place) -> Barrier {
     }
   }
 
-  if @room is none or scene.room_at(place) != @room { return :elsewhere }
+  room = @room else return :elsewhere
+  if not scene.site_at(place).is_in(room) { return :elsewhere }
   if @is_dark { return :darkness }
 
   // The way leads out through the character's own walls, and then in through the place's.
