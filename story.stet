@@ -8,6 +8,7 @@ import ./proofs/answers
 import ./proofs/rooms
 import ./proofs/secrecy
 import ./world/laws
+import ./world/light { Lighting }
 import ./world/memory { Memory, Mind }
 import ./world/phrase_laws { Utterance }
 import ./world/phrases { Meaning, Phrase, Vocabulary }
@@ -18,7 +19,12 @@ import ./world/senses { Barrier, Sense, Zone }
 // it's made. Every list of ids that a world returns is in increasing order.
 //
 // The C header calls each `every pub method` claim "not proved". That's wrong: see README.md.
-pub type World { scene: Scene, minds: Map<Id, Mind> = Map(), vocabularies: List<Vocabulary> = [] }
+pub type World {
+  scene: Scene,
+  lighting: Lighting,
+  minds: Map<Id, Mind> = Map(),
+  vocabularies: List<Vocabulary> = [],
+}
   claim every pub method except [add] { succeeds or identical(self, old self) }
   claim every pub method except [add, move] { @scene.places == old @scene.places }
   claim every pub method except [add] { @scene.traits == old @scene.traits }
@@ -27,6 +33,7 @@ pub type World { scene: Scene, minds: Map<Id, Mind> = Map(), vocabularies: List<
   claim every pub method except [add, set_words] { @vocabularies == old @vocabularies }
   claim every id: Id { @minds.has(id) == @scene.is_character(id) }
   claim @vocabularies.size == @scene.size()
+  claim @lighting.fits(@scene)
   // Nobody misses anything that they can perceive.
   claim every character, mind in @minds { mind.is_current(@scene, character) }
   // A character starts by knowing nothing, and learns only what they perceive.
@@ -43,7 +50,8 @@ pub type World { scene: Scene, minds: Map<Id, Mind> = Map(), vocabularies: List<
 export fn World.new() -> World {
   claim result.scene.size() == 0
 
-  World { scene: Scene() }
+  scene = Scene()
+  World { lighting: Lighting(scene), scene }
 }
 
 // Adds an object, which starts offstage, open and unlit, and with no words.
@@ -74,7 +82,13 @@ export fn World.move(edit self, id: Id, place: Place) fails Refusal {
   @scene.check_id(id)
   origin = @scene.rooms_of(id)
   @scene.move(id, place)
-  inform_witnesses(edit @minds, @scene, proof_only(old @scene), origin + @scene.rooms_of(id))
+  inform_witnesses(
+    edit @minds,
+    edit @lighting,
+    @scene,
+    proof_only(old @scene),
+    origin + @scene.rooms_of(id),
+  )
 }
 
 // Closes or opens a container or a door.
@@ -86,7 +100,7 @@ export fn World.set_closed(edit self, id: Id, is_closed: Bool) fails Refusal {
   }
 
   @scene.set_closed(id, is_closed)
-  inform_witnesses(edit @minds, @scene, proof_only(old @scene), @scene.rooms_of(id))
+  inform_witnesses(edit @minds, edit @lighting, @scene, proof_only(old @scene), @scene.rooms_of(id))
 }
 
 // Sets whether an object gives light. Any object can, and a room that does needs no lamp.
@@ -98,17 +112,19 @@ export fn World.set_lit(edit self, id: Id, is_lit: Bool) fails Refusal {
   }
 
   @scene.set_lit(id, is_lit)
-  inform_witnesses(edit @minds, @scene, proof_only(old @scene), @scene.rooms_of(id))
+  inform_witnesses(edit @minds, edit @lighting, @scene, proof_only(old @scene), @scene.rooms_of(id))
 }
 
-// Nothing passes between rooms, so only those in a room that changed have anything new to perceive.
+// Brings the lighting and the minds up to date. Only those in a room that changed, or whose light
+// did, have anything new to perceive.
 fn inform_witnesses(
   edit minds: Map<Id, Mind>,
+  edit lighting: Lighting,
   scene: Scene,
   before: ProofOnly<Scene>,
   changed_rooms: [Id],
 ) {
-  proved require before.size() == scene.size()
+  proved require before.size() == scene.size(), lighting.fits(before)
   proved require every room: Id {
     changed_rooms.has(room) or rooms.is_unchanged(before, scene, room)
   }
@@ -117,16 +133,19 @@ fn inform_witnesses(
     scene.is_character(character) and mind.is_current(before, character)
   }
 
+  claim lighting.fits(scene)
   claim every id: Id { minds.has(id) == (old minds).has(id) }
   claim every character, mind in minds { mind.is_current(scene, character) }
   claim every character, mind in minds {
     mind.follows_from((old minds)[character], scene, character)
   }
 
+  earlier_lighting = replace(edit lighting, Lighting(scene))
+  altered = lighting.changes_since(earlier_lighting).union(Set.of(changed_rooms))
   for character, edit mind in minds {
     prove scene.is_character(character) and mind.is_current(before, character)
-    if scene.room_of(character) is some(room) and changed_rooms.has(room) {
-      mind.perceive(scene, character)
+    if scene.room_of(character) is some(room) and altered.has(room) {
+      mind.perceive(scene, character, Zone(scene, lighting, character, :sight))
     } else {
       proof rooms.stays_current(before, scene, character, mind)
     }
@@ -266,7 +285,7 @@ export fn World.reach_barrier_at(self, character: Id, place: Place) -> Barrier f
 
   @scene.check_character(character)
   @scene.check_place(place)
-  Zone(@scene, character, :reach).barrier_at(@scene, place)
+  Zone(@scene, @lighting, character, :reach).barrier_at(@scene, place)
 }
 
 // Returns where a character believes that an object is. For a room, that's always unknown.
@@ -299,7 +318,8 @@ export fn World.resolve(self, character: Id, phrase: [u8]) -> Meaning fails Refu
   claim if succeeds { result.reveals_nothing(@scene, character, @minds[character]) }
 
   @scene.check_character(character)
-  Phrase(phrase).meaning(none, @vocabularies, @scene, character, @minds[character])
+  sight = Zone(@scene, @lighting, character, :sight)
+  Phrase(phrase).meaning(none, @vocabularies, @scene, character, @minds[character], sight)
 }
 
 // Returns which of a question's choices a character means by their answer, such as "the brass".
@@ -328,7 +348,9 @@ export fn World.resolve_answer(self, character: Id, choices: [Id], answer: [u8])
   @scene.check_character(character)
   if not choices.all(id => @scene.has(id)) { fail :no_such_object }
   offered = Set.of(choices)
-  Phrase(answer).meaning_as_answer(offered, @vocabularies, @scene, character, @minds[character])
+  sight = Zone(@scene, @lighting, character, :sight)
+  mind = @minds[character]
+  Phrase(answer).meaning_as_answer(offered, @vocabularies, @scene, character, mind, sight)
 }
 
 // No question is a trap. An answer with exactly a choice's words picks it, or one with the same
@@ -432,7 +454,7 @@ fn World.objects_open_to(self, character: Id, sense: Sense) -> List<Id> fails Re
   }
 
   @scene.check_character(character)
-  zone = Zone(@scene, character, sense)
+  zone = Zone(@scene, @lighting, character, sense)
   var ids = List<Id>()
   for id in 0..@scene.size() {
     invariant laws.is_increasing(ids) and every listed in ids { listed < id }
@@ -451,5 +473,5 @@ fn World.barrier(self, character: Id, target: Id, sense: Sense) -> Barrier fails
 
   @scene.check_character(character)
   @scene.check_id(target)
-  Zone(@scene, character, sense).barrier(@scene, target)
+  Zone(@scene, @lighting, character, sense).barrier(@scene, target)
 }

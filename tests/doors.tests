@@ -24,6 +24,12 @@ fn add_door(edit world: World, name: Str, a: Id, b: Id, is_closed: Bool = false)
   door
 }
 
+fn add_window(edit world: World, a: Id, b: Id) -> Id {
+  window = add(edit world, "window", :between(a, b), Traits { kind: :transparent_door })
+  world.set_closed(window, true)
+  window
+}
+
 fn add_closed_box(edit world: World, name: Str, room: Id) -> Id {
   box = add(edit world, name, :inside(room), Traits { kind: :opaque_container })
   world.set_closed(box, true)
@@ -132,4 +138,33 @@ test "a door that's moved is missed from both sides, and isn't felt in the dark"
 
   world.set_lit(door, true)
   expect world.recall(bob, door) == :at(:between(cellar, vault))
+}
+
+test "light crosses one open or transparent door, but not a second" {
+  var world = four_rooms()
+  oak = add_door(edit world, "oak door", hall, cellar, is_closed: true)
+  window = add_window(edit world, cellar, vault)
+  ann = add_character(edit world, "Ann", cellar)
+  bob = add_character(edit world, "Bob", vault)
+  expect world.visible(each(ann, bob)).is_empty()
+
+  world.set_closed(oak, false)
+  expect world.has_seen(ann, window) and world.visible(bob).is_empty()
+  world.set_lit(ann, true)
+  expect world.has_seen(bob, window)
+}
+
+test "a closed opaque container keeps light from crossing a door, at either end" {
+  var world = four_rooms()
+  door = add_door(edit world, "oak door", cellar, vault)
+  casket = add_closed_box(edit world, "casket", vault)
+  lamp = add(edit world, "lamp", :inside(casket))
+  world.set_lit(lamp, true)
+  crate = add_closed_box(edit world, "crate", cellar)
+  ann = add_character(edit world, "Ann", cellar)
+  bob = add_character(edit world, "Bob", crate)
+  expect world.visible(ann).is_empty()
+
+  world.set_closed(casket, false)
+  expect world.has_seen(ann, door) and world.visible(bob).is_empty()
 }

@@ -50,8 +50,42 @@ pub spec fn has_way_to(scene: Scene, here: Place, sense: Sense, id: Id) -> Bool 
   }
 }
 
+pub spec fn joins(scene: Scene, door: Id, a: Id, b: Id) -> Bool {
+  scene.places.get(door) is some(place) and (place == :between(a, b) or place == :between(b, a))
+}
+
+pub spec fn is_closed_and_opaque(scene: Scene, door: Id) -> Bool {
+  scene.closed.has(door) and scene.traits[door].kind is :opaque_door
+}
+
+// Tests whether sight and light can cross from one room to another by a single door.
+pub spec fn opens_onto(scene: Scene, near: Id, far: Id) -> Bool {
+  any door: Id {
+    joins(scene, door, near, far) and not is_closed_and_opaque(scene, door)
+  }
+}
+
+pub spec fn is_shut_in(scene: Scene, place: Place) -> Bool {
+  any wall: Id { blocks(scene, wall, :sight) and encloses(scene, wall, place) }
+}
+
+// Tests whether sight and light pass between a place and one in the next room. They don't get to
+// that room's other doors.
+pub spec fn has_way_through_door(scene: Scene, here: Place, there: Place) -> Bool {
+  near = scene.room_around(here) else return false
+  far = scene.room_around(there) else return false
+  scene.sides_of(there) is none
+    and opens_onto(scene, near, far)
+    and not is_shut_in(scene, here)
+    and not is_shut_in(scene, there)
+}
+
+pub spec fn shines_on(scene: Scene, light: Id, here: Place) -> Bool {
+  has_way_to(scene, here, :sight, light) or has_way_through_door(scene, here, :on(light))
+}
+
 pub spec fn has_light(scene: Scene, here: Place) -> Bool {
-  any light in scene.lit { has_way_to(scene, here, :sight, light) }
+  any light in scene.lit { shines_on(scene, light, here) }
 }
 
 pub spec fn can_sense(scene: Scene, character: Id, sense: Sense, id: Id) -> Bool {

@@ -61,12 +61,11 @@ pub spec fn Mind.belongs_in(self, scene: Scene) -> Bool {
 }
 
 // Takes in all that the character can see and feel now.
-pub fn Mind.perceive(edit self, scene: Scene, character: Id) {
-  proved require scene.has(character), @belongs_in(scene)
+pub fn Mind.perceive(edit self, scene: Scene, character: Id, sight: Zone) {
+  proved require sight.is_for(scene, character, :sight), @belongs_in(scene)
   claim @follows_from(old self, scene, character)
   claim @is_current(scene, character)
 
-  sight = Zone(scene, character, :sight)
   for id, place in scene.places {
     invariant @follows_from(old self, scene, character)
     invariant every done in 0..id { @is_current_about(scene, character, done) }

@@ -186,13 +186,13 @@ pub fn Phrase.meaning(
   scene: Scene,
   character: Id,
   mind: Mind,
+  sight: Zone,
 ) -> Meaning {
-  proved require scene.has(character), vocabularies.size == scene.size()
+  proved require sight.is_for(scene, character, :sight), vocabularies.size == scene.size()
   spec utterance = Utterance { phrase: self, choices, vocabularies, scene, character, mind }
   claim utterance.means(result)
   claim result.reveals_nothing(scene, character, mind)
 
-  sight = Zone(scene, character, :sight)
   var candidates = List<Candidate>()
   for id, vocabulary in vocabularies {
     invariant are_in_order(candidates)
@@ -255,15 +255,15 @@ pub fn Phrase.meaning_as_answer(
   scene: Scene,
   character: Id,
   mind: Mind,
+  sight: Zone,
 ) -> Meaning {
-  proved require scene.has(character), vocabularies.size == scene.size()
+  proved require sight.is_for(scene, character, :sight), vocabularies.size == scene.size()
   spec utterance = Utterance { phrase: self, choices, vocabularies, scene, character, mind }
   claim utterance.means_as_answer(result)
   claim result.reveals_nothing(scene, character, mind)
 
-  meaning = @meaning(choices, vocabularies, scene, character, mind)
+  meaning = @meaning(choices, vocabularies, scene, character, mind, sight)
   :which(ids) = meaning else return meaning
   id = plainest(ids, vocabularies) else return meaning
-  sight = Zone(scene, character, :sight)
   if is_at_hand(scene, character, sight, id) { :present(id) } else { :remembered(id) }
 }

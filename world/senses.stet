@@ -1,6 +1,8 @@
 // Works out what a character can see or reach, and what's in the way of the rest.
 
+import ./doors
 import ./laws
+import ./light { Lighting }
 import ./scene { Id, Place, Scene }
 
 pub type Sense = sight | reach
@@ -45,6 +47,15 @@ pub spec fn Zone.fits(self, scene: Scene) -> Bool {
     and lead_outward(@walls.keys(), scene)
 }
 
+// Tests whether a zone is just what one of a character's senses gets to now.
+pub spec fn Zone.is_for(self, scene: Scene, character: Id, sense: Sense) -> Bool {
+  scene.is_character(character)
+    and @origin == scene.places[character]
+    and @sense == sense
+    and @fits(scene)
+    and @is_dark == (sense is :sight and not laws.has_light(scene, @origin))
+}
+
 fn is_wall(scene: Scene, id: Id, sense: Sense) -> Bool {
   proved require scene.has(id)
 
@@ -54,7 +65,7 @@ fn is_wall(scene: Scene, id: Id, sense: Sense) -> Bool {
 }
 
 // Returns the containers around a place that block a sense, from the innermost out.
-fn walls_around(scene: Scene, place: Place, sense: Sense) -> Set<Id> {
+pub fn walls_around(scene: Scene, place: Place, sense: Sense) -> Set<Id> {
   proved require scene.has_place(place)
   claim are_walls_around(result, scene, place, sense)
   claim lead_outward(result.keys(), scene)
@@ -83,11 +94,9 @@ fn walls_around(scene: Scene, place: Place, sense: Sense) -> Set<Id> {
   walls
 }
 
-pub fn Zone.new(scene: Scene, character: Id, sense: Sense) -> Zone {
-  proved require scene.has(character)
-  claim result.origin == scene.places[character]
-  claim result.sense == sense and result.fits(scene)
-  claim result.is_dark == (sense is :sight and not laws.has_light(scene, result.origin))
+pub fn Zone.new(scene: Scene, lighting: Lighting, character: Id, sense: Sense) -> Zone {
+  proved require scene.is_character(character), lighting.fits(scene)
+  claim result.is_for(scene, character, sense)
 
   place = scene.places[character]
   var zone = Zone {
@@ -97,8 +106,17 @@ pub fn Zone.new(scene: Scene, character: Id, sense: Sense) -> Zone {
     origin: proof_only(place),
   }
 
+  if sense is :reach { return zone }
+  if zone.room is some(room) and zone.walls.is_empty() {
+    beyond = doors.rooms_beyond(scene, Set.of([room]))
+    if not beyond.is_empty() {
+      zone.is_dark = not lighting.lit_rooms.has(room)
+      return zone
+    }
+  }
+
   // Light goes wherever sight does, so a zone is lit all over or not at all.
-  zone.is_dark = sense is :sight and not scene.lit.any(light => zone.has_object(scene, light))
+  zone.is_dark = not scene.lit.any(light => zone.has_object(scene, light))
   zone
 }
 

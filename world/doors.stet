@@ -1,0 +1,26 @@
+// Works out how doors join the rooms.
+
+import ./laws
+import ./scene { Id, Scene }
+
+fn lets_light_through(scene: Scene, door: Id) -> Bool {
+  proved require scene.has(door)
+
+  scene.traits[door].kind is :transparent_door or not scene.closed.has(door)
+}
+
+// Returns the rooms that are one open or transparent door away from any of some rooms.
+pub fn rooms_beyond(scene: Scene, rooms: Set<Id>) -> Set<Id> {
+  claim every far: Id {
+    result.has(far) == any near in rooms { laws.opens_onto(scene, near, far) }
+  }
+
+  var beyond = Set<Id>()
+  for door in scene.doors {
+    :between(a, b) = scene.places[door] else continue
+    if rooms.has(a) and lets_light_through(scene, door) { beyond.add(b) }
+    if rooms.has(b) and lets_light_through(scene, door) { beyond.add(a) }
+  }
+
+  beyond
+}
