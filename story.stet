@@ -7,6 +7,7 @@ must only panic explicitly
 import ./proofs/answers
 import ./proofs/rooms
 import ./proofs/secrecy
+import ./world/doors
 import ./world/laws
 import ./world/light { Lighting }
 import ./world/memory { Memory, Mind }
@@ -116,7 +117,7 @@ export fn World.set_lit(edit self, id: Id, is_lit: Bool) fails Refusal {
 }
 
 // Brings the lighting and the minds up to date. Only those in a room that changed, or whose light
-// did, have anything new to perceive.
+// did, or that opens onto such a room, have anything new to perceive.
 fn inform_witnesses(
   edit minds: Map<Id, Mind>,
   edit lighting: Lighting,
@@ -142,9 +143,10 @@ fn inform_witnesses(
 
   earlier_lighting = replace(edit lighting, Lighting(scene))
   altered = lighting.changes_since(earlier_lighting).union(Set.of(changed_rooms))
+  watching = altered.union(doors.rooms_beyond(scene, altered))
   for character, edit mind in minds {
     prove scene.is_character(character) and mind.is_current(before, character)
-    if scene.room_of(character) is some(room) and altered.has(room) {
+    if scene.room_of(character) is some(room) and watching.has(room) {
       mind.perceive(scene, character, Zone(scene, lighting, character, :sight))
     } else {
       proof rooms.stays_current(before, scene, character, mind)

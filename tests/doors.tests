@@ -168,3 +168,139 @@ test "a closed opaque container keeps light from crossing a door, at either end"
   world.set_closed(casket, false)
   expect world.has_seen(ann, door) and world.visible(bob).is_empty()
 }
+
+test "an open door shows the next room, but puts nothing there in reach" {
+  var world = four_rooms()
+  door = add_door(edit world, "oak door", cellar, hall, is_closed: true)
+  barrel = add(edit world, "barrel", :inside(cellar))
+  bob = add_character(edit world, "Bob", cellar)
+  ann = add_character(edit world, "Ann")
+  expect world.place(door) == :between(hall, cellar) and world.room(door) == hall
+  expect world.recall(ann, door) == :at(:between(hall, cellar))
+  expect world.reach_barrier(each(ann, bob), door) == :clear and world.visible(bob).is_empty()
+  expect world.sight_barrier(ann, barrel) == :closed(door)
+  expect world.resolve(ann, "barrel") == :unknown
+
+  world.set_closed(door, false)
+  expect world.visible(each(ann, bob)) == [hall, cellar, door, barrel, bob, ann]
+  expect world.resolve(ann, "barrel") == :present(barrel)
+  expect world.reach_barrier(ann, barrel) == :elsewhere
+  expect world.reach_barrier_at(ann, :inside(cellar)) == :elsewhere
+
+  world.set_closed(door, true)
+  expect world.resolve(ann, "barrel") == :remembered(barrel)
+}
+
+test "a theft is watched through a window" {
+  var world = four_rooms()
+  _ = add_window(edit world, hall, garden)
+  bench = add(edit world, "bench", :inside(garden), Traits { kind: :thing, is_supporter: true })
+  key = add(edit world, "key", :on(bench))
+  chest = add_closed_box(edit world, "chest", garden)
+  coin = add(edit world, "coin", :inside(chest))
+  ann = add_character(edit world, "Ann")
+  expect world.recall(ann, key) == :at(:on(bench)) and world.reach_barrier(ann, key) == :elsewhere
+  expect world.sight_barrier(ann, coin) == :closed(chest)
+
+  world.move(key, :inside(chest))
+  expect world.recall(ann, key) == :missing_from(:on(bench))
+  world.set_closed(chest, false)
+  expect world.recall(ann, each(key, coin)) == :at(:inside(chest))
+}
+
+data Passage { oak: Id, iron: Id, barrel: Id, casket: Id, ring: Id }
+
+// Open doors lead from the hall through the cellar to the vault.
+fn add_passage(edit world: World) -> Passage {
+  oak = add_door(edit world, "oak door", hall, cellar)
+  iron = add_door(edit world, "iron door", cellar, vault)
+  barrel = add(edit world, "barrel", :inside(cellar))
+  casket = add_closed_box(edit world, "casket", vault)
+  Passage { oak, iron, barrel, casket, ring: add(edit world, "ring", :inside(casket)) }
+}
+
+test "sight doesn't cross a second door" {
+  var world = four_rooms()
+  Passage { oak, iron, barrel, casket, ring } = add_passage(edit world)
+  ann = add_character(edit world, "Ann")
+  expect world.sight_barrier(ann, barrel) == :clear
+  expect world.sight_barrier(ann, each(iron, casket)) == :elsewhere
+
+  world.move(ann, :inside(cellar))
+  expect world.visible(ann) == [hall, cellar, oak, iron, barrel, ann]
+  expect world.sight_barrier(ann, each(casket, ring)) == :darkness
+
+  world.move(ann, :inside(vault))
+  expect world.visible(ann).is_empty() and world.sight_barrier(ann, barrel) == :darkness
+}
+
+test "a lamp that's lit two rooms away shows the room in between" {
+  var world = four_rooms()
+  Passage { oak, barrel, .. } = add_passage(edit world)
+  world.set_lit(hall, false)
+  _ = add_window(edit world, hall, garden)
+  lamp = add(edit world, "lamp", :inside(vault))
+  ann = add_character(edit world, "Ann")
+  expect world.sight_barrier(ann, oak) == :clear
+  expect world.sight_barrier(ann, barrel) == :darkness and world.recall(ann, barrel) == :unknown
+
+  world.set_lit(lamp, true)
+  expect world.recall(ann, barrel) == :at(:inside(cellar)) and not world.has_seen(ann, lamp)
+}
+
+test "a door that gives light lights only its two rooms" {
+  var world = four_rooms()
+  Passage { iron, barrel, casket, .. } = add_passage(edit world)
+  world.set_lit(hall, false)
+  world.set_closed(iron, true)
+  world.set_lit(iron, true)
+  ann = add_character(edit world, "Ann")
+  expect world.visible(ann).is_empty()
+
+  world.move(ann, :inside(cellar))
+  expect world.sight_barrier(ann, barrel) == :clear
+  expect world.sight_barrier(ann, casket) == :closed(iron)
+
+  world.move(ann, :inside(vault))
+  expect world.sight_barrier(ann, casket) == :clear
+}
+
+test "of several doors, any that's open gives a view, and otherwise the first is named" {
+  var world = four_rooms()
+  oak = add_door(edit world, "oak door", hall, garden, is_closed: true)
+  iron = add_door(edit world, "iron door", hall, garden, is_closed: true)
+  bench = add(edit world, "bench", :inside(garden))
+  ann = add_character(edit world, "Ann")
+  expect world.objects_at(:between(garden, hall)) == [oak, iron]
+  expect world.objects_at(:inside(hall)) == [ann]
+  expect world.sight_barrier(ann, bench) == :closed(oak)
+
+  world.set_closed(iron, false)
+  expect world.sight_barrier(ann, bench) == :clear
+  world.move(iron, :offstage)
+  expect world.recall(ann, iron) == :missing_from(:between(hall, garden))
+  world.move(oak, :offstage)
+  expect world.sight_barrier(ann, bench) == :elsewhere
+}
+
+test "the barriers on the way to the next room are met in order" {
+  var world = four_rooms()
+  door = add_door(edit world, "oak door", cellar, vault, is_closed: true)
+  chest = add_closed_box(edit world, "chest", vault)
+  ring = add(edit world, "ring", :inside(add_closed_box(edit world, "casket", chest)))
+  crate = add_closed_box(edit world, "crate", cellar)
+  sack = add_closed_box(edit world, "sack", crate)
+  _ = add_window(edit world, hall, cellar)
+  ann = add_character(edit world, "Ann", sack)
+  expect world.sight_barrier(ann, ring) == :darkness
+
+  world.set_lit(ann, true)
+  for barrier in [sack, crate, door, chest] {
+    expect world.sight_barrier(ann, ring) == :closed(barrier)
+    world.set_closed(barrier, false)
+  }
+
+  // She still has the hall's light, but the vault doesn't.
+  world.set_lit(ann, false)
+  expect world.sight_barrier(ann, door) == :clear and world.sight_barrier(ann, ring) == :darkness
+}

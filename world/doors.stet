@@ -1,7 +1,7 @@
 // Works out how doors join the rooms.
 
 import ./laws
-import ./scene { Id, Scene }
+import ./scene { Id, Place, Scene }
 
 fn lets_light_through(scene: Scene, door: Id) -> Bool {
   proved require scene.has(door)
@@ -23,4 +23,16 @@ pub fn rooms_beyond(scene: Scene, rooms: Set<Id>) -> Set<Id> {
   }
 
   beyond
+}
+
+// Returns the door with the lowest id of those that join two rooms.
+pub fn first_between(scene: Scene, a: Id, b: Id) -> Id? {
+  claim if result is some(door) {
+    laws.is_first_door(scene, door, a, b)
+  } else {
+    not laws.are_neighbors(scene, a, b)
+  }
+
+  doorway = Place.between(a, b).normalized()
+  scene.doors.keys().filter(door => scene.places[door] == doorway).min()
 }

@@ -54,6 +54,16 @@ pub spec fn joins(scene: Scene, door: Id, a: Id, b: Id) -> Bool {
   scene.places.get(door) is some(place) and (place == :between(a, b) or place == :between(b, a))
 }
 
+pub spec fn are_neighbors(scene: Scene, a: Id, b: Id) -> Bool {
+  any door: Id { joins(scene, door, a, b) }
+}
+
+pub spec fn is_first_door(scene: Scene, door: Id, a: Id, b: Id) -> Bool {
+  joins(scene, door, a, b) and every other: Id {
+    if joins(scene, other, a, b) { door <= other }
+  }
+}
+
 pub spec fn is_closed_and_opaque(scene: Scene, door: Id) -> Bool {
   scene.closed.has(door) and scene.traits[door].kind is :opaque_door
 }
@@ -88,9 +98,16 @@ pub spec fn has_light(scene: Scene, here: Place) -> Bool {
   any light in scene.lit { shines_on(scene, light, here) }
 }
 
+// Tests whether a sense gets to a place in the next room. Only sight does, if that room has light.
+pub spec fn crosses_door(scene: Scene, here: Place, sense: Sense, there: Place) -> Bool {
+  far = scene.room_around(there) else return false
+  sense is :sight and has_way_through_door(scene, here, there) and has_light(scene, :inside(far))
+}
+
 pub spec fn can_sense(scene: Scene, character: Id, sense: Sense, id: Id) -> Bool {
   here = scene.places.get(character) else return false
-  has_way_to(scene, here, sense, id) and (sense is :reach or has_light(scene, here))
+  (has_way_to(scene, here, sense, id) or crosses_door(scene, here, sense, :on(id)))
+    and (sense is :reach or has_light(scene, here))
 }
 
 // Tests whether a way meets one wall before another. It leads out through the walls around its
@@ -128,12 +145,46 @@ pub spec fn is_first_wall(scene: Scene, wall: Id, sense: Sense, here: Place, id:
   }
 }
 
-// Tests whether a barrier is the first thing that lies between a character and an object. So in
-// another room or in the dark, no container is named.
+// Tests whether a place is in a neighbor of another's room. The neighbor's doors don't count.
+pub spec fn is_next_door(scene: Scene, here: Place, there: Place) -> Bool {
+  near = scene.room_around(here) else return false
+  far = scene.room_around(there) else return false
+  scene.sides_of(there) is none and are_neighbors(scene, near, far)
+}
+
+// Tests whether a barrier is the first that hides a place next door from someone who has light.
+pub spec fn explains_next_door(scene: Scene, barrier: Barrier, here: Place, there: Place) -> Bool {
+  near = scene.room_around(here) else return false
+  far = scene.room_around(there) else return false
+  if is_shut_in(scene, here) {
+    barrier is :closed(wall)
+      and encloses(scene, wall, here)
+      and is_first_wall_between(scene, wall, :sight, here, there)
+  } else if not opens_onto(scene, near, far) {
+    barrier is :closed(door) and is_first_door(scene, door, near, far)
+  } else if not has_light(scene, :inside(far)) {
+    barrier is :darkness
+  } else if is_shut_in(scene, there) {
+    barrier is :closed(wall) and is_first_wall_between(scene, wall, :sight, here, there)
+  } else {
+    barrier is :clear
+  }
+}
+
+// Tests whether a barrier is the first thing that lies between a character and an object. So in the
+// dark, or in a room that the sense can't get to, no container is named.
 pub spec fn explains(scene: Scene, barrier: Barrier, character: Id, sense: Sense, id: Id) -> Bool {
   here = scene.places.get(character) else return false
   is_near = share_room(scene, here, :on(id))
   is_dark = sense is :sight and not has_light(scene, here)
+  if sense is :sight and is_next_door(scene, here, :on(id)) {
+    return if is_dark {
+      barrier is :darkness
+    } else {
+      explains_next_door(scene, barrier, here, :on(id))
+    }
+  }
+
   scene.has(id) and match barrier {
     :clear => can_sense(scene, character, sense, id)
     :elsewhere => not is_near
@@ -161,8 +212,9 @@ pub spec fn is_in_play(scene: Scene, id: Id) -> Bool { scene.room_around(:on(id)
 pub spec fn perceives_place(scene: Scene, character: Id, place: Place) -> Bool {
   here = scene.places.get(character) else return false
   is_own = place is :carried_by(owner) | :worn_by(owner) and owner == character
-  (is_own and is_in_play(scene, character))
-    or (has_light(scene, here) and has_way_between(scene, here, :sight, place))
+  is_in_view =
+    has_way_between(scene, here, :sight, place) or crosses_door(scene, here, :sight, place)
+  (is_own and is_in_play(scene, character)) or (has_light(scene, here) and is_in_view)
 }
 
 // Tests whether a character can tell where an object is.

@@ -11,19 +11,21 @@ pub type Sense = sight | reach
 pub type Barrier =
   // Nothing is in the way.
   | clear
-  // They're in different rooms, or one of them is offstage.
+  // One of them is offstage, or they're in different rooms. Sight gets as far as a neighbor.
   | elsewhere
-  // The character has no light. This never blocks reach.
+  // The character has no light, or the next room has none. This never blocks reach.
   | darkness
-  // This is the first closed container on the way from the character.
+  // This is the first closed container or door on the way from the character.
   | closed(Id)
 
 // The part of a room that's open to one of a character's senses. It's every place that has the
-// same walls around it as they do.
+// same walls around it as they do. Sight may go on into the next rooms.
 pub type Zone {
   sense: Sense,
   room: Id?,
   walls: Set<Id>,
+  // The neighbors that have light, and that the character has a view into.
+  beyond: Set<Id> = Set(),
   is_dark: Bool = false,
   origin: ProofOnly<Place>,
 }
@@ -40,11 +42,19 @@ spec fn lead_outward(walls: [Id], scene: Scene) -> Bool {
   }
 }
 
-// Tests whether a zone has the room and the walls of the place that it was made for.
+// Tests whether a zone has the rooms and the walls of the place that it was made for.
 pub spec fn Zone.fits(self, scene: Scene) -> Bool {
   @room == scene.room_around(@origin)
     and are_walls_around(@walls, scene, @origin, @sense)
     and lead_outward(@walls.keys(), scene)
+    and every far: Id {
+      @beyond.has(far)
+        == (@sense is :sight
+          and @walls.is_empty()
+          and @room is some(near)
+          and laws.opens_onto(scene, near, far)
+          and laws.has_light(scene, :inside(far)))
+    }
 }
 
 // Tests whether a zone is just what one of a character's senses gets to now.
@@ -110,6 +120,7 @@ pub fn Zone.new(scene: Scene, lighting: Lighting, character: Id, sense: Sense) -
   if zone.room is some(room) and zone.walls.is_empty() {
     beyond = doors.rooms_beyond(scene, Set.of([room]))
     if not beyond.is_empty() {
+      zone.beyond = beyond.intersection(lighting.lit_rooms)
       zone.is_dark = not lighting.lit_rooms.has(room)
       return zone
     }
@@ -123,11 +134,17 @@ pub fn Zone.new(scene: Scene, lighting: Lighting, character: Id, sense: Sense) -
 pub fn Zone.has_place(self, scene: Scene, place: Place) -> Bool {
   proved require scene.has_place(place)
   claim if @fits(scene) {
-    result == (not @is_dark and laws.has_way_between(scene, @origin, @sense, place))
+    result
+      == (not @is_dark
+        and (laws.has_way_between(scene, @origin, @sense, place)
+          or laws.crosses_door(scene, @origin, @sense, place)))
   }
 
   room = @room else return false
-  not @is_dark and scene.site_at(place).is_in(room) and walls_around(scene, place, @sense) == @walls
+  if @is_dark { return false }
+  site = scene.site_at(place)
+  is_near = site.is_in(room) or (site is :room(far) and @beyond.has(far))
+  is_near and walls_around(scene, place, @sense) == @walls
 }
 
 // A room or a closed container is also in the zone that it encloses, so someone who's shut in a
@@ -135,7 +152,10 @@ pub fn Zone.has_place(self, scene: Scene, place: Place) -> Bool {
 pub fn Zone.has_object(self, scene: Scene, id: Id) -> Bool {
   proved require scene.has(id)
   claim if @fits(scene) {
-    result == (not @is_dark and laws.has_way_to(scene, @origin, @sense, id))
+    result
+      == (not @is_dark
+        and (laws.has_way_to(scene, @origin, @sense, id)
+          or laws.crosses_door(scene, @origin, @sense, :on(id))))
   }
 
   @has_place(scene, scene.places[id])
@@ -144,21 +164,40 @@ pub fn Zone.has_object(self, scene: Scene, id: Id) -> Bool {
 
 pub fn Zone.barrier(self, scene: Scene, target: Id) -> Barrier {
   proved require scene.has(target)
-  claim if @fits(scene) {
-    match result {
-      :clear => not @is_dark and laws.has_way_to(scene, @origin, @sense, target)
-      :elsewhere => not laws.share_room(scene, @origin, :on(target))
-      :darkness => laws.share_room(scene, @origin, :on(target)) and @is_dark
-      :closed(wall) => laws.share_room(scene, @origin, :on(target))
-        and not @is_dark
-        and laws.is_first_wall(scene, wall, @sense, @origin, target)
-    }
+  claim every character: Id {
+    if @is_for(scene, character, @sense) { laws.explains(scene, result, character, @sense, target) }
   }
+
+  if @sense is :sight and @barrier_next_door(scene, :on(target)) is some(barrier) { return barrier }
 
   // It's enough to get to the side of the target that faces the character.
   @barrier_at(scene, if @walls.has(target) { :inside(target) } else { :on(target) })
 }
 
+// Returns what hides a place in a neighbor, or none if it isn't in one.
+fn Zone.barrier_next_door(self, scene: Scene, place: Place) -> Barrier? {
+  proved require scene.has_place(place), @sense is :sight
+  claim if @fits(scene) {
+    (result is not none) == laws.is_next_door(scene, @origin, place)
+  }
+
+  claim if @fits(scene) and result is some(barrier) {
+    if @is_dark {
+      barrier is :darkness
+    } else {
+      laws.explains_next_door(scene, barrier, @origin, place)
+    }
+  }
+
+  near = try @room
+  :room(far) = scene.site_at(place) else return none
+  door = try doors.first_between(scene, near, far)
+  if @is_dark { return :darkness }
+  if not @walls.is_empty() or @beyond.has(far) { return @first_wall(scene, place) }
+  if doors.rooms_beyond(scene, Set.of([near])).has(far) { :darkness } else { :closed(door) }
+}
+
+// This stays within the character's room.
 pub fn Zone.barrier_at(self, scene: Scene, place: Place) -> Barrier {
   proved require scene.has_place(place)
   claim if @fits(scene) {
@@ -174,7 +213,18 @@ pub fn Zone.barrier_at(self, scene: Scene, place: Place) -> Barrier {
 
   room = @room else return :elsewhere
   if not scene.site_at(place).is_in(room) { return :elsewhere }
-  if @is_dark { return :darkness }
+  if @is_dark { :darkness } else { @first_wall(scene, place) }
+}
+
+fn Zone.first_wall(self, scene: Scene, place: Place) -> Barrier {
+  proved require scene.has_place(place)
+  claim if @fits(scene) {
+    match result {
+      :clear => every wall: Id { not laws.separates(scene, wall, @sense, @origin, place) }
+      :closed(wall) => laws.is_first_wall_between(scene, wall, @sense, @origin, place)
+      :elsewhere | :darkness => false
+    }
+  }
 
   // The way leads out through the character's own walls, and then in through the place's.
   far_walls = walls_around(scene, place, @sense)
