@@ -404,6 +404,8 @@ pub proof fn hidden_objects_make_no_difference(
     is_present = laws.perceives(a.scene, character, id)
     is_seen == b.minds[character].has_seen(id)
       and is_present == laws.perceives(b.scene, character, id)
+      and laws.perceives_in_own_room(a.scene, character, id)
+        == laws.perceives_in_own_room(b.scene, character, id)
       and if is_seen or is_present { a.vocabularies.get(id) == b.vocabularies.get(id) }
   }
 

@@ -11,7 +11,10 @@ pub proof fn all_words_pick(answer: Utterance, wanted: Id, meaning: Meaning) {
   require answer.vocabularies.get(wanted) is some(vocabulary) and not vocabulary.nouns.is_empty()
   require answer.allows(wanted), answer.mind.has_seen(wanted)
   require every id: Id {
-    if answer.allows(id) { answer.is_present(id) == answer.is_present(wanted) }
+    if answer.allows(id) {
+      answer.is_present(id) == answer.is_present(wanted)
+        and answer.is_here(id) == answer.is_here(wanted)
+    }
   }
 
   claim meaning is :present(id) | :remembered(id)

@@ -8,6 +8,7 @@ spec fn seem_alike(a: Utterance, b: Utterance) -> Bool {
   a.phrase == b.phrase and a.choices == b.choices and every id: Id {
     a.mind.has_seen(id) == b.mind.has_seen(id)
       and a.is_present(id) == b.is_present(id)
+      and a.is_here(id) == b.is_here(id)
       and if a.mind.has_seen(id) or a.is_present(id) {
         a.vocabularies.get(id) == b.vocabularies.get(id)
       }

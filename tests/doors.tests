@@ -304,3 +304,34 @@ test "the barriers on the way to the next room are met in order" {
   world.set_lit(ann, false)
   expect world.sight_barrier(ann, door) == :clear and world.sight_barrier(ann, ring) == :darkness
 }
+
+test "of the objects that are present, those in the speaker's own room are preferred" {
+  var world = four_rooms()
+  _ = add_window(edit world, hall, garden)
+  brass = add(edit world, "brass key")
+  iron = add(edit world, "iron key", :inside(garden))
+  wardrobe = add_closed_box(edit world, "wardrobe", hall)
+  ann = add_character(edit world, "Ann")
+  expect world.resolve(ann, "key") == :present(brass)
+  expect world.resolve(ann, "iron key") == :present(iron)
+  expect world.resolve_answer(ann, [brass, iron], "key") == :present(brass)
+
+  world.move(ann, :inside(wardrobe))
+  expect world.resolve(ann, "key") == :which([brass, iron])
+
+  world.move(ann, :inside(hall))
+  world.move(brass, :inside(wardrobe))
+  expect world.resolve(ann, "key") == :present(iron)
+}
+
+test "a speaker's own room includes itself and its doors, but a noun counts for more" {
+  var world = four_rooms()
+  door = add_door(edit world, "oak door", hall, garden)
+  _ = add(edit world, "toy door")
+  _ = add(edit world, "toy garden")
+  tree = add(edit world, "potted oak")
+  ann = add_character(edit world, "Ann", garden)
+  expect world.resolve(ann, "door") == :present(door)
+  expect world.resolve(ann, "garden") == :present(garden)
+  expect world.resolve(ann, "oak") == :present(tree)
+}

@@ -232,6 +232,11 @@ pub spec fn perceives(scene: Scene, character: Id, id: Id) -> Bool {
     or (here.holder() == id and is_in_play(scene, character))
 }
 
+pub spec fn perceives_in_own_room(scene: Scene, character: Id, id: Id) -> Bool {
+  here = scene.places.get(character) else return false
+  perceives(scene, character, id) and share_room(scene, here, :on(id))
+}
+
 // Tests whether a character has grounds to replace a memory. The new one has to be true, and they
 // have to perceive that it is. They can only miss an object from where they believed it to be.
 pub spec fn may_revise(scene: Scene, character: Id, id: Id, before: Memory, after: Memory) -> Bool {

@@ -45,6 +45,10 @@ pub spec fn Utterance.uses_noun_of(self, id: Id) -> Bool {
 
 pub spec fn Utterance.is_present(self, id: Id) -> Bool { laws.perceives(@scene, @character, id) }
 
+pub spec fn Utterance.is_here(self, id: Id) -> Bool {
+  laws.perceives_in_own_room(@scene, @character, id)
+}
+
 pub spec fn Utterance.allows(self, id: Id) -> Bool {
   if @choices is some(offered) { offered.has(id) } else { true }
 }
@@ -53,15 +57,17 @@ pub spec fn Utterance.could_mean(self, id: Id) -> Bool {
   @allows(id) and @fits(id) and (@mind.has_seen(id) or @is_present(id))
 }
 
-// Being named by a noun outweighs all else, and being present outweighs having been seen.
-pub spec fn rank(is_named_by_noun: Bool, is_present: Bool, is_seen: Bool) -> Int {
-  (if is_named_by_noun { 4 } else { 0 })
-    + (if is_present { 2 } else { 0 })
+// Being named by a noun outweighs all else, then being present, then being present in the
+// character's own room, and last having been seen.
+pub spec fn rank(is_named_by_noun: Bool, is_present: Bool, is_here: Bool, is_seen: Bool) -> Int {
+  (if is_named_by_noun { 8 } else { 0 })
+    + (if is_present { 4 } else { 0 })
+    + (if is_here { 2 } else { 0 })
     + (if is_seen { 1 } else { 0 })
 }
 
 pub spec fn Utterance.rank_of(self, id: Id) -> Int {
-  rank(@uses_noun_of(id), @is_present(id), @mind.has_seen(id))
+  rank(@uses_noun_of(id), @is_present(id), @is_here(id), @mind.has_seen(id))
 }
 
 // Tests whether the phrase could mean an object, and couldn't mean one that ranks higher.

@@ -102,14 +102,24 @@ fn Phrase.has_noun_of(self, vocabulary: Vocabulary) -> Bool {
 }
 
 // An object that a phrase fits, and that the character has seen or can feel.
-data Candidate { id: Id, is_named_by_noun: Bool, is_present: Bool, is_seen: Bool }
+data Candidate {
+  id: Id,
+  is_named_by_noun: Bool,
+  is_present: Bool,
+  // It's present, and in the character's own room.
+  is_here: Bool,
+  is_seen: Bool,
+}
 
-spec fn Candidate.rank(self) -> Int { phrase_laws.rank(@is_named_by_noun, @is_present, @is_seen) }
+spec fn Candidate.rank(self) -> Int {
+  phrase_laws.rank(@is_named_by_noun, @is_present, @is_here, @is_seen)
+}
 
 spec fn Candidate.describes(self, utterance: Utterance) -> Bool {
   utterance.could_mean(@id)
     and @is_named_by_noun == utterance.uses_noun_of(@id)
     and @is_present == utterance.is_present(@id)
+    and @is_here == utterance.is_here(@id)
     and @is_seen == utterance.mind.has_seen(@id)
 }
 
@@ -137,6 +147,7 @@ fn choose(take candidates: List<Candidate>, utterance: ProofOnly<Utterance>) -> 
 
   prefer(edit candidates, candidate => candidate.is_named_by_noun)
   prefer(edit candidates, candidate => candidate.is_present)
+  prefer(edit candidates, candidate => candidate.is_here)
   prefer(edit candidates, candidate => candidate.is_seen)
 
   // What's left is the candidates of the highest rank, in order, and those are the favored objects.
@@ -212,6 +223,7 @@ pub fn Phrase.meaning(
         id,
         is_named_by_noun: @has_noun_of(vocabulary),
         is_present,
+        is_here: is_present and sight.shares_room(scene, :on(id)),
         is_seen,
       })
     }

@@ -131,6 +131,13 @@ pub fn Zone.new(scene: Scene, lighting: Lighting, character: Id, sense: Sense) -
   zone
 }
 
+pub fn Zone.shares_room(self, scene: Scene, place: Place) -> Bool {
+  proved require scene.has_place(place)
+  claim if @fits(scene) { result == laws.share_room(scene, @origin, place) }
+
+  @room is some(room) and scene.site_at(place).is_in(room)
+}
+
 pub fn Zone.has_place(self, scene: Scene, place: Place) -> Bool {
   proved require scene.has_place(place)
   claim if @fits(scene) {
@@ -211,8 +218,7 @@ pub fn Zone.barrier_at(self, scene: Scene, place: Place) -> Barrier {
     }
   }
 
-  room = @room else return :elsewhere
-  if not scene.site_at(place).is_in(room) { return :elsewhere }
+  if not @shares_room(scene, place) { return :elsewhere }
   if @is_dark { :darkness } else { @first_wall(scene, place) }
 }
 
