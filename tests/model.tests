@@ -16,7 +16,7 @@ type Word = box | key | iron | a | the
 
 data Prop { traits: Traits, nouns: List<Word> = [], adjectives: List<Word> = [] }
 
-// Every story starts with these, and may add more.
+// Most stories start with these, and may add more.
 const first_props: List<Prop> = [
   Prop { traits: Traits { kind: :room } },
   Prop { traits: Traits { kind: :room, is_supporter: true }, adjectives: [:box] },
@@ -54,7 +54,7 @@ const sample_phrases: List<List<Word>> = [
 
 fn spell(words: [Word]) -> Text { words.map(word => word.name).join(" ") }
 
-type Surface = outer(Id) | inner(Id)
+type Surface = outer(Id) | inner(Id) | doorway(Id, Id)
 
 data Model {
   props: List<Prop> = [],
@@ -78,36 +78,50 @@ fn Model.is_door(self, id: Id) -> Bool {
   @is_kind(id, :opaque_door) or @is_kind(id, :transparent_door)
 }
 
+fn Model.rooms(self) -> List<Id> { @ids().filter(id => @is_kind(id, :room)) }
+
 fn Model.characters(self) -> List<Id> { @ids().filter(id => @is_kind(id, :character)) }
 
 fn surface_at(place: Place) -> Surface? {
   match place {
-    :offstage | :between(_, _) => none
+    :offstage => none
+    :between(a, b) => :doorway(a, b)
     :inside(id) => :inner(id)
     :on(id) | :carried_by(id) | :worn_by(id) => :outer(id)
   }
 }
 
-// Returns the first barrier on the way to each surface that's connected with an object.
-fn Model.flood(self, start: Id, sense: Sense) -> Map<Surface, Barrier> {
-  var found = Map<Surface, Barrier>(), pending: List<(Surface, Barrier)> = [(:outer(start), :clear)]
+// Returns the first barrier on the way to each surface that's connected with another. It gets to
+// a room's doorways and the doors in them, but never out on the other side.
+fn Model.flood(self, start: Surface, sense: Sense) -> Map<Surface, Barrier> {
+  var found = Map<Surface, Barrier>(), pending: List<(Surface, Barrier)> = [(start, :clear)]
   while pending.pop() is some((surface, barrier)) {
     if found.has(surface) { continue }
     found[surface] = barrier
 
+    for other, place in @places {
+      if surface_at(place) == surface { pending.push((:outer(other), barrier)) }
+    }
+
     (id, other_side) = match surface {
+      :doorway(_, _) => continue
       :outer(owner) => (owner, Surface.inner(owner))
       :inner(owner) => (owner, Surface.outer(owner))
     }
 
-    blocks = @is_closed[id] and (sense is :reach or @is_kind(id, :opaque_container))
+    blocks =
+      @is_closed[id] and @is_container(id) and (sense is :reach or @is_kind(id, :opaque_container))
     pending.push((other_side, if blocks and barrier is :clear { :closed(id) } else { barrier }))
     if surface is :outer(_) and surface_at(@places[id]) is some(under) {
       pending.push((under, barrier))
     }
 
-    for other, place in @places {
-      if surface_at(place) == surface { pending.push((:outer(other), barrier)) }
+    if surface is :inner(_) and @is_kind(id, :room) {
+      for other in @rooms() {
+        if other != id {
+          pending.push((:doorway(min(id, other), max(id, other)), barrier))
+        }
+      }
     }
   }
 
@@ -118,19 +132,87 @@ fn is_clear(flood: Map<Surface, Barrier>, id: Id) -> Bool {
   flood.get(:outer(id)) == :clear or flood.get(:inner(id)) == :clear
 }
 
-// What one of a character's senses gets to.
-data View { flood: Map<Surface, Barrier>, is_in_play: Bool, is_dark: Bool }
+// Lists each door of a room, with the room behind it.
+fn Model.exits(self, room: Id) -> List<(Id, Id)> {
+  @ids().filter_map(door => match @places[door] {
+    :between(a, b) if a == room => (door, b)
+    :between(a, b) if b == room => (door, a)
+    else => none
+  })
+}
+
+fn Model.is_see_through(self, door: Id) -> Bool {
+  not @is_closed[door] or @is_kind(door, :transparent_door)
+}
+
+// Floods outward from each light, and once more from behind each door that it gets to.
+fn Model.lit_surfaces(self) -> Set<Surface> {
+  var lit = Set<Surface>()
+  for light in @ids().filter(id => @is_lit[id]) {
+    var starts: List<Surface> = [:outer(light), :inner(light)]
+    if @places[light] is :between(a, b) {
+      starts = [:inner(a), :inner(b)]
+    } else {
+      around = @flood(:outer(light), :sight)
+      for room in @rooms().filter(id => is_clear(around, id)) {
+        for (door, far) in @exits(room) {
+          if @is_see_through(door) { starts.push(:inner(far)) }
+        }
+      }
+    }
+
+    for start in starts {
+      for surface, barrier in @flood(start, :sight) {
+        if barrier is :clear { lit.add(surface) }
+      }
+    }
+  }
+
+  lit
+}
+
+// What one of a character's senses gets to, in their own room and in its neighbors.
+data View {
+  flood: Map<Surface, Barrier>,
+  next_door: Map<Surface, Barrier> = Map(),
+  is_in_play: Bool,
+  is_dark: Bool = false,
+}
 
 fn Model.view(self, character: Id, sense: Sense) -> View {
-  flood = @flood(character, sense)
-  is_in_play = @ids().any(id => @is_kind(id, :room) and flood.has(:inner(id)))
-  is_dark = sense is :sight and not @ids().any(id => @is_lit[id] and is_clear(flood, id))
-  View { flood, is_in_play, is_dark }
+  flood = @flood(:outer(character), sense)
+  room = @rooms().first_where(id => flood.has(:inner(id)))
+    else return View { flood, is_in_play: false }
+  if sense is :reach { return View { flood, is_in_play: true } }
+
+  lit = @lit_surfaces()
+  var next_door = Map<Surface, Barrier>()
+  for (_, far) in @exits(room) {
+    doors = @exits(room).filter(exit => exit.1 == far).map(exit => exit.0)
+    on_the_way: List<Barrier> = [
+      flood[:inner(room)],
+      if doors.any(door => @is_see_through(door)) { :clear } else { :closed(doors[0]) },
+      if lit.has(:inner(far)) { :clear } else { :darkness },
+    ]
+
+    for surface, last in @flood(:inner(far), :sight) {
+      if surface is :inner(id) | :outer(id) and not @is_door(id) {
+        next_door[surface] = on_the_way.first_where(barrier => barrier is not :clear) else last
+      }
+    }
+  }
+
+  View { flood, next_door, is_in_play: true, is_dark: not lit.has(:outer(character)) }
 }
 
 fn View.barrier(self, id: Id) -> Barrier {
-  if not @is_in_play or not @flood.has(:outer(id)) { return :elsewhere }
-  if @is_dark { :darkness } else if is_clear(@flood, id) { :clear } else { @flood[:outer(id)] }
+  if not @is_in_play { return :elsewhere }
+  first = @first_barrier(:outer(id)) else return :elsewhere
+  if @is_dark { :darkness } else if is_clear(@flood, id) { :clear } else { first }
+}
+
+fn View.first_barrier(self, surface: Surface) -> Barrier? {
+  @flood.get(surface) else @next_door.get(surface)
 }
 
 fn View.barrier_at(self, surface: Surface) -> Barrier {
@@ -138,7 +220,7 @@ fn View.barrier_at(self, surface: Surface) -> Barrier {
 }
 
 fn View.shows_place(self, place: Place) -> Bool {
-  not @is_dark and surface_at(place) is some(surface) and @flood.get(surface) == :clear
+  not @is_dark and surface_at(place) is some(surface) and @first_barrier(surface) == :clear
 }
 
 fn is_held(place: Place, character: Id) -> Bool {
@@ -168,7 +250,7 @@ fn Model.meaning(self, character: Id, sight: View, choices: [Id], phrase: [Word]
     if not is_article or at == phrase.size - 1 { words.push(word) }
   }
 
-  var best = List<Id>(), best_rank = (false, false, false)
+  var best = List<Id>(), best_rank = (false, false, false, false)
   for id, prop in @props {
     if not choices.has(id) { continue }
     is_seen = @seen.has((character, id))
@@ -178,7 +260,8 @@ fn Model.meaning(self, character: Id, sight: View, choices: [Id], phrase: [Word]
     if not (is_seen or is_felt) or words.is_empty() or misfits > 0 { continue }
 
     nouns_used = prop.nouns.count(noun => words.has(noun))
-    rank = (nouns_used > 0, is_felt or sight.barrier(id) is :clear, is_seen)
+    is_present = is_felt or sight.barrier(id) is :clear
+    rank = (nouns_used > 0, is_present, is_present and sight.flood.has(:outer(id)), is_seen)
     if rank > best_rank {
       best.clear()
       best_rank = rank
@@ -187,7 +270,7 @@ fn Model.meaning(self, character: Id, sight: View, choices: [Id], phrase: [Word]
     if rank == best_rank { best.push(id) }
   }
 
-  (_, are_present, are_seen) = best_rank
+  (_, are_present, _, are_seen) = best_rank
   if best.is_empty() { return :unknown }
   if best.size > 1 {
     return if are_seen { :which(best) } else { :indistinct }
@@ -205,7 +288,7 @@ fn Model.answer(self, character: Id, sight: View, choices: [Id], phrase: [Word])
   if plainest.min() is some(id) { @meaning(character, sight, [id], phrase) } else { meaning }
 }
 
-const max_id = 12
+const max_id = 16
 
 // This may name an object that hasn't been added yet, which has to be refused.
 type PropId = Int where 0 <= it <= max_id
@@ -218,7 +301,13 @@ type Change =
   // These are its nouns, and then its adjectives.
   | rename(PropId, List<Word>, List<Word>)
 
-type Spot = offstage | inside(PropId) | on(PropId) | carried_by(PropId) | worn_by(PropId)
+type Spot =
+  | offstage
+  | inside(PropId)
+  | on(PropId)
+  | carried_by(PropId)
+  | worn_by(PropId)
+  | between(PropId, PropId)
 
 fn Spot.place(self) -> Place {
   match self {
@@ -227,6 +316,7 @@ fn Spot.place(self) -> Place {
     :on(id) => :on(id)
     :carried_by(id) => :carried_by(id)
     :worn_by(id) => :worn_by(id)
+    :between(a, b) => :between(a, b)
   }
 }
 
@@ -245,7 +335,8 @@ fn Model.can_move(self, id: Id, place: Place) -> Bool {
   // Once it's lifted away, an object is connected only with what it holds.
   var lifted = Model { props: @props, places: @places, is_closed: @is_closed }
   lifted.places[id] = :offstage
-  holds_itself = surface_at(place) is some(surface) and lifted.flood(id, :reach).has(surface)
+  holds_itself =
+    surface_at(place) is some(surface) and lifted.flood(:outer(id), :reach).has(surface)
   suits_holder and not holds_itself and prop.traits.kind is not :room
 }
 
@@ -258,6 +349,8 @@ fn Model.apply(edit self, change: Change) -> Bool {
       @is_closed.push(false)
       @is_lit.push(false)
     }
+    :put(id, :between(a, b)) if b < a and @can_move(id, :between(b, a)) =>
+      @places[id] = :between(b, a)
     :put(id, spot) if @can_move(id, spot.place()) => @places[id] = spot.place()
     :close(id, is_closed) if @is_container(id) or @is_door(id) => @is_closed[id] = is_closed
     :light(id, is_lit) if id < @props.size => @is_lit[id] = is_lit
@@ -303,6 +396,13 @@ fn expect_same_answers(world: World, model: Model, character: Id, sight: View) {
     expect world.recall(character, id) == (model.memories.get((character, id)) else :unknown)
   }
 
+  for room in model.rooms() {
+    for id in model.ids() {
+      expect world.reach_barrier_at(character, :between(room, id))
+        == reach.barrier_at(:doorway(min(room, id), max(room, id)))
+    }
+  }
+
   for at, phrase in sample_phrases {
     text = spell(phrase)
     expect world.resolve(character, text) == model.meaning(character, sight, model.ids(), phrase)
@@ -314,9 +414,9 @@ fn expect_same_answers(world: World, model: Model, character: Id, sight: View) {
   }
 }
 
-fn first_changes() -> List<Change> {
+fn first_changes(props: [Prop]) -> List<Change> {
   var changes = List<Change>()
-  for id, prop in first_props {
+  for id, prop in props {
     changes.push(:add(prop.traits))
     changes.push(:rename(id, prop.nouns, prop.adjectives))
   }
@@ -324,9 +424,9 @@ fn first_changes() -> List<Change> {
   changes
 }
 
-fn expect_agreement(changes: [Change]) {
+fn expect_agreement(changes: [Change], props: [Prop] = first_props) {
   var world = World(), model = Model {}
-  for change in first_changes() + changes {
+  for change in first_changes(props) + changes {
     expect apply(edit world, change) == model.apply(change)
 
     for character in model.characters() {
@@ -366,16 +466,55 @@ fn random_change(edit rng: random.Rng, object_count: Int) -> Change {
 test "a world agrees with the model, from a start with everything in one room" (
   changes: List<Change>,
 ) {
-  expect_agreement(List.filled_by(first_props.size, id => Change.put(id, :inside(0))) + changes)
+  set_time_limit(120s)
+  props = each(first_props, mansion_props())
+  expect_agreement(List.filled_by(props.size, id => Change.put(id, :inside(0))) + changes, props)
 }
 
 test "a world agrees with the model through long stories, which add objects as they go" {
   set_time_limit(120s)
   var rng = random.new(each(0..30)), changes = List<Change>()
-  for object_count in first_props.size..=max_id {
+  for object_count in first_props.size..first_props.size + 4 {
     for _ in 0..90 { changes.push(random_change(edit rng, object_count)) }
     changes.push(:add(random_traits(edit rng)))
   }
 
   expect_agreement(changes)
+}
+
+// A mansion's first objects are its rooms, and then come its doors.
+const room_count = 5
+const door_count = 5
+
+fn mansion_props() -> List<Prop> {
+  room = Prop { traits: Traits { kind: :room, is_supporter: true }, nouns: [:box] }
+  door = Prop { traits: Traits { kind: :opaque_door, is_supporter: true }, nouns: [:iron] }
+  window = Prop { traits: Traits { kind: :transparent_door, is_wearable: true }, nouns: [:key] }
+  List.filled(room_count, room)
+    + List.filled(door_count - 1, door)
+    + [window]
+    + first_props.filter(prop => prop.traits.kind is not :room)
+}
+
+// This favors the changes that carry sight and light from room to room.
+fn random_mansion_change(edit rng: random.Rng, object_count: Int) -> Change {
+  room: PropId = rng.below(room_count)
+  door: PropId = room_count + rng.below(door_count)
+  id: PropId = rng.below(object_count)
+  match rng.below(12) {
+    0 => :put(door, :between(room, rng.below(room_count)))
+    1 => :put(id, :between(room, rng.below(object_count)))
+    2 | 3 => :close(id, rng.below(2) == 0)
+    4 | 5 => :put(id, :inside(room))
+    6..=8 => :light(id, rng.below(8) == 0)
+    else => random_change(edit rng, object_count)
+  }
+}
+
+test "a world agrees with the model through long stories with doors and windows" {
+  set_time_limit(120s)
+  props = mansion_props()
+  var rng = random.new(each(0..20)), changes = List<Change>()
+  for _ in 0..600 { changes.push(random_mansion_change(edit rng, props.size)) }
+  expect_agreement(changes, props)
 }
