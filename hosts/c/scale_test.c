@@ -6,7 +6,7 @@
 
 #include "shorthand.h"
 
-enum { ROOMS = 200, BOXES_PER_ROOM = 24, TURNS = 1000, NESTED_BOXES = 2000 };
+enum { ROOMS = 200, DOORS = 400, BOXES_PER_ROOM = 24, TURNS = 1000, NESTED_BOXES = 2000 };
 
 static story_World world;
 
@@ -39,10 +39,8 @@ static void print_time(const char *what, clock_t start, int repeats) {
 }
 
 // Each room has a character, and a coin in each of its boxes. That makes 10,000 objects.
-static void test_wide_world(void) {
-  clock_t start = clock();
+static void build_rooms(story_Id rooms[ROOMS]) {
   story_World_new(&world);
-  story_Id rooms[ROOMS];
   for (int i = 0; i < ROOMS; i++) {
     rooms[i] = add_lit_room();
     for (int j = 0; j < BOXES_PER_ROOM; j++) {
@@ -51,6 +49,12 @@ static void test_wide_world(void) {
     }
     add(story_Kind_character, INSIDE(rooms[i]));
   }
+}
+
+static void test_wide_world(void) {
+  clock_t start = clock();
+  story_Id rooms[ROOMS];
+  build_rooms(rooms);
   print_time("building 10,000 objects", start, 1);
 
   start = clock();
@@ -77,6 +81,42 @@ static void test_wide_world(void) {
   story_drop_World(&world);
 }
 
+// In a ring, each room has four neighbors. Around a hub, everyone watches the first room.
+typedef enum { RING, HUB } Layout;
+
+static void add_open_doors(const story_Id rooms[ROOMS], Layout layout) {
+  for (int i = 0; i < DOORS; i++) {
+    int near = layout == HUB ? 0 : i % ROOMS;
+    int far = layout == HUB ? 1 + i % (ROOMS - 1) : (near + 1 + i / ROOMS) % ROOMS;
+    add(story_Kind_opaque_door, BETWEEN(rooms[near], rooms[far]));
+  }
+}
+
+// By lamplight, the player is the only light, so each move changes what many others can see.
+static void test_joined_world(const char *what, Layout layout, bool is_by_lamplight) {
+  story_Id rooms[ROOMS];
+  build_rooms(rooms);
+  add_open_doors(rooms, layout);
+  story_Id player = add(story_Kind_character, NULL);
+  MUST(story_World_set_lit(&world, player, is_by_lamplight));
+  for (int i = 0; i < ROOMS; i++) MUST(story_World_set_lit(&world, rooms[i], !is_by_lamplight));
+
+  clock_t start = clock();
+  for (int turn = 0; turn < ROOMS; turn++) {
+    bool is_in_hub = layout == HUB && turn % 2 == 0;
+    size_t rooms_in_view = layout == RING ? 5 : is_in_hub ? ROOMS : 2;
+    size_t doors = is_in_hub ? DOORS : layout == RING ? 4 : turn == 1 ? 3 : 2;
+    MUST(story_World_move(&world, player, INSIDE(rooms[is_in_hub ? 0 : turn])));
+    assert(count(MUST(story_World_visible(&world, player)).ok) ==
+           rooms_in_view * (2 * BOXES_PER_ROOM + 2) + doors + 1);
+    assert(count(MUST(story_World_reachable(&world, player)).ok) == BOXES_PER_ROOM + 3 + doors);
+    story_Meaning coin = MUST(story_World_resolve(&world, player, words("gold coin"))).ok;
+    assert(coin.kind == story_Meaning_which && count(coin.which) == BOXES_PER_ROOM);
+  }
+  print_time(what, start, ROOMS);
+  story_drop_World(&world);
+}
+
 static void test_deep_world(void) {
   story_World_new(&world);
   story_Id room = add_lit_room(), outermost = add_closed_glass_box(room), innermost = outermost;
@@ -94,5 +134,9 @@ static void test_deep_world(void) {
 
 int main(void) {
   test_wide_world();
+  test_joined_world("a turn with 400 doors in a ring", RING, false);
+  test_joined_world("the same by lamplight", RING, true);
+  test_joined_world("a turn with 400 doors around a hub", HUB, false);
+  test_joined_world("the same by lamplight", HUB, true);
   test_deep_world();
 }
