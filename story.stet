@@ -7,7 +7,6 @@ must only panic explicitly
 import ./proofs/answers
 import ./proofs/rooms
 import ./proofs/secrecy
-import ./world/doors
 import ./world/laws
 import ./world/light { Lighting }
 import ./world/memory { Memory, Mind }
@@ -15,6 +14,7 @@ import ./world/phrase_laws { Utterance }
 import ./world/phrases { Meaning, Phrase, Vocabulary }
 import ./world/scene { Id, Place, Refusal, Scene, Traits }
 import ./world/senses { Barrier, Sense, Zone }
+import ./world/witnesses
 
 // One story's objects, and what its characters remember of them. Characters perceive each change as
 // it's made. Every list of ids that a world returns is in increasing order.
@@ -83,7 +83,7 @@ export fn World.move(edit self, id: Id, place: Place) fails Refusal {
   @scene.check_id(id)
   origin = @scene.rooms_of(id)
   @scene.move(id, place)
-  inform_witnesses(
+  witnesses.inform(
     edit @minds,
     edit @lighting,
     @scene,
@@ -101,7 +101,7 @@ export fn World.set_closed(edit self, id: Id, is_closed: Bool) fails Refusal {
   }
 
   @scene.set_closed(id, is_closed)
-  inform_witnesses(edit @minds, edit @lighting, @scene, proof_only(old @scene), @scene.rooms_of(id))
+  witnesses.inform(edit @minds, edit @lighting, @scene, proof_only(old @scene), @scene.rooms_of(id))
 }
 
 // Sets whether an object gives light. Any object can, and a room that does needs no lamp.
@@ -113,48 +113,7 @@ export fn World.set_lit(edit self, id: Id, is_lit: Bool) fails Refusal {
   }
 
   @scene.set_lit(id, is_lit)
-  inform_witnesses(edit @minds, edit @lighting, @scene, proof_only(old @scene), @scene.rooms_of(id))
-}
-
-// Brings the lighting and the minds up to date. Only those in a room that changed, or whose light
-// did, or that opens onto such a room, have anything new to perceive.
-fn inform_witnesses(
-  edit minds: Map<Id, Mind>,
-  edit lighting: Lighting,
-  scene: Scene,
-  before: ProofOnly<Scene>,
-  changed_rooms: [Id],
-) {
-  proved require before.size() == scene.size(), lighting.fits(before)
-  proved require every room: Id {
-    changed_rooms.has(room) or rooms.is_unchanged(before, scene, room)
-  }
-
-  proved require every character, mind in minds {
-    scene.is_character(character) and mind.is_current(before, character)
-  }
-
-  claim lighting.fits(scene)
-  claim every id: Id { minds.has(id) == (old minds).has(id) }
-  claim every character, mind in minds { mind.is_current(scene, character) }
-  claim every character, mind in minds {
-    mind.follows_from((old minds)[character], scene, character)
-  }
-
-  earlier_lighting = replace(edit lighting, Lighting(scene))
-  altered = lighting.changes_since(earlier_lighting).union(Set.of(changed_rooms))
-  watching = altered.union(doors.rooms_beyond(scene, altered))
-  for character, edit mind in minds {
-    prove scene.is_character(character) and mind.is_current(before, character)
-    if scene.room_of(character) is some(room) and watching.has(room) {
-      mind.perceive(scene, character, Zone(scene, lighting, character, :sight))
-    } else {
-      proof rooms.stays_current(before, scene, character, mind)
-    }
-
-    // Without this step, the proof takes a far longer search.
-    prove mind.is_current(scene, character)
-  }
+  witnesses.inform(edit @minds, edit @lighting, @scene, proof_only(old @scene), @scene.rooms_of(id))
 }
 
 // Sets the words that an object answers to. Each text is UTF-8, with spaces between its words.

@@ -60,25 +60,41 @@ pub spec fn Mind.belongs_in(self, scene: Scene) -> Bool {
   }
 }
 
-// Takes in all that the character can see and feel now.
-pub fn Mind.perceive(edit self, scene: Scene, character: Id, sight: Zone) {
+// Tests whether looking at an object would show a character nothing new.
+pub spec fn Mind.has_taken_in(self, scene: Scene, character: Id, id: Id) -> Bool {
+  place = scene.places.get(id) else return true
+  (@has_seen(id) or not laws.can_sense(scene, character, :sight, id))
+    and (@recall(id) == :at(place) or not laws.locates(scene, character, id))
+}
+
+// Takes in all that the character can see and feel now. Only the objects in `ids` can be new to
+// them, though any may be found gone.
+pub fn Mind.perceive(edit self, scene: Scene, character: Id, sight: Zone, ids: [Id]) {
   proved require sight.is_for(scene, character, :sight), @belongs_in(scene)
+  proved require every id in ids { scene.has(id) }
+  proved require every id: Id { ids.has(id) or @has_taken_in(scene, character, id) }
   claim @follows_from(old self, scene, character)
   claim @is_current(scene, character)
 
-  for id, place in scene.places {
+  for at, id in ids {
     invariant @follows_from(old self, scene, character)
-    invariant every done in 0..id { @is_current_about(scene, character, done) }
+    invariant every done in 0..at { @has_taken_in(scene, character, ids[done]) }
 
     is_visible = sight.has_object(scene, id)
     if is_visible { @seen.add(id) }
 
     // Seeing a closed chest from the inside doesn't show where it is.
+    place = scene.places[id]
     if (is_visible and sight.has_place(scene, place)) or senses.feels_object(scene, character, id) {
       @memories[id] = :at(place)
-    } else if @recall(id) is :at(expected)
+    }
+  }
+
+  for id, edit memory in @memories {
+    if memory is :at(expected)
+        and expected != scene.places[id]
         and (sight.has_place(scene, expected) or senses.feels_place(scene, character, expected)) {
-      @memories[id] = :missing_from(expected)
+      memory = :missing_from(expected)
     }
   }
 }

@@ -25,7 +25,7 @@ pub type Zone {
   room: Id?,
   walls: Set<Id>,
   // The neighbors that have light, and that the character has a view into.
-  beyond: Set<Id> = Set(),
+  pub readonly beyond: Set<Id> = Set(),
   is_dark: Bool = false,
   origin: ProofOnly<Place>,
 }
