@@ -7,7 +7,8 @@
 
 // The objects are added in this order, so these are their ids.
 enum {
-  KITCHEN, CELLAR, TABLE, JAR, FIREFLY, BRASS_KEY, SATCHEL, CHEST, SILVER_KEY, MAGPIE, YOU, COUNT
+  KITCHEN, CELLAR, TABLE, JAR, FIREFLY, BRASS_KEY, SATCHEL, CHEST, SILVER_KEY,
+  PANTRY, GARDEN, DOOR, WINDOW, CHEESE, PLUM, MAGPIE, YOU, COUNT
 };
 enum { NOTHING = -1 };
 
@@ -35,9 +36,18 @@ static void build_world(void) {
   add("satchel", (story_Traits){story_Kind_opaque_container, .is_wearable = true}, ON(TABLE));
   add("oak chest", (story_Traits){.kind = story_Kind_opaque_container}, INSIDE(CELLAR));
   add("silver key", (story_Traits){0}, INSIDE(CHEST));
+  add("pantry", (story_Traits){.kind = story_Kind_room}, NULL);
+  add("garden", (story_Traits){.kind = story_Kind_room}, NULL);
+  add("pantry door", (story_Traits){.kind = story_Kind_opaque_door}, BETWEEN(KITCHEN, PANTRY));
+  add("window", (story_Traits){.kind = story_Kind_transparent_door}, BETWEEN(KITCHEN, GARDEN));
+  add("cheese", (story_Traits){0}, INSIDE(PANTRY));
+  add("plum", (story_Traits){0}, INSIDE(GARDEN));
+  MUST(story_World_set_closed(&world, DOOR, true));
+  MUST(story_World_set_closed(&world, WINDOW, true));
   MUST(story_World_set_closed(&world, JAR, true));
   MUST(story_World_set_closed(&world, CHEST, true));
   MUST(story_World_set_lit(&world, KITCHEN, true));
+  MUST(story_World_set_lit(&world, GARDEN, true));
   MUST(story_World_set_lit(&world, FIREFLY, true));
 
   // The characters come last, so that they don't watch the world being built.
@@ -55,6 +65,11 @@ static const char *const relations[] = {
 };
 
 static void print_place(story_Place place) {
+  if (place.kind == story_Place_between) {
+    printf("between the %s and the %s", names[place.between.item0], names[place.between.item1]);
+    return;
+  }
+
   story_Id holder = story_Place_holder(&place).value;
   if (holder == YOU) printf("%s you", relations[place.kind]);
   else printf("%s the %s", relations[place.kind], names[holder]);
@@ -233,13 +248,35 @@ static void go(story_Id room) {
   look();
 }
 
+// The steps aren't a door, so no light comes down them.
+static void take_steps(story_Id room) {
+  if (your_room() == KITCHEN || your_room() == CELLAR) go(room);
+  else puts("There are no steps here.");
+}
+
+// A move ignores barriers, so it's for the engine to check that a door is in reach and open.
+static void enter(const char *phrase) {
+  story_Id door = find_in_reach(phrase);
+  if (door == NOTHING) return;
+
+  story_Place place = MUST(story_World_place(&world, door)).ok;
+  if (place.kind != story_Place_between) {
+    puts("That doesn't lead anywhere.");
+  } else if (MUST(story_World_is_closed(&world, door)).ok) {
+    printf("The %s is closed.\n", names[door]);
+  } else {
+    go(place.between.item0 == your_room() ? place.between.item1 : place.between.item0);
+  }
+}
+
 static void obey(char *verb) {
   char *rest = verb + strcspn(verb, " ");
   if (*rest) *rest++ = '\0';
 
   if (!strcmp(verb, "look")) look();
-  else if (!strcmp(verb, "up")) go(KITCHEN);
-  else if (!strcmp(verb, "down")) go(CELLAR);
+  else if (!strcmp(verb, "up")) take_steps(KITCHEN);
+  else if (!strcmp(verb, "down")) take_steps(CELLAR);
+  else if (!strcmp(verb, "enter")) enter(rest);
   else if (!strcmp(verb, "take")) move(rest, CARRIED_BY(YOU));
   else if (!strcmp(verb, "wear")) move(rest, WORN_BY(YOU));
   else if (!strcmp(verb, "drop")) move(rest, INSIDE(your_room()));
@@ -247,7 +284,7 @@ static void obey(char *verb) {
   else if (!strcmp(verb, "open")) set_closed(rest, false);
   else if (!strcmp(verb, "close")) set_closed(rest, true);
   else if (!strcmp(verb, "where")) where(rest);
-  else puts("Try look, up, down, take, wear, drop, put, open, close, where or quit.");
+  else puts("Try look, up, down, enter, take, wear, drop, put, open, close, where or quit.");
 }
 
 // The magpie hides the brass key in the satchel whenever it thinks that it's alone.

@@ -4,6 +4,9 @@ The glass jar is on the table, closed.
 The firefly is in the glass jar.
 The brass key is on the table.
 The satchel is on the table.
+The pantry door is between the kitchen and the pantry, closed.
+The window is between the kitchen and the garden, closed.
+The plum is in the garden.
 The magpie is in the kitchen.
 > take firefly
 The glass jar is in the way.
@@ -20,6 +23,9 @@ The table is in the kitchen.
 The glass jar is on the table, closed.
 The firefly is in the glass jar.
 The satchel is on the table, closed.
+The pantry door is between the kitchen and the pantry, closed.
+The window is between the kitchen and the garden, closed.
+The plum is in the garden.
 The magpie is in the kitchen.
 > take key
 You can't get at it. Last you knew, it was on the table, but it's gone from there.
@@ -51,6 +57,9 @@ The glass jar is carried by you, closed.
 The firefly is in the glass jar.
 The satchel is on the table, closed.
 The silver key is carried by you.
+The pantry door is between the kitchen and the pantry, closed.
+The window is between the kitchen and the garden, closed.
+The plum is in the garden.
 The magpie is in the kitchen.
 > open satchel
 Done.
@@ -73,7 +82,7 @@ Done.
 > put satchel in satchel
 That can't be done.
 > xyzzy
-Try look, up, down, take, wear, drop, put, open, close, where or quit.
+Try look, up, down, enter, take, wear, drop, put, open, close, where or quit.
 > look
 The table is in the kitchen.
 The glass jar is carried by you, closed.
@@ -81,5 +90,8 @@ The firefly is in the glass jar.
 The brass key is on the table.
 The satchel is worn by you.
 The silver key is carried by you.
+The pantry door is between the kitchen and the pantry, closed.
+The window is between the kitchen and the garden, closed.
+The plum is in the garden.
 The magpie is in the kitchen.
 > quit

@@ -4,6 +4,9 @@ The glass jar is on the table, closed.
 The firefly is in the glass jar.
 The brass key is on the table.
 The satchel is on the table.
+The pantry door is between the kitchen and the pantry, closed.
+The window is between the kitchen and the garden, closed.
+The plum is in the garden.
 The magpie is in the kitchen.
 > put key in jar
 The glass jar is in the way.
@@ -17,6 +20,9 @@ The glass jar is on the table, closed.
 The firefly is in the glass jar.
 The brass key is on the table.
 The satchel is on the table, closed.
+The pantry door is between the kitchen and the pantry, closed.
+The window is between the kitchen and the garden, closed.
+The plum is in the garden.
 The magpie is in the kitchen.
 > take key
 Done.

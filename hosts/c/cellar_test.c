@@ -1,4 +1,4 @@
-// Plays the sample game at random, and checks that nothing ever passes through a closed lid,
+// Plays the sample game at random, and checks that nothing ever passes through a closed lid or door,
 // whoever acts. It goes only by where things are, and asks the library about no barrier.
 
 #define main play_from_input
@@ -20,6 +20,7 @@ static bool is_within(story_Id id, story_Id container) {
 
 typedef struct {
   bool is_closed[COUNT];
+  story_Id room[COUNT];
   bool contains[COUNT][COUNT];
 } Snapshot;
 
@@ -27,11 +28,18 @@ static Snapshot take_snapshot(void) {
   Snapshot snapshot;
   for (story_Id container = 0; container < COUNT; container++) {
     snapshot.is_closed[container] = MUST(story_World_is_closed(&world, container)).ok;
+    snapshot.room[container] = MUST(story_World_room(&world, container)).ok.value;
     for (story_Id id = 0; id < COUNT; id++) {
       snapshot.contains[container][id] = is_within(id, container);
     }
   }
   return snapshot;
+}
+
+static void report_breach(story_Id actor, story_Id id, story_Id barrier) {
+  for (int i = 0; i <= turn; i++) fprintf(stderr, "> %s\n", commands[i]);
+  fprintf(stderr, "\"%s\" moved \"%s\" past the %s\n", names[actor], names[id], names[barrier]);
+  exit(1);
 }
 
 // No single action both opens a container and moves something into or out of it.
@@ -40,19 +48,32 @@ static void check_lids_held(const Snapshot *before, story_Id actor) {
     if (!before->is_closed[container]) continue;
     for (story_Id id = 0; id < COUNT; id++) {
       if (is_within(id, container) == before->contains[container][id]) continue;
-      for (int i = 0; i <= turn; i++) fprintf(stderr, "> %s\n", commands[i]);
-      fprintf(stderr, "\"%s\" moved \"%s\" through the closed %s\n", names[actor], names[id],
-              names[container]);
-      exit(1);
+      report_breach(actor, id, container);
     }
   }
+}
+
+// A room's only door has to be open for anything to enter or leave, and whoever acts goes too.
+static void check_door_held(const Snapshot *before, story_Id actor, story_Id door, story_Id room) {
+  bool has_walked = MUST(story_World_room(&world, actor)).ok.value != before->room[actor];
+  for (story_Id id = 0; id < COUNT; id++) {
+    bool is_inside = MUST(story_World_room(&world, id)).ok.value == room;
+    if (is_inside == (before->room[id] == room)) continue;
+    if (before->is_closed[door] || !has_walked) report_breach(actor, id, door);
+  }
+}
+
+static void check_barriers_held(const Snapshot *before, story_Id actor) {
+  check_lids_held(before, actor);
+  check_door_held(before, actor, DOOR, PANTRY);
+  check_door_held(before, actor, WINDOW, GARDEN);
 }
 
 // Objects get their full names, so that no command raises a question.
 static void draw_command(char line[LINE_SIZE]) {
   static const char *const forms[] = {
       "up",      "down",     "take %s",      "wear %s",      "drop %s",      "open %s",
-      "open %s", "close %s", "put %s in %s", "put %s in %s", "put %s on %s",
+      "open %s", "close %s", "put %s in %s", "put %s in %s", "put %s on %s", "enter %s",
   };
   const char *form = forms[rand() % (sizeof forms / sizeof *forms)];
   const char *first = names[rand() % COUNT], *second = names[rand() % COUNT];
@@ -68,11 +89,11 @@ static void play_at_random(void) {
 
     Snapshot before = take_snapshot();
     obey(line);
-    check_lids_held(&before, YOU);
+    check_barriers_held(&before, YOU);
 
     before = take_snapshot();
     let_magpie_act();
-    check_lids_held(&before, MAGPIE);
+    check_barriers_held(&before, MAGPIE);
   }
   story_drop_World(&world);
 }
