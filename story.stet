@@ -63,6 +63,7 @@ export fn World.add(edit self, traits: Traits) -> Id {
   claim @vocabularies == old @vocabularies + [Vocabulary.empty()]
 
   id = @scene.add(traits)
+  proof rooms.adding_keeps_lighting(old @scene, @scene, traits, @lighting)
   prove every character, mind in @minds { mind.is_current(@scene, character) } by {
     rooms.adding_goes_unnoticed(old @scene, @scene, traits, character, mind)
   }
@@ -239,8 +240,9 @@ export fn World.reach_barrier_at(self, character: Id, place: Place) -> Barrier f
   // Nobody is told that they can reach into a closed container, or out of one.
   claim if succeeds and result is :clear {
     every container in @scene.closed {
-      laws.encloses(@scene, container, place)
-        == laws.encloses(@scene, container, @scene.places[character])
+      laws.is_door(@scene, container)
+        or laws.encloses(@scene, container, place)
+          == laws.encloses(@scene, container, @scene.places[character])
     }
   }
 

@@ -1,14 +1,25 @@
-// Shows that a change in one room can't be perceived from another, which is why a world only has
-// to inform the witnesses.
+// Shows that a character perceives nothing new in a room that's unchanged and lit as it was, which
+// is why a world only has to inform the witnesses.
 
-import ../world/laws { encloses, has_light, has_way_between, has_way_to, locates, perceives_place }
+import ../world/laws {
+  blocks, can_sense, crosses_door, encloses, has_light, has_way_between, has_way_through_door,
+  has_way_to, is_closed_and_opaque, is_shut_in, joins, opens_onto, perceives_place, shines_on,
+}
+import ../world/light { Lighting }
 import ../world/memory { Mind }
 import ../world/scene { Id, Place, Scene, Traits }
+import ./places
 
-// Tests whether all that's in a room, in either of two scenes, is the same in both.
+pub spec fn keeps_objects(before: Scene, after: Scene) -> Bool {
+  before.size() <= after.size()
+    and every id in 0..before.size() { before.traits[id] == after.traits[id] }
+}
+
+// Tests whether all that's in a room, in either of two scenes, is the same in both. That includes
+// its doors.
 pub spec fn is_unchanged(before: Scene, after: Scene, room: Id) -> Bool {
-  every id: Id {
-    if before.room_around(:on(id)) == room or after.room_around(:on(id)) == room {
+  keeps_objects(before, after) and every id: Id {
+    if before.is_in(:on(id), room) or after.is_in(:on(id), room) {
       before.traits.get(id) == after.traits.get(id)
         and before.places.get(id) == after.places.get(id)
         and before.closed.has(id) == after.closed.has(id)
@@ -17,28 +28,59 @@ pub spec fn is_unchanged(before: Scene, after: Scene, room: Id) -> Bool {
   }
 }
 
+pub spec fn is_unaltered(before: Scene, after: Scene, room: Id) -> Bool {
+  is_unchanged(before, after, room)
+    and has_light(before, :inside(room)) == has_light(after, :inside(room))
+}
+
+pub spec fn is_sealed(scene: Scene, room: Id) -> Bool {
+  every far: Id { not opens_onto(scene, room, far) }
+}
+
 proof fn same_surroundings(before: Scene, after: Scene, room: Id, place: Place) {
   require is_unchanged(before, after, room)
   decreases before.depth(place)
   claim (before.room_around(place) == room) == (after.room_around(place) == room)
   claim if before.room_around(place) == room {
-    every id: Id {
+    before.sides_of(place) == after.sides_of(place) and every id: Id {
       encloses(before, id, place) == encloses(after, id, place)
-        and if encloses(before, id, place) { before.room_around(:on(id)) == room }
+        and if encloses(before, id, place) {
+          blocks(before, id, :sight) == blocks(after, id, :sight)
+        }
     }
   }
 
-  if place.holder() is some(holder) and before.has(holder) {
-    same_surroundings(before, after, room, before.places[holder])
+  if place.holder() is some(holder) {
+    places.is_in_room_around(before, holder)
+    places.is_in_room_around(after, holder)
+    if before.has(holder) {
+      same_surroundings(before, after, room, before.places[holder])
+    }
   }
 }
 
 proof fn same_way_between(before: Scene, after: Scene, room: Id, here: Place, there: Place) {
   require is_unchanged(before, after, room), after.room_around(here) == room
+  require before.has_place(there)
   claim has_way_between(before, here, :sight, there) == has_way_between(after, here, :sight, there)
 
   same_surroundings(before, after, room, here)
   same_surroundings(before, after, room, there)
+  same_membership(before, after, room, there)
+  places.doorway_is_exposed(before, there, room)
+  places.doorway_is_exposed(after, there, room)
+}
+
+proof fn same_membership(before: Scene, after: Scene, room: Id, place: Place) {
+  require is_unchanged(before, after, room), before.has_place(place) or place is :on(_)
+  claim before.is_in(place, room) == after.is_in(place, room)
+  claim if before.is_in(place, room) { before.sides_of(place) == after.sides_of(place) }
+
+  same_surroundings(before, after, room, place)
+  if place is not :between(_, _) and place.holder() is some(holder) {
+    prove before.is_in(place, room) == before.is_in(:on(holder), room)
+    prove after.is_in(place, room) == after.is_in(:on(holder), room)
+  }
 }
 
 proof fn same_way_to(before: Scene, after: Scene, room: Id, here: Place, id: Id) {
@@ -47,66 +89,268 @@ proof fn same_way_to(before: Scene, after: Scene, room: Id, here: Place, id: Id)
 
   same_surroundings(before, after, room, here)
   same_surroundings(before, after, room, :on(id))
+  same_membership(before, after, room, :on(id))
+  places.doorway_is_exposed(before, :on(id), room)
+  places.doorway_is_exposed(after, :on(id), room)
 }
 
-proof fn locates_only_in_room(scene: Scene, character: Id, id: Id) {
-  claim if locates(scene, character, id) {
-    scene.room_around(:on(id)) == scene.room_around(:on(character))
+proof fn same_doors(before: Scene, after: Scene, room: Id) {
+  require is_unchanged(before, after, room)
+  claim every far: Id {
+    opens_onto(before, room, far) == opens_onto(after, room, far)
+  }
+
+  prove every far: Id {
+    every door: Id {
+      (joins(before, door, room, far) and not is_closed_and_opaque(before, door))
+        == (joins(after, door, room, far) and not is_closed_and_opaque(after, door))
+    }
+  } by {
+    prove if joins(before, door, room, far) { before.is_in(:on(door), room) }
+    prove if joins(after, door, room, far) { after.is_in(:on(door), room) }
   }
 }
 
-proof fn stays_current_about(
+proof fn same_way_through_door(
   before: Scene,
   after: Scene,
-  room: Id,
-  character: Id,
-  mind: Mind,
-  id: Id,
+  near: Id,
+  far: Id,
+  here: Place,
+  there: Place,
 ) {
-  require is_unchanged(before, after, room), before.size() <= after.size()
-  require after.is_character(character), after.room_around(:on(character)) == room
-  require mind.is_current_about(before, character, id)
-  claim mind.is_current_about(after, character, id)
+  require is_unchanged(before, after, near), after.room_around(here) == near
+  require is_unchanged(before, after, far)
+  require before.room_around(there) == far or after.room_around(there) == far
+  claim has_way_through_door(before, here, there) == has_way_through_door(after, here, there)
+  claim before.room_around(there) == after.room_around(there)
 
-  here = after.places[character]
-  prove before.places.get(character) == here
-  prove every other: Id {
-    has_way_to(before, here, :sight, other) == has_way_to(after, here, :sight, other)
-  } by {
-    same_way_to(before, after, room, here, other)
-  }
-
-  prove has_light(before, here) == has_light(after, here)
-  prove every place: Place {
-    perceives_place(before, character, place) == perceives_place(after, character, place)
-  } by {
-    same_way_between(before, after, room, here, place)
-  }
-
-  locates_only_in_room(before, character, id)
-  locates_only_in_room(after, character, id)
+  same_surroundings(before, after, near, here)
+  same_surroundings(before, after, far, there)
+  same_doors(before, after, near)
+  prove is_shut_in(before, here) == is_shut_in(after, here)
+  prove is_shut_in(before, there) == is_shut_in(after, there)
 }
 
-pub proof fn stays_current(before: Scene, after: Scene, character: Id, mind: Mind) {
-  require mind.is_current(before, character)
-  require if after.room_around(:on(character)) is some(room) { is_unchanged(before, after, room) }
-  require after.is_character(character), before.size() <= after.size()
-  claim mind.is_current(after, character)
+// Where no light comes in by a door, only the room itself matters.
+proof fn same_own_light(before: Scene, after: Scene, room: Id, here: Place) {
+  require is_unchanged(before, after, room), after.room_around(here) == room
+  require is_sealed(after, room) or is_shut_in(after, here)
+  claim has_light(before, here) == has_light(after, here)
 
-  if after.room_around(:on(character)) is some(room) {
-    prove every id: Id { mind.is_current_about(after, character, id) } by {
-      stays_current_about(before, after, room, character, mind, id)
+  same_surroundings(before, after, room, here)
+  same_doors(before, after, room)
+  prove is_sealed(before, room) or is_shut_in(before, here)
+  prove every id: Id { shines_on(before, id, here) == shines_on(after, id, here) } by {
+    same_way_to(before, after, room, here, id)
+  }
+}
+
+proof fn same_light(before: Scene, after: Scene, room: Id, here: Place) {
+  require is_unaltered(before, after, room), after.room_around(here) == room
+  claim has_light(before, here) == has_light(after, here)
+
+  same_surroundings(before, after, room, here)
+  if is_shut_in(after, here) {
+    same_own_light(before, after, room, here)
+  } else {
+    places.shares_light(before, here, room)
+    places.shares_light(after, here, room)
+  }
+}
+
+pub proof fn stays_unaltered(
+  before: Scene,
+  after: Scene,
+  earlier: Lighting,
+  later: Lighting,
+  room: Id,
+) {
+  require is_unchanged(before, after, room), earlier.fits(before), later.fits(after)
+  require after.is_room(room), earlier.lit_rooms.has(room) == later.lit_rooms.has(room)
+  claim is_unaltered(before, after, room)
+
+  same_doors(before, after, room)
+  if is_sealed(after, room) { same_own_light(before, after, room, :inside(room)) }
+}
+
+// Tests whether a character's room is unaltered, and so is any other in which they can see a place.
+pub spec fn has_same_view(before: Scene, after: Scene, character: Id, there: Place) -> Bool {
+  here = after.places.get(character) else return false
+  room = after.room_around(here) else return false
+  after.is_character(character)
+    and is_unaltered(before, after, room)
+    and if crosses_door(after, here, :sight, there) and after.room_around(there) is some(far) {
+      is_unaltered(before, after, far)
+    }
+}
+
+proof fn crossed_before(before: Scene, after: Scene, character: Id, there: Place) {
+  require has_same_view(before, after, character, there)
+
+  spec here = after.places[character]
+
+  claim before.places.get(character) == here and has_light(before, here) == has_light(after, here)
+  claim before.room_around(here) == after.room_around(here)
+  claim if crosses_door(after, here, :sight, there) { crosses_door(before, here, :sight, there) }
+
+  if after.room_around(here) is some(room) {
+    prove after.is_in(:on(character), room)
+    same_surroundings(before, after, room, here)
+    same_light(before, after, room, here)
+    if crosses_door(after, here, :sight, there) and after.room_around(there) is some(far) {
+      same_way_through_door(before, after, room, far, here, there)
     }
   }
 }
 
+proof fn saw_before(before: Scene, after: Scene, character: Id, id: Id) {
+  require has_same_view(before, after, character, :on(id)), can_sense(after, character, :sight, id)
+  claim can_sense(before, character, :sight, id) and before.has(id)
+
+  here = after.places[character]
+  crossed_before(before, after, character, :on(id))
+  if after.room_around(here) is some(room) { same_way_to(before, after, room, here, id) }
+}
+
+proof fn same_occupant(before: Scene, after: Scene, room: Id, place: Place, id: Id) {
+  require is_unchanged(before, after, room), after.is_in(place, room)
+  claim (before.places.get(id) == place) == (after.places.get(id) == place)
+
+  if after.places.get(id) == place { places.goes_with_place(after, id) }
+  if before.places.get(id) == place {
+    places.goes_with_place(before, id)
+    same_membership(before, after, room, place)
+  }
+}
+
+proof fn perceived_before(before: Scene, after: Scene, character: Id, place: Place, id: Id) {
+  require has_same_view(before, after, character, place), perceives_place(after, character, place)
+  claim if before.has_place(place) { perceives_place(before, character, place) }
+  claim (before.places.get(id) == place) == (after.places.get(id) == place)
+
+  here = after.places[character]
+  crossed_before(before, after, character, place)
+  places.perceives_only_nearby(after, character, place)
+  if after.room_around(here) is some(room) {
+    if before.has_place(place) { same_way_between(before, after, room, here, place) }
+    if after.is_in(place, room) {
+      same_occupant(before, after, room, place, id)
+    } else if after.room_around(place) is some(far) {
+      same_occupant(before, after, far, place, id)
+    }
+  }
+}
+
+pub proof fn stays_taken_in(before: Scene, after: Scene, character: Id, mind: Mind, id: Id) {
+  require has_same_view(before, after, character, :on(id))
+  require mind.is_current_about(before, character, id)
+  claim mind.has_taken_in(after, character, id)
+
+  if can_sense(after, character, :sight, id) { saw_before(before, after, character, id) }
+  if after.places.get(id) is some(place) {
+    crossed_before(before, after, character, :on(id))
+    if perceives_place(after, character, place) {
+      places.perceives_only_nearby(after, character, place)
+      places.goes_with_place(after, id)
+      perceived_before(before, after, character, place, id)
+      places.goes_with_place(before, id)
+    }
+  }
+}
+
+proof fn stays_current_about(before: Scene, after: Scene, character: Id, mind: Mind, id: Id) {
+  require every place: Place { has_same_view(before, after, character, place) }
+  require mind.is_current_about(before, character, id)
+  claim mind.is_current_about(after, character, id)
+
+  stays_taken_in(before, after, character, mind, id)
+  crossed_before(before, after, character, :on(id))
+  if mind.recall(id) is :at(believed) {
+    prove before.has_place(believed)
+    if perceives_place(after, character, believed) {
+      perceived_before(before, after, character, believed, id)
+    }
+  }
+}
+
+pub proof fn stays_current(before: Scene, after: Scene, character: Id, mind: Mind) {
+  require mind.is_current(before, character)
+  require after.is_character(character), keeps_objects(before, after)
+  require if after.room_around(:on(character)) is some(room) {
+    is_unaltered(before, after, room) and every far: Id {
+      if opens_onto(after, room, far) { is_unaltered(before, after, far) }
+    }
+  }
+
+  claim mind.is_current(after, character)
+
+  if after.room_around(:on(character)) is not none {
+    prove every place: Place { has_same_view(before, after, character, place) }
+    prove every id: Id { mind.is_current_about(after, character, id) } by {
+      stays_current_about(before, after, character, mind, id)
+    }
+  }
+}
+
+pub spec fn adds(before: Scene, after: Scene, traits: Traits) -> Bool {
+  after.traits == before.traits + [traits]
+    and after.places == before.places + [:offstage]
+    and after.closed == before.closed
+    and after.lit == before.lit
+}
+
 proof fn same_room_after_adding(before: Scene, after: Scene, traits: Traits, place: Place) {
-  require after.traits == before.traits + [traits], after.places == before.places + [:offstage]
+  require adds(before, after, traits)
   decreases before.depth(place)
   claim place.holder() == before.size() or before.room_around(place) == after.room_around(place)
 
   if place.holder() is some(holder) and before.has(holder) {
     same_room_after_adding(before, after, traits, before.places[holder])
+  }
+}
+
+proof fn adding_changes_no_room(before: Scene, after: Scene, traits: Traits, room: Id) {
+  require adds(before, after, traits), before.has(room)
+  claim is_unchanged(before, after, room)
+
+  prove not after.is_in(:on(before.size()), room) and not before.is_in(:on(before.size()), room)
+}
+
+proof fn adding_alters_no_room(before: Scene, after: Scene, traits: Traits, room: Id) {
+  require adds(before, after, traits), before.is_room(room)
+  claim is_unaltered(before, after, room)
+
+  here = Place.inside(room)
+  adding_changes_no_room(before, after, traits, room)
+  prove every id in before.lit { shines_on(before, id, here) == shines_on(after, id, here) } by {
+    same_way_to(before, after, room, here, id)
+    same_room_after_adding(before, after, traits, :on(id))
+    if before.room_around(:on(id)) is some(far) {
+      adding_changes_no_room(before, after, traits, far)
+      same_way_through_door(before, after, room, far, here, :on(id))
+    }
+  }
+}
+
+pub proof fn adding_keeps_lighting(
+  before: Scene,
+  after: Scene,
+  traits: Traits,
+  lighting: Lighting,
+) {
+  require adds(before, after, traits), lighting.fits(before)
+  claim lighting.fits(after)
+
+  prove every room: Id {
+    every far: Id {
+      if opens_onto(after, room, far) {
+        lighting.lit_rooms.has(room) == has_light(after, :inside(room))
+      }
+    }
+  } by {
+    prove opens_onto(before, room, far)
+    adding_alters_no_room(before, after, traits, room)
   }
 }
 
@@ -117,14 +361,19 @@ pub proof fn adding_goes_unnoticed(
   character: Id,
   mind: Mind,
 ) {
-  require after.traits == before.traits + [traits], after.places == before.places + [:offstage]
-  require after.closed == before.closed, after.lit == before.lit
+  require adds(before, after, traits)
   claim if before.is_character(character) and mind.is_current(before, character) {
     mind.is_current(after, character)
   }
 
   if before.is_character(character) and mind.is_current(before, character) {
     same_room_after_adding(before, after, traits, :on(character))
+    prove every room: Id {
+      if before.is_room(room) { is_unaltered(before, after, room) }
+    } by {
+      adding_alters_no_room(before, after, traits, room)
+    }
+
     stays_current(before, after, character, mind)
   }
 }

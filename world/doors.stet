@@ -17,6 +17,18 @@ pub fn rooms_beyond(scene: Scene, rooms: Set<Id>) -> Set<Id> {
 
   var beyond = Set<Id>()
   for door in scene.doors {
+    invariant every far in beyond {
+      any near in rooms { laws.opens_onto(scene, near, far) }
+    }
+
+    invariant every done in scene.doors {
+      if not _rest.has(done)
+          and scene.places[done] is :between(a, b)
+          and not laws.is_closed_and_opaque(scene, done) {
+        (beyond.has(b) or not rooms.has(a)) and (beyond.has(a) or not rooms.has(b))
+      }
+    }
+
     :between(a, b) = scene.places[door] else continue
     if rooms.has(a) and lets_light_through(scene, door) { beyond.add(b) }
     if rooms.has(b) and lets_light_through(scene, door) { beyond.add(a) }

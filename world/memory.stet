@@ -90,11 +90,38 @@ pub fn Mind.perceive(edit self, scene: Scene, character: Id, sight: Zone, ids: [
     }
   }
 
+  prove every id: Id { @has_taken_in(scene, character, id) }
+  @notice_absences(scene, character, sight)
+}
+
+// Returns what becomes of a memory once a character has checked it against what they perceive.
+spec fn after_looking(scene: Scene, character: Id, id: Id, memory: Memory) -> Memory {
+  :at(expected) = memory else return memory
+  is_missed = scene.places.get(id) != expected and laws.perceives_place(scene, character, expected)
+  if is_missed { :missing_from(expected) } else { memory }
+}
+
+fn Mind.notice_absences(edit self, scene: Scene, character: Id, sight: Zone) {
+  proved require sight.is_for(scene, character, :sight), @belongs_in(scene)
+  claim every id: Id {
+    @recall(id) == after_looking(scene, character, id, (old self).recall(id))
+  }
+
   for id, edit memory in @memories {
+    prove memory == (old self).recall(id)
     if memory is :at(expected)
         and expected != scene.places[id]
-        and (sight.has_place(scene, expected) or senses.feels_place(scene, character, expected)) {
+        and can_inspect(scene, character, sight, expected) {
       memory = :missing_from(expected)
     }
+
+    prove memory == after_looking(scene, character, id, (old self).recall(id))
   }
+}
+
+fn can_inspect(scene: Scene, character: Id, sight: Zone, place: Place) -> Bool {
+  proved require sight.is_for(scene, character, :sight), scene.has_place(place)
+  claim result == laws.perceives_place(scene, character, place)
+
+  sight.has_place(scene, place) or senses.feels_place(scene, character, place)
 }

@@ -130,7 +130,15 @@ spec fn are_in_order(candidates: [Candidate]) -> Bool {
 }
 
 // Keeps just the preferred candidates, unless there are none.
-inline fn prefer(edit candidates: List<Candidate>, is_preferred: pure fn(Candidate) -> Bool) {
+fn prefer(edit candidates: List<Candidate>, is_preferred: pure fn(Candidate) -> Bool) {
+  claim if are_in_order(old candidates) { are_in_order(candidates) }
+  claim candidates.is_empty() == (old candidates).is_empty()
+  claim every candidate: Candidate {
+    candidates.has(candidate)
+      == ((old candidates).has(candidate)
+        and (is_preferred(candidate) or every other in old candidates { not is_preferred(other) }))
+  }
+
   if candidates.any(is_preferred) { candidates.retain(is_preferred) }
 }
 

@@ -242,7 +242,7 @@ pub type Site = nowhere | room(Id) | doorway(Id, Id)
 pub fn Scene.site_at(self, place: Place) -> Site {
   proved require @has_place(place)
   claim every room: Id { result.is_in(room) == @is_in(place, room) }
-  claim if result is :room(_) { @sides_of(place) is none }
+  claim if result is :room(room) { @sides_of(place) is none and @room_around(place) == room }
   claim if result is :doorway(_, _) { @sides_of(place) is not none }
 
   if place is :between(a, b) {

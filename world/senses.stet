@@ -1,5 +1,6 @@
 // Works out what a character can see or reach, and what's in the way of the rest.
 
+import ../proofs/places
 import ./doors
 import ./laws
 import ./light { Lighting }
@@ -22,7 +23,7 @@ pub type Barrier =
 // same walls around it as they do. Sight may go on into the next rooms.
 pub type Zone {
   sense: Sense,
-  room: Id?,
+  pub readonly room: Id?,
   walls: Set<Id>,
   // The neighbors that have light, and that the character has a view into.
   pub readonly beyond: Set<Id> = Set(),
@@ -75,7 +76,7 @@ fn is_wall(scene: Scene, id: Id, sense: Sense) -> Bool {
 }
 
 // Returns the containers around a place that block a sense, from the innermost out.
-pub fn walls_around(scene: Scene, place: Place, sense: Sense) -> Set<Id> {
+fn walls_around(scene: Scene, place: Place, sense: Sense) -> Set<Id> {
   proved require scene.has_place(place)
   claim are_walls_around(result, scene, place, sense)
   claim lead_outward(result.keys(), scene)
@@ -104,8 +105,16 @@ pub fn walls_around(scene: Scene, place: Place, sense: Sense) -> Set<Id> {
   walls
 }
 
+// Tests whether no closed opaque container is around a place.
+pub fn is_exposed(scene: Scene, place: Place) -> Bool {
+  proved require scene.has_place(place)
+  claim result != laws.is_shut_in(scene, place)
+
+  walls_around(scene, place, :sight).is_empty()
+}
+
 pub fn Zone.new(scene: Scene, lighting: Lighting, character: Id, sense: Sense) -> Zone {
-  proved require scene.is_character(character), lighting.fits(scene)
+  proved require scene.has(character), scene.is_character(character), lighting.fits(scene)
   claim result.is_for(scene, character, sense)
 
   place = scene.places[character]
@@ -120,6 +129,7 @@ pub fn Zone.new(scene: Scene, lighting: Lighting, character: Id, sense: Sense) -
   if zone.room is some(room) and zone.walls.is_empty() {
     beyond = doors.rooms_beyond(scene, Set.of([room]))
     if not beyond.is_empty() {
+      proof places.shares_light(scene, place, room)
       zone.beyond = beyond.intersection(lighting.lit_rooms)
       zone.is_dark = not lighting.lit_rooms.has(room)
       return zone
@@ -150,8 +160,17 @@ pub fn Zone.has_place(self, scene: Scene, place: Place) -> Bool {
   room = @room else return false
   if @is_dark { return false }
   site = scene.site_at(place)
-  is_near = site.is_in(room) or (site is :room(far) and @beyond.has(far))
-  is_near and walls_around(scene, place, @sense) == @walls
+  proof places.doors_work_both_ways(scene)
+  if site.is_in(room) {
+    prove if @fits(scene) { not laws.crosses_door(scene, @origin, @sense, place) }
+    return walls_around(scene, place, @sense) == @walls
+  }
+
+  prove if @fits(scene) and @sense is :sight {
+    @walls.is_empty() != laws.is_shut_in(scene, @origin)
+  }
+
+  site is :room(far) and @beyond.has(far) and is_exposed(scene, place)
 }
 
 // A room or a closed container is also in the zone that it encloses, so someone who's shut in a
@@ -165,6 +184,7 @@ pub fn Zone.has_object(self, scene: Scene, id: Id) -> Bool {
           or laws.crosses_door(scene, @origin, @sense, :on(id))))
   }
 
+  proof places.shows_through_door(scene, @origin, id)
   @has_place(scene, scene.places[id])
     or (scene.traits[id].kind.has_inside() and @has_place(scene, :inside(id)))
 }
@@ -200,6 +220,9 @@ fn Zone.barrier_next_door(self, scene: Scene, place: Place) -> Barrier? {
   :room(far) = scene.site_at(place) else return none
   door = try doors.first_between(scene, near, far)
   if @is_dark { return :darkness }
+  proof places.no_wall_spans_rooms(scene, @origin, place)
+  prove near != far and scene.room_around(place) == far
+  prove if @fits(scene) { @walls.is_empty() != laws.is_shut_in(scene, @origin) }
   if not @walls.is_empty() or @beyond.has(far) { return @first_wall(scene, place) }
   if doors.rooms_beyond(scene, Set.of([near])).has(far) { :darkness } else { :closed(door) }
 }

@@ -1,7 +1,9 @@
 // Works out who can perceive a change, and which objects they have to look at again.
 
+import ../proofs/places
 import ../proofs/rooms
 import ./doors
+import ./laws
 import ./light { Lighting }
 import ./memory { Mind }
 import ./scene { Id, Scene }
@@ -16,7 +18,7 @@ pub fn inform(
   before: ProofOnly<Scene>,
   changed_rooms: [Id],
 ) {
-  proved require before.size() == scene.size(), lighting.fits(before)
+  proved require rooms.keeps_objects(before, scene), lighting.fits(before)
   proved require every room: Id {
     changed_rooms.has(room) or rooms.is_unchanged(before, scene, room)
   }
@@ -34,32 +36,98 @@ pub fn inform(
 
   earlier_lighting = replace(edit lighting, Lighting(scene))
   altered = lighting.changes_since(earlier_lighting).union(Set.of(changed_rooms))
-  watching = altered.union(doors.rooms_beyond(scene, altered))
-  if not minds.any(
-    (character, _) => scene.room_of(character) is some(room) and watching.has(room)
-  ) {
-    return
+  prove every room: Id {
+    if scene.is_room(room) and not altered.has(room) { rooms.is_unaltered(before, scene, room) }
+  } by {
+    rooms.stays_unaltered(before, scene, earlier_lighting, lighting, room)
   }
+
+  watching = altered.union(doors.rooms_beyond(scene, altered))
+  prove every character, mind in minds {
+    if not is_in_any(scene, character, watching) { mind.is_current(scene, character) }
+  } by {
+    places.doors_work_both_ways(scene)
+    rooms.stays_current(before, scene, character, mind)
+  }
+
+  if not minds.any((character, _) => is_in_any(scene, character, watching)) { return }
 
   contents = Contents(scene, watching)
   for character, edit mind in minds {
     prove scene.is_character(character) and mind.is_current(before, character)
-    if scene.room_of(character) is some(room) and watching.has(room) {
-      // If their own room is as it was, then so is their view of any other that hasn't altered.
+    if is_in_any(scene, character, watching) {
       sight = Zone(scene, lighting, character, :sight)
-      fresh = if altered.has(room) {
-        sight.beyond.union(Set.of([room]))
-      } else {
-        sight.beyond.intersection(altered)
+      ids = contents.of(rooms_to_look_at(sight, altered))
+      prove every id: Id {
+        if not ids.has(id) { mind.has_taken_in(scene, character, id) }
+      } by {
+        looks_far_enough(before, scene, character, mind, sight, altered, id)
       }
 
-      mind.perceive(scene, character, sight, contents.of(fresh))
-    } else {
-      proof rooms.stays_current(before, scene, character, mind)
+      prove every id in ids { scene.has(id) } by {
+        prove any room: Id { scene.is_in(:on(id), room) }
+      }
+
+      mind.perceive(scene, character, sight, ids)
     }
 
     // Without this step, the proof takes a far longer search.
     prove mind.is_current(scene, character)
+  }
+}
+
+fn is_in_any(scene: Scene, character: Id, some_rooms: Set<Id>) -> Bool {
+  proved require scene.has(character)
+
+  scene.room_of(character) is some(room) and some_rooms.has(room)
+}
+
+// If a witness's own room is as it was, then so is their view of any other that hasn't altered.
+fn rooms_to_look_at(sight: Zone, altered: Set<Id>) -> Set<Id> {
+  proved require sight.room is not none
+  claim every room: Id { result.has(room) == needs_a_look(sight, altered, room) }
+
+  if sight.room is some(room) and altered.has(room) {
+    sight.beyond.union(Set.of([room]))
+  } else {
+    sight.beyond.intersection(altered)
+  }
+}
+
+spec fn needs_a_look(sight: Zone, altered: Set<Id>, room: Id) -> Bool {
+  own = sight.room else return false
+  (room == own or sight.beyond.has(room)) and (altered.has(own) or altered.has(room))
+}
+
+proof fn looks_far_enough(
+  before: Scene,
+  after: Scene,
+  character: Id,
+  mind: Mind,
+  sight: Zone,
+  altered: Set<Id>,
+  id: Id,
+) {
+  require mind.is_current(before, character)
+  require sight.is_for(after, character, :sight), sight.room is not none
+  require every room: Id {
+    if after.is_room(room) and not altered.has(room) { rooms.is_unaltered(before, after, room) }
+  }
+
+  require every room: Id {
+    if after.is_in(:on(id), room) { not needs_a_look(sight, altered, room) }
+  }
+
+  claim mind.has_taken_in(after, character, id)
+
+  places.is_in_room_around(after, id)
+  prove if laws.crosses_door(after, after.places[character], :sight, :on(id)) {
+    after.room_around(:on(id)) is some(far) and sight.beyond.has(far)
+  }
+
+  places.notices_only_nearby(after, character, id)
+  if sight.room is some(room) and not altered.has(room) {
+    rooms.stays_taken_in(before, after, character, mind, id)
   }
 }
 
@@ -79,6 +147,13 @@ fn Contents.new(scene: Scene, wanted: Set<Id>) -> Contents {
 
   var contents = Contents { by_room: Map() }
   for id in 0..scene.size() {
+    invariant every room: Id {
+      every done: Id {
+        contents.lists(room, done)
+          == (done < id and wanted.has(room) and scene.is_in(:on(done), room))
+      }
+    }
+
     match scene.site_at(:on(id)) {
       :nowhere => {}
       :room(room) => if wanted.has(room) { contents.add(room, id) }
