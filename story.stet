@@ -396,6 +396,45 @@ pub proof fn hidden_objects_make_no_difference(
   }
 }
 
+// While every door of a character's room is closed and opaque, what happens outside it makes no
+// difference to what they see or remember. World claims the last condition of every call.
+pub proof fn closed_doors_hide_everything(before: World, after: World, character: Id, room: Id) {
+  require before.scene.is_character(character), after.scene.is_character(character)
+  require after.scene.room_around(:on(character)) == room
+  require rooms.is_sealed(after.scene, room), rooms.is_unchanged(before.scene, after.scene, room)
+  require after.minds[character].follows_from(before.minds[character], after.scene, character)
+  claim every id: Id {
+    laws.can_sense(before.scene, character, :sight, id)
+      == laws.can_sense(after.scene, character, :sight, id)
+  }
+
+  claim every id: Id {
+    before.minds[character].recall(id) == after.minds[character].recall(id)
+      and before.minds[character].has_seen(id) == after.minds[character].has_seen(id)
+  }
+
+  rooms.sealed_room_looks_the_same(before.scene, after.scene, character, room)
+  rooms.stays_current(before.scene, after.scene, character, before.minds[character])
+}
+
+// A hand only gets to what's in its own room, or to one of that room's doors.
+pub proof fn no_hand_leaves_its_room(world: World, character: Id, id: Id) {
+  claim if world.reach_barrier(character, id) returns barrier and barrier is :clear {
+    world.room(character) is some(room) and laws.belongs_to(world.scene, id, room)
+  }
+}
+
+// Whatever a character sees is at most one door away, and so is a light that they see it by.
+pub proof fn nothing_crosses_two_doors(world: World, character: Id, id: Id) {
+  spec scene = world.scene
+
+  claim if world.visible(character) returns ids and ids.has(id) {
+    world.room(character) is some(room)
+      and laws.is_within_one_door(scene, id, room)
+      and any light in scene.lit { laws.is_within_one_door(scene, light, room) }
+  }
+}
+
 spec fn World.utterance(self, character: Id, phrase: Phrase, choices: Set<Id>?) -> Utterance {
   require @minds.has(character)
 

@@ -33,6 +33,7 @@ pub spec fn is_unaltered(before: Scene, after: Scene, room: Id) -> Bool {
     and has_light(before, :inside(room)) == has_light(after, :inside(room))
 }
 
+// Tests whether every door of a room is closed and opaque.
 pub spec fn is_sealed(scene: Scene, room: Id) -> Bool {
   every far: Id { not opens_onto(scene, room, far) }
 }
@@ -156,6 +157,30 @@ proof fn same_light(before: Scene, after: Scene, room: Id, here: Place) {
   } else {
     places.shares_light(before, here, room)
     places.shares_light(after, here, room)
+  }
+}
+
+pub proof fn sealed_room_looks_the_same(before: Scene, after: Scene, character: Id, room: Id) {
+  require is_unchanged(before, after, room), is_sealed(after, room)
+  require after.is_character(character), after.room_around(:on(character)) == room
+  claim is_unaltered(before, after, room)
+  claim every id: Id {
+    can_sense(before, character, :sight, id) == can_sense(after, character, :sight, id)
+  }
+
+  here = after.places[character]
+  prove after.is_in(:on(character), room)
+  prove before.places.get(character) == here
+  same_doors(before, after, room)
+  same_surroundings(before, after, room, here)
+  same_own_light(before, after, room, here)
+  same_own_light(before, after, room, :inside(room))
+  prove every id: Id {
+    can_sense(before, character, :sight, id) == can_sense(after, character, :sight, id)
+  } by {
+    same_way_to(before, after, room, here, id)
+    prove not crosses_door(before, here, :sight, :on(id))
+    prove not crosses_door(after, here, :sight, :on(id))
   }
 }
 

@@ -335,3 +335,18 @@ test "a speaker's own room includes itself and its doors, but a noun counts for 
   expect world.resolve(ann, "garden") == :present(garden)
   expect world.resolve(ann, "oak") == :present(tree)
 }
+
+test "nothing that happens behind a closed opaque door is noticed until it's opened" {
+  var world = four_rooms()
+  Passage { oak, iron, barrel, ring, .. } = add_passage(edit world)
+  ann = add_character(edit world, "Ann")
+  world.set_closed(oak, true)
+  world.set_lit(each(cellar, vault, iron), true)
+  world.move(barrel, :inside(vault))
+  world.move(ring, :inside(cellar))
+  expect world.visible(ann) == [hall, oak, ann] and not world.has_seen(ann, ring)
+  expect world.recall(ann, barrel) == :at(:inside(cellar))
+
+  world.set_closed(oak, false)
+  expect world.has_seen(ann, ring) and world.recall(ann, barrel) == :missing_from(:inside(cellar))
+}

@@ -249,6 +249,19 @@ pub spec fn may_revise(scene: Scene, character: Id, id: Id, before: Memory, afte
   }
 }
 
+// Tests whether an object is in a room, or is one of its doors.
+pub spec fn belongs_to(scene: Scene, id: Id, room: Id) -> Bool {
+  scene.room_around(:on(id)) == room
+    or (scene.places.get(id) is some(:between(_, second)) and second == room)
+}
+
+pub spec fn is_within_one_door(scene: Scene, id: Id, room: Id) -> Bool {
+  belongs_to(scene, id, room)
+    or (not is_door(scene, id)
+      and scene.room_around(:on(id)) is some(far)
+      and opens_onto(scene, room, far))
+}
+
 pub spec fn is_increasing(ids: [Id]) -> Bool {
   every later in 0..ids.size {
     every earlier in 0..later { ids[earlier] < ids[later] }
