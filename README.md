@@ -1,8 +1,8 @@
 # Story world
 
-A library for story engines written in C. It holds a world of rooms, containers and belongings, and
-works out what a character can see, reach and remember, and which object a phrase means. Your engine
-keeps the prose and the command parsing.
+A library for story engines written in C. It holds a world of rooms, doors, containers and
+belongings, and works out what a character can see, reach and remember, and which object a phrase
+means. Your engine keeps the prose and the command parsing.
 
 ## Start here
 
@@ -50,6 +50,7 @@ out/example
 
 [hosts/c/cellar.c](hosts/c/cellar.c) is a small game to start an engine from, and
 [cellar.txt](hosts/c/cellar.txt) shows it being played.
+[cellar_doors.txt](hosts/c/cellar_doors.txt) shows its door and its window.
 
 ```sh
 cc -iquote out hosts/c/cellar.c out/story_rt.c out/libstory.a -pthread -o out/cellar
@@ -78,25 +79,61 @@ Each name begins with `story_World_`, and out/story.h describes it.
 - Barriers and `reachable` tell the engine the truth, even about hidden things. Check that the
   character can see an object before you tell the player what's in its way.
 
+### Going through a door
+
+A character can go through a door if `reach_barrier` to it is `clear` and `is_closed` is false. Then
+move them inside whichever of its two rooms they aren't in, as `enter` does in cellar.c. An open
+window passes the same check, so refuse any that your story means to be too small.
+
+```c
+bool is_in_reach = MUST(story_World_reach_barrier(&world, ann, door)).ok.kind == story_Barrier_clear;
+if (is_in_reach && !MUST(story_World_is_closed(&world, door)).ok) {
+  story_Place place = MUST(story_World_place(&world, door)).ok;
+  story_Id here = MUST(story_World_room(&world, ann)).ok.value;
+  story_Id there = place.between.item0 == here ? place.between.item1 : place.between.item0;
+  MUST(story_World_move(&world, ann, INSIDE(there)));
+}
+```
+
 ## How the world behaves
 
 **Places.** An object is inside a room or a container, on a supporter, carried or worn by a
-character, or offstage. A chest can be both a container and a supporter. Nothing passes between
-rooms, and nobody perceives anything offstage.
+character, or offstage. A chest can be both a container and a supporter. Nobody perceives anything
+offstage.
 
 **Light, sight and reach.** Any object can give light, and a room that doesn't is dark without a
 lamp. Any closed container blocks reach, and an opaque one blocks light and sight too. Darkness
 doesn't block reach. A barrier is the first of these that applies: `elsewhere`, `darkness`, or the
-`closed` container nearest the character. Otherwise it's `clear`.
+`closed` container nearest the character. Otherwise it's `clear`. Nothing passes between rooms
+except by a door.
 
-**Memory.** Characters take in what they can see after every change. Even in the dark, they feel
-where they are and what they directly carry or wear. `recall` gives `at` the place where they last
-perceived an object, or `missing_from` it once they've found it gone, or `unknown`.
+**Doors.** An `opaque_door`, or a `transparent_door` such as a window, is `between` two different
+rooms or offstage. Nothing else goes between rooms, and a door holds nothing. Give the rooms in
+either order. The lower id is reported first, and is the door's `room` and its place's holder. A door
+and its place are seen and touched from both rooms, and are `elsewhere` from any other. Rooms that
+any door joins are neighbors. Reach never passes a door, even an open one.
+
+**Light and sight cross one door, and never a second.** It has to be open or transparent. So a lamp
+lights its own room and those next to it, and a long corridor of open doors is seen one room ahead.
+A door that gives light lights only its two rooms. For something in a neighbor, the barrier to sight
+is the first of these that applies, and otherwise it's `clear`.
+
+1. `darkness`, if the character has no light.
+2. The nearest `closed` opaque container around them.
+3. The `closed` door with the lowest id, if every door between the two rooms is closed and opaque.
+4. `darkness`, if that room has no light.
+5. The outermost `closed` opaque container around the thing.
+
+**Memory.** Characters take in what they can see after every change, whichever room it was made in.
+Even in the dark, they feel where they are and what they directly carry or wear, but no doors.
+`recall` gives `at` the place where they last perceived an object, or `missing_from` it once they've
+found it gone, or `unknown`.
 
 **Phrases.** Every word has to be one of the object's nouns or adjectives, in any order or case.
 "The" and "an" are skipped, and so is "a" as the first word, but the last word always counts. Only
 objects that the character has seen or can feel are considered. Those named by a noun are preferred,
-then those that are present, and then those that have been seen.
+then those that are present, then those present in the character's own room, and then those that
+have been seen. What's seen through a door is present. Their own room includes itself and its doors.
 
 A character in play also feels the one object that directly holds them: a room, a container, a
 supporter, or whoever carries or wears them. So someone who wakes in a dark coffin can name it, just
@@ -136,14 +173,22 @@ These hold for every world that the calls can build. [world/laws.stet](world/law
   impossible.
 - `set_closed` and `set_lit` do what's asked to just the object that's named, and no other call
   changes a lid or a light. They're refused only for a bad id, or to close or open what isn't a
-  container.
+  container or a door.
+- A door is always between two different rooms or offstage, and holds nothing. Nothing else is ever
+  between rooms.
 - `place`, `room`, `objects_at`, `traits`, `is_closed` and `is_lit` report the true state, and an
   object's traits never change.
-- `visible` and `reachable` list exactly the objects in the character's room that no closed
-  container cuts off. For sight, only opaque containers count, and a light has to reach the character.
+- `visible` and `reachable` list exactly the objects in the character's room, and its doors, that no
+  closed container cuts off. For sight, only opaque containers count, and a light has to reach the
+  character. `visible` also lists just what the rules above let them see in a neighbor.
+- Nobody reaches into another room. Whatever they see is at most one open or transparent door away,
+  and they see nothing unless a light is that near too.
+- While every door of a character's room is closed and opaque, a change that leaves that room and
+  its doors alone makes no difference to what they see or remember.
 - The barrier that's reported really is in the way, and `clear` means that nothing is. It's the
   first that applies, so a container is only named if it's the nearest, and `sight_barrier` names
-  none in the dark. `reach_barrier_at` is never `clear` into or out of a closed container.
+  none in the dark. Into a neighbor, it follows the five steps above. `reach_barrier_at` is never
+  `clear` into or out of a closed container.
 - A remembered place changes only to something true that the character perceives at that moment.
   `missing_from` names the place where they last perceived the object, and no other. An object
   counts as seen only once it has been visible to them. Feeling what holds them adds nothing to
@@ -154,7 +199,7 @@ These hold for every world that the calls can build. [world/laws.stet](world/law
   nothing that they've seen or can feel does.
 - An object that a character has never seen and can't feel makes no difference to what a phrase or
   an answer means. Two worlds give the same meaning if the character has seen and now perceives the
-  same objects in both, and those have the same words.
+  same objects in both, those have the same words, and the same ones are present in their own room.
 - A `which` question offers at least two different objects, and the character has seen them all.
 - `resolve_answer` follows the same rules among the choices, then takes its last step, and never
   names anything else.
@@ -193,11 +238,14 @@ A header from `stet build` calls every claim "not proved", since a build doesn't
 - Drawn objects check that an answer with all of a choice's words can be typed, by putting "the"
   before them.
 - The C interface and the game are run with checks for leaks and bad memory use.
-- Random games check that neither the player nor the magpie moves anything through a closed lid.
+- Random games check that neither the player nor the magpie moves anything through a closed lid
+  or door.
+- The examples from before there were doors check that a world without them answers as it did.
 
 As a check on the laws themselves, generated stories are compared with a separate, plain model. They
-add, move, close, light and rename objects, and each character resolves phrases and answers of up to
-four words after every change. No rule relies on a check at run time.
+add, move, close, light and rename objects and doors, and each character resolves phrases and
+answers of up to four words after every change. No rule relies on a check at run time.
 
-Queries scan the world's objects, as does each witness of a change. With 10,000 objects, a turn of
-one move, both lists and a phrase takes about a millisecond.
+Queries scan the world's objects, and so does a change that has witnesses. With 10,000 objects, 200
+rooms and 400 doors, a turn of one move, both lists and a phrase takes about a millisecond, or three
+if 200 characters watch it through doors.
