@@ -86,8 +86,8 @@ move them inside whichever of its two rooms they aren't in, as `enter` does in c
 window passes the same check, so refuse any that your story means to be too small.
 
 ```c
-bool is_in_reach = MUST(story_World_reach_barrier(&world, ann, door)).ok.kind == story_Barrier_clear;
-if (is_in_reach && !MUST(story_World_is_closed(&world, door)).ok) {
+story_Barrier barrier = MUST(story_World_reach_barrier(&world, ann, door)).ok;
+if (barrier.kind == story_Barrier_clear && !MUST(story_World_is_closed(&world, door)).ok) {
   story_Place place = MUST(story_World_place(&world, door)).ok;
   story_Id here = MUST(story_World_room(&world, ann)).ok.value;
   story_Id there = place.between.item0 == here ? place.between.item1 : place.between.item0;

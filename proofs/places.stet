@@ -34,9 +34,6 @@ pub proof fn shares_light(scene: Scene, here: Place, room: Id) {
   claim has_light(scene, here) == has_light(scene, :inside(room))
 
   prove scene.room_around(:inside(room)) == room and not is_shut_in(scene, :inside(room))
-  prove every id: Id {
-    shines_on(scene, id, here) == shines_on(scene, id, :inside(room))
-  }
 }
 
 // A place that's perceived is in the character's room, or is seen through a door.
@@ -62,20 +59,6 @@ pub proof fn notices_only_nearby(scene: Scene, character: Id, id: Id) {
 
   if scene.places.get(id) is some(place) and perceives_place(scene, character, place) {
     perceives_only_nearby(scene, character, place)
-    goes_with_place(scene, id)
-  }
-}
-
-proof fn walls_are_in_room(scene: Scene, place: Place) {
-  decreases scene.depth(place)
-  claim every wall: Id {
-    if is_container(scene, wall) and encloses(scene, wall, place) {
-      scene.room_around(:on(wall)) == scene.room_around(place)
-    }
-  }
-
-  if place.holder() is some(holder) and scene.has(holder) {
-    walls_are_in_room(scene, scene.places[holder])
   }
 }
 
@@ -85,9 +68,6 @@ pub proof fn no_wall_spans_rooms(scene: Scene, here: Place, there: Place) {
       scene.room_around(here) == scene.room_around(there)
     }
   }
-
-  walls_are_in_room(scene, here)
-  walls_are_in_room(scene, there)
 }
 
 // An object is seen through a door just if its place is, or else its inside, as a room's is.
@@ -97,11 +77,9 @@ pub proof fn shows_through_door(scene: Scene, here: Place, id: Id) {
     == (crosses_door(scene, here, :sight, scene.places[id])
       or (scene.traits[id].kind.has_inside() and crosses_door(scene, here, :sight, :inside(id))))
 
-  prove scene.room_around(:inside(id)) == scene.room_around(:on(id))
   prove if is_shut_in(scene, :on(id)) { is_shut_in(scene, :inside(id)) }
 
   if scene.places[id] is not :offstage { goes_with_place(scene, id) }
-  if scene.is_room(id) { prove not is_shut_in(scene, :inside(id)) }
 }
 
 // Tests whether an object other than a door is in a room, with nothing to hide it.

@@ -52,7 +52,6 @@ proof fn same_surroundings(before: Scene, after: Scene, room: Id, place: Place) 
   }
 
   if place.holder() is some(holder) {
-    places.is_in_room_around(before, holder)
     places.is_in_room_around(after, holder)
     if before.has(holder) {
       same_surroundings(before, after, room, before.places[holder])
@@ -100,16 +99,6 @@ proof fn same_doors(before: Scene, after: Scene, room: Id) {
   claim every far: Id {
     opens_onto(before, room, far) == opens_onto(after, room, far)
   }
-
-  prove every far: Id {
-    every door: Id {
-      (joins(before, door, room, far) and not is_closed_and_opaque(before, door))
-        == (joins(after, door, room, far) and not is_closed_and_opaque(after, door))
-    }
-  } by {
-    prove if joins(before, door, room, far) { before.is_in(:on(door), room) }
-    prove if joins(after, door, room, far) { after.is_in(:on(door), room) }
-  }
 }
 
 proof fn same_way_through_door(
@@ -129,8 +118,6 @@ proof fn same_way_through_door(
   same_surroundings(before, after, near, here)
   same_surroundings(before, after, far, there)
   same_doors(before, after, near)
-  prove is_shut_in(before, here) == is_shut_in(after, here)
-  prove is_shut_in(before, there) == is_shut_in(after, there)
 }
 
 // Where no light comes in by a door, only the room itself matters.
@@ -156,7 +143,6 @@ proof fn same_light(before: Scene, after: Scene, room: Id, here: Place) {
     same_own_light(before, after, room, here)
   } else {
     places.shares_light(before, here, room)
-    places.shares_light(after, here, room)
   }
 }
 
@@ -170,17 +156,14 @@ pub proof fn sealed_room_looks_the_same(before: Scene, after: Scene, character: 
 
   here = after.places[character]
   prove after.is_in(:on(character), room)
-  prove before.places.get(character) == here
   same_doors(before, after, room)
   same_surroundings(before, after, room, here)
   same_own_light(before, after, room, here)
-  same_own_light(before, after, room, :inside(room))
   prove every id: Id {
     can_sense(before, character, :sight, id) == can_sense(after, character, :sight, id)
   } by {
     same_way_to(before, after, room, here, id)
     prove not crosses_door(before, here, :sight, :on(id))
-    prove not crosses_door(after, here, :sight, :on(id))
   }
 }
 
@@ -242,11 +225,7 @@ proof fn same_occupant(before: Scene, after: Scene, room: Id, place: Place, id: 
   require is_unchanged(before, after, room), after.is_in(place, room)
   claim (before.places.get(id) == place) == (after.places.get(id) == place)
 
-  if after.places.get(id) == place { places.goes_with_place(after, id) }
-  if before.places.get(id) == place {
-    places.goes_with_place(before, id)
-    same_membership(before, after, room, place)
-  }
+  if before.places.get(id) == place { same_membership(before, after, room, place) }
 }
 
 proof fn perceived_before(before: Scene, after: Scene, character: Id, place: Place, id: Id) {
@@ -256,7 +235,6 @@ proof fn perceived_before(before: Scene, after: Scene, character: Id, place: Pla
 
   here = after.places[character]
   crossed_before(before, after, character, place)
-  places.perceives_only_nearby(after, character, place)
   if after.room_around(here) is some(room) {
     if before.has_place(place) { same_way_between(before, after, room, here, place) }
     if after.is_in(place, room) {
@@ -290,9 +268,7 @@ proof fn stays_current_about(before: Scene, after: Scene, character: Id, mind: M
   claim mind.is_current_about(after, character, id)
 
   stays_taken_in(before, after, character, mind, id)
-  crossed_before(before, after, character, :on(id))
   if mind.recall(id) is :at(believed) {
-    prove before.has_place(believed)
     if perceives_place(after, character, believed) {
       perceived_before(before, after, character, believed, id)
     }
@@ -311,7 +287,6 @@ pub proof fn stays_current(before: Scene, after: Scene, character: Id, mind: Min
   claim mind.is_current(after, character)
 
   if after.room_around(:on(character)) is not none {
-    prove every place: Place { has_same_view(before, after, character, place) }
     prove every id: Id { mind.is_current_about(after, character, id) } by {
       stays_current_about(before, after, character, mind, id)
     }
@@ -338,8 +313,6 @@ proof fn same_room_after_adding(before: Scene, after: Scene, traits: Traits, pla
 proof fn adding_changes_no_room(before: Scene, after: Scene, traits: Traits, room: Id) {
   require adds(before, after, traits), before.has(room)
   claim is_unchanged(before, after, room)
-
-  prove not after.is_in(:on(before.size()), room) and not before.is_in(:on(before.size()), room)
 }
 
 proof fn adding_alters_no_room(before: Scene, after: Scene, traits: Traits, room: Id) {
@@ -352,7 +325,6 @@ proof fn adding_alters_no_room(before: Scene, after: Scene, traits: Traits, room
     same_way_to(before, after, room, here, id)
     same_room_after_adding(before, after, traits, :on(id))
     if before.room_around(:on(id)) is some(far) {
-      adding_changes_no_room(before, after, traits, far)
       same_way_through_door(before, after, room, far, here, :on(id))
     }
   }

@@ -71,7 +71,7 @@ pub spec fn Mind.has_taken_in(self, scene: Scene, character: Id, id: Id) -> Bool
 // them, though any may be found gone.
 pub fn Mind.perceive(edit self, scene: Scene, character: Id, sight: Zone, ids: [Id]) {
   proved require sight.is_for(scene, character, :sight), @belongs_in(scene)
-  proved require every id in ids { scene.has(id) }
+  proved require every id: Id { scene.has(id) or not ids.has(id) }
   proved require every id: Id { ids.has(id) or @has_taken_in(scene, character, id) }
   claim @follows_from(old self, scene, character)
   claim @is_current(scene, character)

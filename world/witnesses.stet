@@ -44,10 +44,11 @@ pub fn inform(
 
   watching = altered.union(doors.rooms_beyond(scene, altered))
   prove every character, mind in minds {
-    if not is_in_any(scene, character, watching) { mind.is_current(scene, character) }
+    if not (scene.room_around(:on(character)) is some(room) and watching.has(room)) {
+      mind.is_current(scene, character)
+    }
   } by {
-    places.doors_work_both_ways(scene)
-    rooms.stays_current(before, scene, character, mind)
+    misses_no_witness(before, scene, character, mind, altered)
   }
 
   if not minds.any((character, _) => is_in_any(scene, character, watching)) { return }
@@ -57,6 +58,10 @@ pub fn inform(
     prove scene.is_character(character) and mind.is_current(before, character)
     if is_in_any(scene, character, watching) {
       sight = Zone(scene, lighting, character, :sight)
+      prove every room: Id {
+        if needs_a_look(sight, altered, room) { watching.has(room) }
+      }
+
       ids = contents.of(rooms_to_look_at(sight, altered))
       prove every id: Id {
         if not ids.has(id) { mind.has_taken_in(scene, character, id) }
@@ -64,10 +69,7 @@ pub fn inform(
         looks_far_enough(before, scene, character, mind, sight, altered, id)
       }
 
-      prove every id in ids { scene.has(id) } by {
-        prove any room: Id { scene.is_in(:on(id), room) }
-      }
-
+      prove every id: Id { scene.has(id) or not ids.has(id) }
       mind.perceive(scene, character, sight, ids)
     }
 
@@ -78,6 +80,7 @@ pub fn inform(
 
 fn is_in_any(scene: Scene, character: Id, some_rooms: Set<Id>) -> Bool {
   proved require scene.has(character)
+  claim result == (scene.room_around(:on(character)) is some(room) and some_rooms.has(room))
 
   scene.room_of(character) is some(room) and some_rooms.has(room)
 }
@@ -99,6 +102,31 @@ spec fn needs_a_look(sight: Zone, altered: Set<Id>, room: Id) -> Bool {
   (room == own or sight.beyond.has(room)) and (altered.has(own) or altered.has(room))
 }
 
+spec fn lists_all_altered(altered: Set<Id>, before: Scene, after: Scene) -> Bool {
+  every room: Id {
+    if after.is_room(room) and not altered.has(room) { rooms.is_unaltered(before, after, room) }
+  }
+}
+
+proof fn misses_no_witness(
+  before: Scene,
+  after: Scene,
+  character: Id,
+  mind: Mind,
+  altered: Set<Id>,
+) {
+  require mind.is_current(before, character), after.is_character(character)
+  require rooms.keeps_objects(before, after), lists_all_altered(altered, before, after)
+  require if after.room_around(:on(character)) is some(room) {
+    not altered.has(room) and every far in altered { not laws.opens_onto(after, far, room) }
+  }
+
+  claim mind.is_current(after, character)
+
+  places.doors_work_both_ways(after)
+  rooms.stays_current(before, after, character, mind)
+}
+
 proof fn looks_far_enough(
   before: Scene,
   after: Scene,
@@ -110,10 +138,7 @@ proof fn looks_far_enough(
 ) {
   require mind.is_current(before, character)
   require sight.is_for(after, character, :sight), sight.room is not none
-  require every room: Id {
-    if after.is_room(room) and not altered.has(room) { rooms.is_unaltered(before, after, room) }
-  }
-
+  require lists_all_altered(altered, before, after)
   require every room: Id {
     if after.is_in(:on(id), room) { not needs_a_look(sight, altered, room) }
   }
@@ -142,6 +167,12 @@ fn Contents.new(scene: Scene, wanted: Set<Id>) -> Contents {
   claim every room: Id {
     every id: Id {
       result.lists(room, id) == (wanted.has(room) and scene.is_in(:on(id), room))
+    }
+  }
+
+  claim every room: Id {
+    every id: Id {
+      if result.lists(room, id) { scene.has(id) }
     }
   }
 
