@@ -247,5 +247,5 @@ add, move, close, light and rename objects and doors, and each character resolve
 answers of up to four words after every change. No rule relies on a check at run time.
 
 Queries scan the world's objects, and so does a change that has witnesses. With 10,000 objects, 200
-rooms and 400 doors, a turn of one move, both lists and a phrase takes about a millisecond, or three
+rooms and 400 doors, a turn of one move, both lists and a phrase takes about a millisecond, or a few
 if 200 characters watch it through doors.
