@@ -1,7 +1,13 @@
 # Notes
 
 ## Open questions
-None.
+- Should a landmark ever be something that I haven't seen? The ticket on landmarks would name the
+  room behind a door that I've only seen shut, or the dark coffin that I woke in. But SPEC.md says
+  that a question never reveals an object that I haven't seen. So there's no landmark until I see it,
+  and two shut doors to unseen rooms still need words of their own to be told apart.
+- Should a door's landmark go by the room that I believe I'm in? It goes by the one that I'm really
+  in, as the ticket says. So if I'm carried through a door in a shut chest, its landmark changes
+  sides, and I could guess that I've been moved.
 
 ## Rules that must always hold
 1. Each object is in one place, and is never in, on or held by itself, however indirectly.
@@ -12,8 +18,8 @@ None.
 4. The barrier that I'm told about really is in the way, and is the first that is.
 5. Where I remember a thing changes only when I perceive it somewhere, or perceive that it's gone.
    I only miss it from the place where I last perceived it.
-6. A clarifying question never offers me an object that I haven't seen, and my answer never means
-   one that wasn't offered.
+6. A clarifying question never offers me an object that I haven't seen, or names one other than
+   myself as a landmark. My answer never means one that wasn't offered.
 7. A change that's refused changes nothing. One that's made does just what was asked.
 8. An object that I've never seen and can't feel makes no difference to what my phrase means.
 9. A phrase never means an object that lacks a word of mine, other than a skipped article. It's
@@ -28,6 +34,10 @@ None.
     changes what I see or remember.
 14. No hand reaches into another room, and neither sight nor light crosses two doors.
 15. A world without doors gives every answer as it did before there were doors.
+16. Moving a thing where I can't perceive it doesn't change its landmark for me. A landmark that was
+    withheld under rule 6 appears once I see it, whatever showed it to me.
+17. Asking for a landmark changes nothing, and every other query answers as it did before there were
+    landmarks.
 
 ## Other rules
 - Words are split only at whitespace, so the engine strips any punctuation. Accents count, a curly
