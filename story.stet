@@ -271,6 +271,18 @@ export fn World.has_seen(self, character: Id, id: Id) -> Bool fails Refusal {
   @minds[character].has_seen(id)
 }
 
+// Returns the object to name after a choice in a question, as in "the key on the table" or "the
+// door to the garden". It's the holder of the place where the character last perceived the choice.
+// For a door, it's the room that they aren't in, or the lower id if they're in neither.
+//
+// It's none if they've never perceived the choice's place. It's also none in place of anything that
+// they've never seen, other than themselves.
+export fn World.landmark(self, character: Id, id: Id) -> Id? fails Refusal {
+  @scene.check_character(character)
+  @scene.check_id(id)
+  @minds[character].landmark(@scene, character, id)
+}
+
 // Returns which object a character means by a phrase in UTF-8, such as "the brass key".
 export fn World.resolve(self, character: Id, phrase: [u8]) -> Meaning fails Refusal {
   claim succeeds == (@scene.is_character(character) and phrase.utf8() is not none)

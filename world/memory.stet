@@ -13,6 +13,14 @@ pub type Memory =
   // They last perceived it here, and have since found it gone.
   | missing_from(Place)
 
+// Returns where the object was last perceived, whether or not it has since been found gone.
+fn Memory.last_place(self) -> Place? {
+  match self {
+    :unknown => none
+    :at(place) | :missing_from(place) => place
+  }
+}
+
 // The fields are private, so that only `perceive` can change them.
 pub type Mind { seen: Set<Id> = Set(), memories: Map<Id, Memory> = Map() }
 
@@ -25,6 +33,20 @@ pub spec fn Mind.is_blank(self) -> Bool {
 pub fn Mind.has_seen(self, id: Id) -> Bool { @seen.has(id) }
 
 pub fn Mind.recall(self, id: Id) -> Memory { @memories.get(id) else :unknown }
+
+// Returns the object by which a question can tell another apart, for this mind's character.
+pub fn Mind.landmark(self, scene: Scene, character: Id, id: Id) -> Id? {
+  proved require scene.has(character)
+
+  place = try @recall(id).last_place()
+  landmark = match place {
+    :between(lower, higher) if scene.room_of(character) == lower => higher
+    else => try place.holder()
+  }
+
+  // A remembered place can name what was never seen, such as the room behind a closed door.
+  if landmark == character or @has_seen(landmark) { landmark } else { none }
+}
 
 // Tests whether all that has changed in a mind is something that its character can perceive.
 pub spec fn Mind.follows_from(self, before: Mind, scene: Scene, character: Id) -> Bool {

@@ -127,6 +127,13 @@ static void test_doors(void) {
   ASSERT_REFUSED(story_World_move(&world, HAT, &place), not_a_door);
 }
 
+static void test_landmarks(void) {
+  story_IntOrNone landmark = MUST(story_World_landmark(&world, ANN, BRASS_KEY)).ok;
+  assert(landmark.is_some && landmark.value == JAR);
+  assert(!MUST(story_World_landmark(&world, ANN, IRON_KEY)).ok.is_some);
+  ASSERT_REFUSED(story_World_landmark(&world, JAR, HAT), not_a_character);
+}
+
 static void run(void test(void)) {
   build_hall();
   test();
@@ -141,4 +148,5 @@ int main(void) {
   run(test_memory);
   run(test_phrases);
   run(test_doors);
+  run(test_landmarks);
 }
