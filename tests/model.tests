@@ -243,6 +243,18 @@ fn Model.perceive(edit self, character: Id, sight: View) {
   }
 }
 
+fn Model.landmark(self, character: Id, sight: View, id: Id) -> Id? {
+  memory = try @memories.get((character, id))
+  :at(place) | :missing_from(place) = memory else return none
+  candidates: List<Id> = match try surface_at(place) {
+    :doorway(a, b) => [a, b].filter(room => not sight.flood.has(:inner(room)))
+    :inner(holder) | :outer(holder) => [holder]
+  }
+
+  landmark = try candidates.min()
+  if @seen.has((character, landmark)) or landmark == character { landmark } else { none }
+}
+
 fn Model.meaning(self, character: Id, sight: View, choices: [Id], phrase: [Word]) -> Meaning {
   var words = List<Word>()
   for at, word in phrase {
@@ -394,6 +406,7 @@ fn expect_same_answers(world: World, model: Model, character: Id, sight: View) {
     expect world.reach_barrier_at(character, :on(id)) == reach.barrier_at(:outer(id))
     expect world.has_seen(character, id) == model.seen.has((character, id))
     expect world.recall(character, id) == (model.memories.get((character, id)) else :unknown)
+    expect world.landmark(character, id) == model.landmark(character, sight, id)
   }
 
   for room in model.rooms() {
