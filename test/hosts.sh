@@ -12,12 +12,19 @@ compile() {
 compile api_test
 dist/api_test
 
-# The demo has to answer each transcript's commands exactly as the transcript does.
+# A game has to answer a transcript's commands exactly as the transcript does.
+replay() {
+  sed -n 's/^> //p' "$2" | "dist/$1" > dist/played.txt
+  diff "$2" dist/played.txt
+}
+
 compile cellar
 for transcript in hosts/c/cellar*.txt; do
-  sed -n 's/^> //p' "$transcript" | dist/cellar > dist/played.txt
-  diff "$transcript" dist/played.txt
+  replay cellar "$transcript"
 done
+
+compile two_doors
+replay two_doors hosts/c/two_doors.txt
 
 compile cellar_test
 dist/cellar_test < /dev/null > /dev/null

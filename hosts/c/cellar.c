@@ -62,7 +62,13 @@ static const char *const relations[] = {
     [story_Place_on] = "on",
     [story_Place_carried_by] = "carried by",
     [story_Place_worn_by] = "worn by",
+    [story_Place_between] = "to",
 };
+
+static void print_relation(story_Place place, story_Id other) {
+  if (other == YOU) printf("%s you", relations[place.kind]);
+  else printf("%s the %s", relations[place.kind], names[other]);
+}
 
 static void print_place(story_Place place) {
   if (place.kind == story_Place_between) {
@@ -70,9 +76,22 @@ static void print_place(story_Place place) {
     return;
   }
 
-  story_Id holder = story_Place_holder(&place).value;
-  if (holder == YOU) printf("%s you", relations[place.kind]);
-  else printf("%s the %s", relations[place.kind], names[holder]);
+  print_relation(place, story_Place_holder(&place).value);
+}
+
+static story_Id landmark_of(story_Id id) {
+  story_IntOrNone landmark = MUST(story_World_landmark(&world, YOU, id)).ok;
+  return landmark.is_some ? landmark.value : NOTHING;
+}
+
+static void print_choice(story_Id id) {
+  printf("the %s", names[id]);
+  story_Id landmark = landmark_of(id);
+  if (landmark == NOTHING) return;
+
+  story_Memory memory = MUST(story_World_recall(&world, YOU, id)).ok;
+  printf(" ");
+  print_relation(memory.kind == story_Memory_at ? memory.at : memory.missing_from, landmark);
 }
 
 static bool can_see(story_Id character, story_Id id) {
@@ -127,17 +146,45 @@ static char *read_line(void) {
 
 static story_Id interpret(story_MeaningOrRefusal result, bool is_answer);
 
-static story_Id ask_which(story_IntList choices) {
-  printf("Which do you mean:");
+// Returns the one choice whose landmark an answer means, or else says why not and returns NOTHING.
+static story_Id pick_by_landmark(story_IntList choices, const char *answer) {
+  story_Id landmarks[COUNT];
+  story_IntSlice offered = {.data = landmarks, .size = 0};
   for (size_t i = 0; i < choices.size; i++) {
-    printf("%s the %s", i > 0 ? " or" : "", names[choices.data[i]]);
+    story_Id landmark = landmark_of(choices.data[i]);
+    if (landmark != NOTHING) landmarks[offered.size++] = landmark;
+  }
+
+  story_Id meant = interpret(story_World_resolve_answer(&world, YOU, offered, words(answer)), true);
+  if (meant == NOTHING) return NOTHING;
+
+  story_Id id = NOTHING;
+  for (size_t i = 0; i < choices.size; i++) {
+    if (landmark_of(choices.data[i]) != meant) continue;
+    if (id != NOTHING) {
+      puts("That doesn't settle it.");
+      return NOTHING;
+    }
+    id = choices.data[i];
+  }
+  return id;
+}
+
+static story_Id ask_which(story_IntList choices) {
+  printf("Which do you mean: ");
+  for (size_t i = 0; i < choices.size; i++) {
+    if (i > 0) printf(" or ");
+    print_choice(choices.data[i]);
   }
   puts("?");
 
   char *answer = read_line();
   if (!answer) return NOTHING;
   story_IntSlice offered = {.data = choices.data, .size = choices.size};
-  story_Id id = interpret(story_World_resolve_answer(&world, YOU, offered, words(answer)), true);
+  story_MeaningOrRefusal result = story_World_resolve_answer(&world, YOU, offered, words(answer));
+  bool fits_none =
+      result.kind == story_MeaningOrRefusal_ok && result.ok.kind == story_Meaning_unknown;
+  story_Id id = fits_none ? pick_by_landmark(choices, answer) : interpret(result, true);
   free(answer);
   return id;
 }
@@ -296,8 +343,7 @@ static void let_magpie_act(void) {
   }
 }
 
-int main(void) {
-  build_world();
+static void play(void) {
   puts("There's said to be silver in the cellar. Steps lead down, and a magpie eyes your key.");
   look();
 
@@ -308,6 +354,11 @@ int main(void) {
     free(line);
   }
   free(line);
+}
+
+int main(void) {
+  build_world();
+  play();
   story_drop_World(&world);
   return 0;
 }

@@ -64,15 +64,15 @@ The magpie is in the kitchen.
 > open satchel
 Done.
 > put key on table
-Which do you mean: the brass key or the silver key?
+Which do you mean: the brass key in the satchel or the silver key carried by you?
 > the jar
 That isn't one of them.
 > put key on table
-Which do you mean: the brass key or the silver key?
+Which do you mean: the brass key in the satchel or the silver key carried by you?
 > key
 That doesn't settle it.
 > put key on table
-Which do you mean: the brass key or the silver key?
+Which do you mean: the brass key in the satchel or the silver key carried by you?
 > the brass
 Done.
 > wear jar
