@@ -278,6 +278,21 @@ export fn World.has_seen(self, character: Id, id: Id) -> Bool fails Refusal {
 // It's none if they've never perceived the choice's place. It's also none in place of anything that
 // they've never seen, other than themselves.
 export fn World.landmark(self, character: Id, id: Id) -> Id? fails Refusal {
+  claim succeeds == (@scene.is_character(character) and @scene.has(id))
+  claim if succeeds {
+    every landmark: Id {
+      (result == landmark)
+        == (@minds[character].recall(id) is :at(place) | :missing_from(place)
+          and laws.marker(place, @scene.room_around(:on(character))) == landmark
+          and (landmark == character or @minds[character].has_seen(landmark)))
+    }
+  }
+
+  // A question never gives away something that they haven't seen.
+  claim if succeeds and result is some(landmark) {
+    landmark == character or @minds[character].has_seen(landmark)
+  }
+
   @scene.check_character(character)
   @scene.check_id(id)
   @minds[character].landmark(@scene, character, id)
@@ -427,6 +442,28 @@ pub proof fn closed_doors_hide_everything(before: World, after: World, character
 
   rooms.sealed_room_looks_the_same(before.scene, after.scene, character, room)
   rooms.stays_current(before.scene, after.scene, character, before.minds[character])
+}
+
+// Moving a thing where a character can't perceive it doesn't change its landmark for them, unless
+// they had none, and now see it. A change that takes them to another room may turn a door around.
+// World claims the condition on their mind of every call.
+pub proof fn unseen_move_keeps_landmark(before: World, after: World, character: Id, id: Id) {
+  require before.scene.is_character(character), after.scene.is_character(character)
+  require after.minds[character].follows_from(before.minds[character], after.scene, character)
+  require not laws.locates(after.scene, character, id)
+  require if before.minds[character].recall(id) is :at(:between(_, _))
+      | :missing_from(:between(_, _)) {
+    before.scene.room_around(:on(character)) == after.scene.room_around(:on(character))
+  }
+
+  claim if before.landmark(character, id) returns earlier
+      and after.landmark(character, id) returns later {
+    later == earlier
+      or (earlier is none
+        and later is some(landmark)
+        and not before.minds[character].has_seen(landmark)
+        and laws.can_sense(after.scene, character, :sight, landmark))
+  }
 }
 
 // A hand only gets to what's in its own room, or to one of that room's doors.

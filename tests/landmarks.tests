@@ -181,3 +181,22 @@ test "a door's landmark goes by the room that I'm really in, even if I'm shut in
   world.move(chest, :inside(garden))
   expect world.landmark(ann, door) == hall and world.landmark(ann, chest) == hall
 }
+
+test "an unseen move brings out a withheld landmark if it lights that room for me" {
+  var world = three_rooms()
+  world.set_lit(study, false)
+  world.set_lit(garden, false)
+  door = add_door_to(edit world, study)
+  world.set_closed(door, true)
+  _ = add_door_to(edit world, garden)
+  _ = add(edit world, "arch", :between(study, garden), Traits { kind: :opaque_door })
+  ann = add_ann(edit world)
+
+  world.move(ann, :inside(garden))
+  world.move(door, :offstage)
+  world.set_lit(door, true)
+  expect world.landmark(ann, door) is none
+  world.move(door, :between(study, hall))
+  expect world.sight_barrier(ann, door) == :elsewhere and world.has_seen(ann, study)
+  expect world.landmark(ann, door) == study
+}

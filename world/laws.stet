@@ -249,6 +249,15 @@ pub spec fn may_revise(scene: Scene, character: Id, id: Id, before: Memory, afte
   }
 }
 
+// Returns the object that marks a place for someone in a room, whether or not they've seen it.
+pub spec fn marker(place: Place, room: Id?) -> Id? {
+  match place {
+    :offstage => none
+    :inside(holder) | :on(holder) | :carried_by(holder) | :worn_by(holder) => holder
+    :between(a, b) => if room == a { b } else if room == b { a } else { min(a, b) }
+  }
+}
+
 // Tests whether an object is in a room, or is one of its doors.
 pub spec fn belongs_to(scene: Scene, id: Id, room: Id) -> Bool {
   scene.room_around(:on(id)) == room

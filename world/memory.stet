@@ -40,7 +40,7 @@ pub fn Mind.landmark(self, scene: Scene, character: Id, id: Id) -> Id? {
 
   place = try @recall(id).last_place()
   landmark = match place {
-    :between(lower, higher) if scene.room_of(character) == lower => higher
+    :between(a, b) if scene.room_of(character) == min(a, b) => max(a, b)
     else => try place.holder()
   }
 
