@@ -77,6 +77,14 @@ static void test_wide_world(void) {
   story_Meaning coin = MUST(story_World_resolve_answer(&world, player, choices, words("gold"))).ok;
   assert(coin.kind == story_Meaning_remembered && coin.remembered == choices.data[0]);
   print_time("an answer among 4,800 identical coins", start, 1);
+
+  // Each coin was added just after its box.
+  start = clock();
+  for (size_t i = 0; i < choices.size; i++) {
+    story_IntOrNone box = MUST(story_World_landmark(&world, player, choices.data[i])).ok;
+    assert(box.is_some && box.value == choices.data[i] - 1);
+  }
+  print_time("the landmarks of 4,800 coins", start, 1);
   story_drop_Meaning(&coins);
   story_drop_World(&world);
 }
