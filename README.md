@@ -50,7 +50,8 @@ out/example
 
 [hosts/c/cellar.c](hosts/c/cellar.c) is a small game to start an engine from, and
 [cellar.txt](hosts/c/cellar.txt) shows it being played.
-[cellar_doors.txt](hosts/c/cellar_doors.txt) shows its door and its window.
+[cellar_doors.txt](hosts/c/cellar_doors.txt) shows its door and its window, and
+[cellar_landmarks.txt](hosts/c/cellar_landmarks.txt) its questions.
 
 ```sh
 cc -iquote out hosts/c/cellar.c out/story_rt.c out/libstory.a -pthread -o out/cellar
@@ -67,7 +68,7 @@ Each name begins with `story_World_`, and out/story.h describes it.
 | Build and change a world | `new`, `add`, `move`, `set_closed`, `set_lit`, `set_words` |
 | Read its true state | `place`, `room`, `objects_at`, `traits`, `is_closed`, `is_lit` |
 | Ask what a character can see or reach | `visible`, `reachable`, `sight_barrier`, `reach_barrier`, `reach_barrier_at` |
-| Ask what they know | `recall`, `has_seen`, `resolve`, `resolve_answer` |
+| Ask what they know | `recall`, `has_seen`, `landmark`, `resolve`, `resolve_answer` |
 
 - A bad id, an impossible change or text that isn't UTF-8 comes back as a `story_Refusal`. Running
   out of memory, or passing a `kind` that isn't one of the header's constants, aborts the process.
@@ -92,6 +93,46 @@ if (barrier.kind == story_Barrier_clear && !MUST(story_World_is_closed(&world, d
   story_Id here = MUST(story_World_room(&world, ann)).ok.value;
   story_Id there = place.between.item0 == here ? place.between.item1 : place.between.item0;
   MUST(story_World_move(&world, ann, INSIDE(there)));
+}
+```
+
+### Telling choices apart
+
+To ask "the door to the garden or the door to the study?", name each choice's `landmark` after it,
+if it has one. The place in `recall` says whether that's "in", "on", "carried by", "worn by" or "to".
+
+To let the player answer "study", pass the landmarks as the choices of an answer, and take the object
+that has the one that's meant. Try this once the answer has fitted none of the choices themselves, as
+`ask_which` does in cellar.c.
+
+```c
+// Returns the only choice whose landmark the answer means, or -1.
+story_Id pick_by_landmark(const story_World *world, story_Id ann, story_IntList choices,
+                          const char *answer) {
+  story_Id landmarks[choices.size], owners[choices.size];
+  size_t count = 0;
+  for (size_t i = 0; i < choices.size; i++) {
+    story_IntOrNone landmark = MUST(story_World_landmark(world, ann, choices.data[i])).ok;
+    if (!landmark.is_some) continue;
+    landmarks[count] = landmark.value;
+    owners[count++] = choices.data[i];
+  }
+
+  story_IntSlice offered = {.data = landmarks, .size = count};
+  story_MeaningOrRefusal result = story_World_resolve_answer(world, ann, offered, words(answer));
+  if (result.kind != story_MeaningOrRefusal_ok) return -1;
+  story_Id meant = -1;
+  if (result.ok.kind == story_Meaning_present) meant = result.ok.present;
+  if (result.ok.kind == story_Meaning_remembered) meant = result.ok.remembered;
+  story_drop_Meaning(&result.ok);
+
+  story_Id picked = -1;
+  for (size_t i = 0; i < count; i++) {
+    if (landmarks[i] != meant) continue;
+    if (picked != -1) return -1;  // Several have this landmark, so that doesn't settle it.
+    picked = owners[i];
+  }
+  return picked;
 }
 ```
 
@@ -128,6 +169,15 @@ is the first of these that applies, and otherwise it's `clear`.
 Even in the dark, they feel where they are and what they directly carry or wear, but no doors.
 `recall` gives `at` the place where they last perceived an object, or `missing_from` it once they've
 found it gone, or `unknown`.
+
+**Landmarks.** An object's landmark comes from the place where the character last perceived it, even
+if they've since found it gone. For a door, it's whichever of those two rooms they aren't in, or the
+lower id if they're in neither. For anything else it's that place's holder, who may be the character.
+A room has none, and nor has an object whose place they've never perceived.
+
+**A landmark is never something that the character hasn't seen,** other than themselves, since a
+question would give it away. So a door has none until they've seen the room behind it, and two such
+doors need words of their own to be told apart.
 
 **Phrases.** Every word has to be one of the object's nouns or adjectives, in any order or case.
 "The" and "an" are skipped, and so is "a" as the first word, but the last word always counts. Only
@@ -193,6 +243,11 @@ These hold for every world that the calls can build. [world/laws.stet](world/law
   `missing_from` names the place where they last perceived the object, and no other. An object
   counts as seen only once it has been visible to them. Feeling what holds them adds nothing to
   their memory of it, and nothing else that they perceive is missed.
+- `landmark` follows the rules above, given the place that `recall` reports. It never names an object
+  that the character hasn't seen, other than themselves.
+- A change that leaves an object where a character can't perceive its place doesn't change its
+  landmark for them. There are two exceptions. One that was withheld appears if they now see it, and
+  a door's can change if they're now in another room.
 - An object starts with no words, and only `set_words` for that object changes them.
 - Once text is split into words, `resolve` gives exactly the meaning that's described above. So an
   object that it names fits every word but the skipped articles, and it answers `unknown` only if
@@ -237,10 +292,15 @@ A header from `stet build` calls every claim "not proved", since a build doesn't
   reason for each refusal.
 - Drawn objects check that an answer with all of a choice's words can be typed, by putting "the"
   before them.
+- Examples and generated stories check that a room has no landmark, and that only a door is
+  remembered as being between rooms.
+- Transcripts check the game's questions, and answering them by a landmark.
 - The C interface and the game are run with checks for leaks and bad memory use.
 - Random games check that neither the player nor the magpie moves anything through a closed lid
   or door.
 - The examples from before there were doors check that a world without them answers as it did.
+  The older examples also check that landmarks changed no other query. Asking for one can't change a
+  world, since the compiler only lets the call read it.
 
 As a check on the laws themselves, generated stories are compared with a separate, plain model. They
 add, move, close, light and rename objects and doors, and each character resolves phrases and
