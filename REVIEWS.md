@@ -1,0 +1,65 @@
+# Reviews
+
+## 2027-01-08, after landmarks
+
+**What I tried,** all through the C interface of a release.
+- 171,000 random changes in 1,427 worlds, against a model of my own. Sight, reach, memory, landmarks
+  and phrases agreed after every change.
+- README.md's example and its `pick_by_landmark`, with landmarks that share words.
+- Odd text (ß, final sigma, combining accents, NUL, bad UTF-8, empty, 4 MB), extreme ids, repeated
+  choices, and eight threads that read one world while each builds its own. Nothing went wrong.
+- 300 random games of 1,500 commands each, with sanitizers. None crashed or leaked.
+- Crowds in a world of 10,000 objects, and the gaps that README.md and NOTES.md name.
+
+### Bugs, worst first
+
+**1. Answering "the garden" picks the door to the rose garden.**
+- Input: add a lit hall, a lit rose garden (noun "garden", adjective "rose") and a lit garden (noun
+  "garden"). Join the hall to each by an open opaque door called "door", the rose garden's first.
+  Bring Ann into the hall, and then close the door to the garden. "door" is `which` of both, with the
+  two gardens as landmarks, so the question is "the door to the rose garden or the door to the
+  garden?". Give the answer "the garden" to README.md's `pick_by_landmark`.
+- Right answer: the door to the garden. The player repeated the question's own words for it, and the
+  ticket is there so that an answer can pick the second door. It is picked if both doors are open, or
+  both shut.
+- What it did: it returned the door to the rose garden, with no warning, since `resolve_answer` gives
+  the rose garden as `present`. The answers "rose garden" and "door" pick that door too, so no answer
+  picks the shut one, and "open door" can't open it.
+- Things do the same. Ann saw one key in a box in the study, and another in a red box here that's now
+  shut. The answer "the box" picks the key in the red box.
+- Each call follows the ticket's "answers are read as before", so the owner may want a say in the cure.
+
+**2. The sample game can shut the player in for good.**
+- Input: "take key", "take magpie", "open door", "take satchel", "enter door", "drop magpie",
+  "drop satchel", "put me in satchel", "close door". Then "open satchel" and "drop me".
+- Right answer: some way out, since the game says that the satchel was opened.
+- What it did: "open satchel" says "Done." every time, and "drop me" then says "The satchel is in the
+  way." The magpie shuts it again after each command, without a word, even if the player first takes
+  the key. The door is out of reach, so only "quit" is left.
+
+**3. A turn is far slower than README.md says if the watchers stand in the hub.**
+- Input: the hub world of hosts/c/scale_test.c (10,000 objects, 200 lit rooms, 400 open doors), with
+  its 200 characters in the hub. The player steps in and out, and asks for both lists and a phrase.
+- Right answer: a few milliseconds. README.md says so for 200 characters who watch through doors, and
+  the ticket on doors asked for that "at most".
+- What it did: 135 ms a turn, or 15 ms with only 20 characters. Moving the 200 into the hub took 14 s.
+  Once they were back in their own rooms, a turn took 9 ms, where it had taken 2. Few stories will
+  have such a room.
+
+### For the owner to decide
+README.md or NOTES.md gives the rule behind each of these. I saw each happen, and each could hurt a
+player.
+- **Two shut doors to unseen rooms are still "the door or the door".** Neither has a landmark, and
+  every answer that fits picks the first. Opening the first doesn't help, so the second can never be
+  named. That's the ticket's own complaint, in any story that begins with its doors shut.
+- **A vague answer picks whichever landmark is in view.** Asked "the door to the north bedroom or the
+  door to the south bedroom?", "bedroom" settles nothing while both are open. With the north door
+  shut, it picks the south one.
+- **A door's landmark gives away a secret move.** Ann is shut in a chest, which is carried from the
+  hall to the garden. She still recalls the chest in the hall, but the door now leads "to the hall".
+- **A key that I drop in the dark is still offered as "the key carried by you".** It's recalled as
+  missing from my hands, so I'm its landmark.
+- **Someone who walks off with the only lamp is remembered as still here.**
+- **A name that begins with "An" can mean someone else.** With An Nguyen out of sight and Binh Nguyen
+  here, "An Nguyen" is Binh, as `present`. With both here, the answer "An Nguyen" is `which` again,
+  though "An" alone works.
