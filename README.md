@@ -245,30 +245,32 @@ These hold for every world that the calls can build. [world/laws.stet](world/law
   their memory of it, and nothing else that they perceive is missed.
 - `landmark` follows the rules above, given the place that `recall` reports. It never names an object
   that the character hasn't seen, other than themselves.
-- A change that leaves an object where a character can't perceive its place doesn't change its
-  landmark for them. There are two exceptions. One that was withheld appears if they now see it, and
-  a door's can change if they're now in another room.
+- Moving an object where a character can't perceive it doesn't change its landmark for them, with
+  two exceptions. A landmark that they had never seen appears once they see it. And a door's landmark
+  can change when they change rooms, even if they're carried there unawares.
 - An object starts with no words, and only `set_words` for that object changes them.
 - Once text is split into words, `resolve` gives exactly the meaning that's described above. So an
   object that it names fits every word but the skipped articles, and it answers `unknown` only if
   nothing that they've seen or can feel does.
 - An object that a character has never seen and can't feel makes no difference to what a phrase or
-  an answer means. Two worlds give the same meaning if the character has seen and now perceives the
-  same objects in both, those have the same words, and the same ones are present in their own room.
+  an answer means, unless it changes what they perceive, as when an unseen chest shuts out the light.
 - A `which` question offers at least two different objects, and the character has seen them all.
 - `resolve_answer` follows the same rules among the choices, then takes its last step, and never
   names anything else.
-- In an unchanged world, if a choice has a noun, then answering with exactly its words picks it or
-  one with identical words. That goes by the words that are left once articles are skipped.
+- If a `which` question offers an object that has a noun, then answering with exactly its words picks
+  it, or one with identical words. The world mustn't have changed since the question, and a skipped
+  article doesn't count as one of the answer's words.
 - Every list of ids is in increasing order, with no repeats.
 - A change that's refused changes nothing.
-- No index or lookup in this library's own code is out of range, whatever ids you pass.
+- No index or lookup in this library's own code is out of range, whatever ids you pass. Only
+  `stet release` proves this one, and `stet prove` doesn't.
 
 ### Where the proofs stop
 
-- Words are taken as Stet's Unicode library splits and compares them.
-- A hidden object can still change what's perceived, as when an unseen chest shuts out the light.
-  That can change a phrase's meaning.
+- Splitting text into words, and ignoring its case, are only tested.
+- It isn't proved that answering by a landmark can pick each choice, and sometimes it can't. A
+  landmark that's in view is preferred to one that's remembered. So "the garden" picks an open door to
+  the rose garden over a shut door to the garden.
 - `move` ignores barriers, so a character only stops at a lid if the engine asks about it.
 - The proofs say when a call is refused, but not which reason it gives.
 - The rules about changes cover each method of `World`, so write any new call that changes a world
