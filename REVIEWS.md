@@ -63,3 +63,54 @@ player.
 - **A name that begins with "An" can mean someone else.** With An Nguyen out of sight and Binh Nguyen
   here, "An Nguyen" is Binh, as `present`. With both here, the answer "An Nguyen" is `which` again,
   though "An" alone works.
+
+## 2027-01-08, a second look
+
+**What I tried,** all through the C interface of a release, and where the review above didn't look.
+- Large, deep worlds against a model of my own: 78,000 changes among 260 objects, 24 rooms and 12
+  characters, with up to 45 closed containers around one of them. Sight, reach and memory agreed.
+- A world handed between 2,000 short-lived threads, used after `fork`, and moved in memory. Places
+  with junk in their unused bytes, null empty slices, and callers that are static, shared or in C++.
+  Nothing went wrong, and memory stayed level over 600,000 turns and 90,000 worlds.
+- Times with 4,600 lamps, with nearly everything in one room, and after 200 characters had toured
+  the map. A turn took 7 ms at worst. Also grids of up to 12,544 rooms.
+- Questions where only some choices have a landmark, where they share one, or where one choice is
+  another's landmark. Case in several scripts, and the sample game by hand.
+
+### Bugs
+
+**1. Asked "the door to the garden or the door?", the answer "the door" picks the garden's.**
+- Input: add a lit study, a lit hall and a lit garden. Join the hall to the garden, and then to the
+  study, by opaque doors called "door". Close the study's, bring Ann into the hall, and resolve
+  "door". She hasn't seen the study, so the second door has no landmark. Answer "the door", as
+  README.md's "Telling choices apart" says to.
+- Right answer: the study's door. Those are the question's own words for it, and the ticket is there
+  so that an answer can pick the second door. It's picked if the doors are added in the other order.
+- What it did: `resolve_answer` gave the garden's door as `present`, with no warning. "garden" picks
+  that door too, and "study" and "hall" pick neither. So "open door" can never open the study's.
+- The review above and README.md give this limit only for *two* doors to unseen rooms, but one is
+  enough. hosts/c/two_doors.c does the same if its window is added before its door.
+- Each call follows the rules, and rule 10 in NOTES.md allows a choice with identical words. So this
+  goes with the first open question there.
+
+### For the owner to decide
+I saw each of these happen. A ticket, README.md or NOTES.md gives the rule behind all but the last.
+- **Repeating a choice in full is refused.** In the ticket's case 7, the answers "the silver key in
+  the oak chest" and "in the chest" both get "That isn't one of them."
+- **"The key on the chest or the key in the chest?" has no answer for the second.** "chest" settles
+  nothing, "in the chest" fits nothing, and "key" picks the first.
+- **A choice's words hide a landmark.** Asked "the chest key on the table or the brass key in the oak
+  chest?", "chest" picks the one on the table. Among a box, a red box and a second plain box inside
+  the red one, "red box" picks the red box itself, and no answer picks the one inside it.
+- **What's been used up is still offered.** Ann eats two apples, which go offstage from her hands,
+  and leaves a third in the hall. From the study, "apple" is `which` of all three, and two are
+  "carried by" her. The answer "apple" picks an eaten one.
+- **The dark can leave a player stuck.** Someone who wakes on a cushion in a shut coffin can't name
+  the coffin. A match that was only ever felt can't be named once it's dropped, and of two such
+  matches in hand, neither can be picked.
+- **In the sample game, "pantry" stops meaning the door once it's open.** "enter pantry" says that the
+  door is closed, and "open pantry" opens it. Then "enter pantry" and "close pantry" both say "You
+  can't get at it. You couldn't say."
+- **With doors, the time to build a map grows with the square of its size,** though nobody is there
+  to watch. A grid of 3,136 lit rooms took 1 s, and one of 12,544 took 17 s, or 13 ms with plain
+  things in place of its doors. That's far beyond the 200 rooms that README.md gives times for.
