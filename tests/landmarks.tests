@@ -22,8 +22,12 @@ fn add_table(edit world: World) -> Id {
   add(edit world, "table", :inside(hall), Traits { kind: :thing, is_supporter: true })
 }
 
+fn add_chest(edit world: World) -> Id {
+  add(edit world, "chest", :inside(hall), Traits { kind: :opaque_container, is_supporter: true })
+}
+
 fn add_closed_chest(edit world: World) -> Id {
-  chest = add(edit world, "chest", :inside(hall), Traits { kind: :opaque_container })
+  chest = add_chest(edit world)
   world.set_closed(chest, true)
   chest
 }
@@ -170,16 +174,40 @@ test "what I've only felt around me is no landmark, though I am one for what I c
   expect world.landmark(ann, ann) == chest and world.landmark(ann, chest) is none
 }
 
-test "a door's landmark goes by the room that I'm really in, even if I'm shut in a chest" {
+test "a door's landmark doesn't tell me where I've been carried in a shut chest" {
   var world = three_rooms()
   door = add_door_to(edit world, garden)
-  chest = add_closed_chest(edit world)
+  chest = add_chest(edit world)
   ann = add_ann(edit world)
 
   world.move(ann, :inside(chest))
+  world.set_closed(chest, true)
   expect world.landmark(ann, door) == garden
   world.move(chest, :inside(garden))
-  expect world.landmark(ann, door) == hall and world.landmark(ann, chest) == hall
+  expect world.landmark(ann, door) == garden and world.landmark(ann, chest) == hall
+  world.set_closed(chest, false)
+  expect world.landmark(ann, door) == hall
+
+  world.set_closed(chest, true)
+  world.move(chest, :inside(study))
+  expect world.landmark(ann, door) == hall
+  world.move(chest, :offstage)
+  expect world.landmark(ann, door) == hall
+}
+
+test "in the dark, a door's landmark changes sides only once I'm directly inside the other room" {
+  var world = three_rooms()
+  door = add_door_to(edit world, garden)
+  chest = add_chest(edit world)
+  ann = add_ann(edit world)
+  world.set_lit(hall, false)
+  world.set_lit(garden, false)
+
+  world.move(ann, :on(chest))
+  world.move(chest, :inside(garden))
+  expect world.landmark(ann, door) == garden
+  world.move(ann, :inside(garden))
+  expect world.landmark(ann, door) == hall
 }
 
 test "an unseen move brings out a withheld landmark if it lights that room for me" {
