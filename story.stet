@@ -466,6 +466,23 @@ pub proof fn unseen_move_keeps_landmark(before: World, after: World, character: 
   }
 }
 
+// A change of which a character perceives nothing alters no landmark for them, even if it moves
+// them. World claims the condition on their mind of every call.
+pub proof fn unperceived_change_keeps_landmarks(
+  before: World,
+  after: World,
+  character: Id,
+  id: Id,
+) {
+  require before.scene.is_character(character), rooms.keeps_objects(before.scene, after.scene)
+  require after.minds[character].follows_from(before.minds[character], after.scene, character)
+  require laws.shows_nothing_new(before.scene, after.scene, character)
+  claim if before.landmark(character, id) returns earlier
+      and after.landmark(character, id) returns later {
+    later == earlier
+  }
+}
+
 // A hand only gets to what's in its own room, or to one of that room's doors.
 pub proof fn no_hand_leaves_its_room(world: World, character: Id, id: Id) {
   claim if world.reach_barrier(character, id) returns barrier and barrier is :clear {

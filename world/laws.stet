@@ -237,6 +237,17 @@ pub spec fn perceives_in_own_room(scene: Scene, character: Id, id: Id) -> Bool {
   perceives(scene, character, id) and share_room(scene, here, :on(id))
 }
 
+// Tests whether a change shows a character nothing new. Whatever they see after it, they saw before
+// it, and whatever they can locate is where they already perceived it.
+pub spec fn shows_nothing_new(before: Scene, after: Scene, character: Id) -> Bool {
+  every id: Id {
+    (can_sense(before, character, :sight, id) or not can_sense(after, character, :sight, id))
+      and if locates(after, character, id) {
+        locates(before, character, id) and before.places.get(id) == after.places.get(id)
+      }
+  }
+}
+
 // Tests whether a character has grounds to replace a memory. The new one has to be true, and they
 // have to perceive that it is. They can only miss an object from where they believed it to be.
 pub spec fn may_revise(scene: Scene, character: Id, id: Id, before: Memory, after: Memory) -> Bool {
