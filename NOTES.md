@@ -1,13 +1,7 @@
 # Notes
 
 ## Open questions
-- Should a landmark ever be something that I haven't seen? The ticket on landmarks would name the
-  room behind a door that I've only seen shut, or the dark coffin that I woke in. But SPEC.md says
-  that a question never reveals an object that I haven't seen. So there's no landmark until I see it,
-  and two shut doors to unseen rooms still need words of their own to be told apart.
-- Should a door's landmark go by the room that I believe I'm in? It goes by the one that I'm really
-  in, as the ticket says. So if I'm carried through a door in a shut chest, its landmark changes
-  sides, and I could guess that I've been moved.
+None.
 
 ## Rules that must always hold
 1. Each object is in one place, and is never in, on or held by itself, however indirectly.
@@ -34,8 +28,9 @@
     changes what I see or remember.
 14. No hand reaches into another room, and neither sight nor light crosses two doors.
 15. A world without doors gives every answer as it did before there were doors.
-16. Moving a thing where I can't perceive it doesn't change its landmark for me. A landmark that was
-    withheld under rule 6 appears once I see it, whatever showed it to me.
+16. A change of which I perceive nothing alters no landmark for me, even if it moves me. Nor does
+    moving a thing where I can't perceive it change its landmark. A landmark that was withheld under
+    rule 6 appears once I see it, whatever showed it to me.
 17. Asking for a landmark changes nothing, and every other query answers as it did before there were
     landmarks.
 

@@ -171,9 +171,10 @@ Even in the dark, they feel where they are and what they directly carry or wear,
 found it gone, or `unknown`.
 
 **Landmarks.** An object's landmark comes from the place where the character last perceived it, even
-if they've since found it gone. For a door, it's whichever of those two rooms they aren't in, or the
-lower id if they're in neither. For anything else it's that place's holder, who may be the character.
-A room has none, and nor has an object whose place they've never perceived.
+if they've since found it gone. A door's goes by the last room that they saw around them or were
+directly inside, even once they're offstage. It's the door's other room, or the lower id if that last
+room is neither. For anything else it's that place's holder, who may be the character. A room has
+none, and nor has an object whose place they've never perceived.
 
 **A landmark is never something that the character hasn't seen,** other than themselves, since a
 question would give it away. So a door has none until they've seen the room behind it, and two such
@@ -245,9 +246,10 @@ These hold for every world that the calls can build. [world/laws.stet](world/law
   their memory of it, and nothing else that they perceive is missed.
 - `landmark` follows the rules above, given the place that `recall` reports. It never names an object
   that the character hasn't seen, other than themselves.
+- A change that shows a character nothing new alters no landmark for them, even if it moves them.
 - Moving an object where a character can't perceive it doesn't change its landmark for them, with
   two exceptions. A landmark that they had never seen appears once they see it. And a door's landmark
-  can change when they change rooms, even if they're carried there unawares.
+  can change when they find that they're in another room.
 - An object starts with no words, and only `set_words` for that object changes them.
 - Once text is split into words, `resolve` gives exactly the meaning that's described above. So an
   object that it names fits every word but the skipped articles, and it answers `unknown` only if

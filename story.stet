@@ -273,7 +273,8 @@ export fn World.has_seen(self, character: Id, id: Id) -> Bool fails Refusal {
 
 // Returns the object to name after a choice in a question, as in "the key on the table" or "the
 // door to the garden". It's the holder of the place where the character last perceived the choice.
-// For a door, it's the room that they aren't in, or the lower id if they're in neither.
+// A door's goes by the last room that they saw around them or were directly inside. It's the door's
+// other room, or the lower id if that last room is neither.
 //
 // It's none if they've never perceived the choice's place. It's also none in place of anything that
 // they've never seen, other than themselves.
@@ -283,7 +284,7 @@ export fn World.landmark(self, character: Id, id: Id) -> Id? fails Refusal {
     every landmark: Id {
       (result == landmark)
         == (@minds[character].recall(id) is :at(place) | :missing_from(place)
-          and laws.marker(place, @scene.room_around(:on(character))) == landmark
+          and laws.marker(place, @minds[character].last_room) == landmark
           and (landmark == character or @minds[character].has_seen(landmark)))
     }
   }
@@ -295,7 +296,7 @@ export fn World.landmark(self, character: Id, id: Id) -> Id? fails Refusal {
 
   @scene.check_character(character)
   @scene.check_id(id)
-  @minds[character].landmark(@scene, character, id)
+  @minds[character].landmark(character, id)
 }
 
 // Returns which object a character means by a phrase in UTF-8, such as "the brass key".
@@ -445,7 +446,7 @@ pub proof fn closed_doors_hide_everything(before: World, after: World, character
 }
 
 // Moving a thing where a character can't perceive it doesn't change its landmark for them, unless
-// they had none, and now see it. A change that takes them to another room may turn a door around.
+// they had none, and now see it. Finding themselves in another room may turn a door around.
 // World claims the condition on their mind of every call.
 pub proof fn unseen_move_keeps_landmark(before: World, after: World, character: Id, id: Id) {
   require before.scene.is_character(character), after.scene.is_character(character)
@@ -453,7 +454,7 @@ pub proof fn unseen_move_keeps_landmark(before: World, after: World, character: 
   require not laws.locates(after.scene, character, id)
   require if before.minds[character].recall(id) is :at(:between(_, _))
       | :missing_from(:between(_, _)) {
-    before.scene.room_around(:on(character)) == after.scene.room_around(:on(character))
+    before.minds[character].last_room == after.minds[character].last_room
   }
 
   claim if before.landmark(character, id) returns earlier
@@ -481,6 +482,20 @@ pub proof fn unperceived_change_keeps_landmarks(
       and after.landmark(character, id) returns later {
     later == earlier
   }
+
+  if after.minds[character].last_room is some(room)
+      and laws.can_tell_room(after.scene, character, room) {
+    rooms.could_tell_room_before(before.scene, after.scene, character, room)
+  }
+
+  prove after.minds[character].last_room == before.minds[character].last_room
+  prove every other: Id {
+    after.minds[character].has_seen(other) == before.minds[character].has_seen(other)
+  } by {
+    prove before.minds[character].is_current_about(before.scene, character, other)
+  }
+
+  prove before.minds[character].is_current_about(before.scene, character, id)
 }
 
 // A hand only gets to what's in its own room, or to one of that room's doors.

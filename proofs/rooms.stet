@@ -2,8 +2,9 @@
 // is why a world only has to inform the witnesses.
 
 import ../world/laws {
-  blocks, can_sense, crosses_door, encloses, has_light, has_way_between, has_way_through_door,
-  has_way_to, is_closed_and_opaque, is_shut_in, joins, opens_onto, perceives_place, shines_on,
+  blocks, can_sense, can_tell_room, crosses_door, encloses, has_light, has_way_between,
+  has_way_through_door, has_way_to, is_closed_and_opaque, is_shut_in, joins, locates, opens_onto,
+  perceives_place, shines_on, shows_nothing_new,
 }
 import ../world/light { Lighting }
 import ../world/memory { Mind }
@@ -286,10 +287,43 @@ pub proof fn stays_current(before: Scene, after: Scene, character: Id, mind: Min
 
   claim mind.is_current(after, character)
 
-  if after.room_around(:on(character)) is not none {
+  if after.room_around(:on(character)) is some(room) {
+    crossed_before(before, after, character, :on(room))
+    if can_sense(after, character, :sight, room) { saw_before(before, after, character, room) }
     prove every id: Id { mind.is_current_about(after, character, id) } by {
       stays_current_about(before, after, character, mind, id)
     }
+  }
+}
+
+// Someone who sees their room can locate each holder between them and it.
+proof fn same_room_around(before: Scene, after: Scene, character: Id, room: Id, place: Place) {
+  require keeps_objects(before, after), shows_nothing_new(before, after, character)
+  require after.is_character(character), after.room_around(after.places[character]) == room
+  require has_light(after, after.places[character]), not is_shut_in(after, after.places[character])
+  require before.has_place(place), after.room_around(place) == room, not is_shut_in(after, place)
+  decreases after.depth(place)
+  claim before.room_around(place) == room
+
+  if place.holder() is some(holder) and holder != room {
+    prove not is_shut_in(after, after.places[holder])
+    places.is_in_room_around(after, holder)
+    places.goes_with_place(after, holder)
+    prove locates(after, character, holder)
+    same_room_around(before, after, character, room, after.places[holder])
+  }
+}
+
+pub proof fn could_tell_room_before(before: Scene, after: Scene, character: Id, room: Id) {
+  require keeps_objects(before, after), shows_nothing_new(before, after, character)
+  require before.is_character(character), can_tell_room(after, character, room)
+  claim can_tell_room(before, character, room)
+
+  here = after.places[character]
+  prove locates(after, character, character)
+  if here != :inside(room) {
+    prove not is_shut_in(after, here)
+    same_room_around(before, after, character, room, here)
   }
 }
 

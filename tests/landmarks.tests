@@ -69,7 +69,9 @@ test "a door's landmark is the room that I'm not in, or the lower if I'm in neit
   expect world.landmark(ann, first) == garden and world.landmark(ann, second) == study
   expect world.resolve_answer(ann, [garden, study], "the study") == :present(study)
 
-  world.move(ann, each(:inside(garden), :offstage))
+  world.move(ann, :offstage)
+  expect world.landmark(ann, first) == garden and world.landmark(ann, second) == study
+  world.move(ann, :inside(garden))
   expect world.landmark(ann, first) == hall and world.landmark(ann, second) == study
 }
 

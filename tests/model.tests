@@ -64,6 +64,8 @@ data Model {
   // Each key is a character and an object.
   seen: Set<(Id, Id)> = Set(),
   memories: Map<(Id, Id), Memory> = Map(),
+  // Each key is a character.
+  last_rooms: Map<Id, Id> = Map(),
 }
 
 fn Model.ids(self) -> List<Id> { List.filled_by(@props.size, id => id) }
@@ -229,6 +231,11 @@ fn is_held(place: Place, character: Id) -> Bool {
 
 fn Model.perceive(edit self, character: Id, sight: View) {
   if not sight.is_in_play { return }
+  for room in @rooms() {
+    is_seen_around = sight.flood.has(:inner(room)) and sight.barrier(room) is :clear
+    if is_seen_around or @places[character] == :inside(room) { @last_rooms[character] = room }
+  }
+
   for id, place in @places {
     key = (character, id)
     if sight.barrier(id) is :clear { @seen.add(key) }
@@ -243,11 +250,11 @@ fn Model.perceive(edit self, character: Id, sight: View) {
   }
 }
 
-fn Model.landmark(self, character: Id, sight: View, id: Id) -> Id? {
+fn Model.landmark(self, character: Id, id: Id) -> Id? {
   memory = try @memories.get((character, id))
   :at(place) | :missing_from(place) = memory else return none
   candidates: List<Id> = match try surface_at(place) {
-    :doorway(a, b) => [a, b].filter(room => not sight.flood.has(:inner(room)))
+    :doorway(a, b) => [a, b].filter(room => @last_rooms.get(character) != room)
     :inner(holder) | :outer(holder) => [holder]
   }
 
@@ -406,7 +413,7 @@ fn expect_same_answers(world: World, model: Model, character: Id, sight: View) {
     expect world.reach_barrier_at(character, :on(id)) == reach.barrier_at(:outer(id))
     expect world.has_seen(character, id) == model.seen.has((character, id))
     expect world.recall(character, id) == (model.memories.get((character, id)) else :unknown)
-    expect world.landmark(character, id) == model.landmark(character, sight, id)
+    expect world.landmark(character, id) == model.landmark(character, id)
   }
 
   for room in model.rooms() {

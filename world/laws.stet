@@ -237,6 +237,14 @@ pub spec fn perceives_in_own_room(scene: Scene, character: Id, id: Id) -> Bool {
   perceives(scene, character, id) and share_room(scene, here, :on(id))
 }
 
+// Tests whether a character can tell that they're in a room, because they see it around them or are
+// directly inside it.
+pub spec fn can_tell_room(scene: Scene, character: Id, room: Id) -> Bool {
+  here = scene.places.get(character) else return false
+  scene.room_around(here) == room
+    and (here == :inside(room) or can_sense(scene, character, :sight, room))
+}
+
 // Tests whether a change shows a character nothing new. Whatever they see after it, they saw before
 // it, and whatever they can locate is where they already perceived it.
 pub spec fn shows_nothing_new(before: Scene, after: Scene, character: Id) -> Bool {
@@ -260,7 +268,8 @@ pub spec fn may_revise(scene: Scene, character: Id, id: Id, before: Memory, afte
   }
 }
 
-// Returns the object that marks a place for someone in a room, whether or not they've seen it.
+// Returns the object that marks a place for someone who believes that they're in a room, whether or
+// not they've seen that object.
 pub spec fn marker(place: Place, room: Id?) -> Id? {
   match place {
     :offstage => none

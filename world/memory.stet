@@ -21,13 +21,18 @@ fn Memory.last_place(self) -> Place? {
   }
 }
 
-// The fields are private, so that only `perceive` can change them.
-pub type Mind { seen: Set<Id> = Set(), memories: Map<Id, Memory> = Map() }
+// No other module can write the fields, so that only `perceive` can change them.
+pub type Mind {
+  seen: Set<Id> = Set(),
+  memories: Map<Id, Memory> = Map(),
+  // The last room that they saw around them or were directly inside.
+  pub readonly last_room: Id? = none,
+}
 
 pub fn Mind.new() -> Mind { Mind {} }
 
 pub spec fn Mind.is_blank(self) -> Bool {
-  every id: Id { not @has_seen(id) and @recall(id) is :unknown }
+  @last_room is none and every id: Id { not @has_seen(id) and @recall(id) is :unknown }
 }
 
 pub fn Mind.has_seen(self, id: Id) -> Bool { @seen.has(id) }
@@ -35,12 +40,10 @@ pub fn Mind.has_seen(self, id: Id) -> Bool { @seen.has(id) }
 pub fn Mind.recall(self, id: Id) -> Memory { @memories.get(id) else :unknown }
 
 // Returns the object by which a question can tell another apart, for this mind's character.
-pub fn Mind.landmark(self, scene: Scene, character: Id, id: Id) -> Id? {
-  proved require scene.has(character)
-
+pub fn Mind.landmark(self, character: Id, id: Id) -> Id? {
   place = try @recall(id).last_place()
   landmark = match place {
-    :between(a, b) if scene.room_of(character) == min(a, b) => max(a, b)
+    :between(a, b) if @last_room == min(a, b) => max(a, b)
     else => try place.holder()
   }
 
@@ -50,7 +53,9 @@ pub fn Mind.landmark(self, scene: Scene, character: Id, id: Id) -> Id? {
 
 // Tests whether all that has changed in a mind is something that its character can perceive.
 pub spec fn Mind.follows_from(self, before: Mind, scene: Scene, character: Id) -> Bool {
-  every id: Id {
+  room_follows = @last_room == before.last_room
+    or (@last_room is some(room) and laws.can_tell_room(scene, character, room))
+  room_follows and every id: Id {
     (@recall(id) == before.recall(id)
         or laws.may_revise(scene, character, id, before.recall(id), @recall(id)))
       and (@has_seen(id) == before.has_seen(id)
@@ -60,7 +65,13 @@ pub spec fn Mind.follows_from(self, before: Mind, scene: Scene, character: Id) -
 
 // Tests whether a mind has taken in all that its character can perceive.
 pub spec fn Mind.is_current(self, scene: Scene, character: Id) -> Bool {
-  every id: Id { @is_current_about(scene, character, id) }
+  @is_current_about_room(scene, character)
+    and every id: Id { @is_current_about(scene, character, id) }
+}
+
+pub spec fn Mind.is_current_about_room(self, scene: Scene, character: Id) -> Bool {
+  room = scene.room_around(:on(character)) else return true
+  @last_room == room or not laws.can_tell_room(scene, character, room)
 }
 
 pub spec fn Mind.is_current_about(self, scene: Scene, character: Id, id: Id) -> Bool {
@@ -114,6 +125,10 @@ pub fn Mind.perceive(edit self, scene: Scene, character: Id, sight: Zone, ids: [
 
   prove every id: Id { @has_taken_in(scene, character, id) }
   @notice_absences(scene, character, sight)
+  if sight.room is some(room)
+      and (scene.places[character] == :inside(room) or sight.has_object(scene, room)) {
+    @last_room = room
+  }
 }
 
 // Returns what becomes of a memory once a character has checked it against what they perceive.
