@@ -1,9 +1,13 @@
 // Plays the sample game at random, and checks that nothing ever passes through a closed lid or door,
-// whoever acts. It goes only by where things are, and asks the library about no barrier.
+// whoever acts, and that the player is never trapped. It goes only by where things are, and asks the
+// library about no barrier.
 
 #define main play_from_input
 #include "cellar.c"
 #undef main
+
+#define SIZE_OF(array) (int)(sizeof(array) / sizeof *(array))
+#define DRAW(array) (array)[rand() % SIZE_OF(array)]
 
 enum { GAMES = 300, TURNS = 100, LINE_SIZE = 64 };
 
@@ -36,8 +40,12 @@ static Snapshot take_snapshot(void) {
   return snapshot;
 }
 
+static void print_commands(int count) {
+  for (int i = 0; i < count; i++) fprintf(stderr, "> %s\n", commands[i]);
+}
+
 static void report_breach(story_Id actor, story_Id id, story_Id barrier) {
-  for (int i = 0; i <= turn; i++) fprintf(stderr, "> %s\n", commands[i]);
+  print_commands(turn + 1);
   fprintf(stderr, "\"%s\" moved \"%s\" past the %s\n", names[actor], names[id], names[barrier]);
   exit(1);
 }
@@ -69,22 +77,68 @@ static void check_barriers_held(const Snapshot *before, story_Id actor) {
   check_door_held(before, actor, WINDOW, GARDEN);
 }
 
+static void take_turn(const char *verb, const char *phrase) {
+  char line[LINE_SIZE];
+  snprintf(line, LINE_SIZE, "%s %s", verb, phrase);
+  obey(line);
+  let_magpie_act();
+}
+
+// However a game has gone, the player can open each lid around them, climb out and walk home.
+static void check_way_home(void) {
+  for (story_Id id = YOU; id != your_room();) {
+    story_Place place = MUST(story_World_place(&world, id)).ok;
+    id = story_Place_holder(&place).value;
+    take_turn("open", names[id]);
+  }
+
+  take_turn("drop", "me");
+  if (your_room() == PANTRY || your_room() == GARDEN) {
+    const char *door = names[your_room() == PANTRY ? DOOR : WINDOW];
+    take_turn("open", door);
+    take_turn("enter", door);
+  }
+  take_turn("up", "");
+
+  story_Place place = MUST(story_World_place(&world, YOU)).ok;
+  if (place.kind == story_Place_inside && place.inside == KITCHEN) return;
+  print_commands(TURNS);
+  fprintf(stderr, "That traps the player in the %s\n", names[story_Place_holder(&place).value]);
+  exit(1);
+}
+
 // Objects get their full names, so that no command raises a question.
 static void draw_command(char line[LINE_SIZE]) {
   static const char *const forms[] = {
       "up",      "down",     "take %s",      "wear %s",      "drop %s",      "open %s",
       "open %s", "close %s", "put %s in %s", "put %s in %s", "put %s on %s", "enter %s",
   };
-  const char *form = forms[rand() % (sizeof forms / sizeof *forms)];
+  const char *form = DRAW(forms);
   const char *first = names[rand() % COUNT], *second = names[rand() % COUNT];
   snprintf(line, LINE_SIZE, form, first, second);
 }
 
-static void play_at_random(void) {
+// The magpie only acts beside the player in the dark, which few random games get to. So these carry
+// everything but the firefly into the pantry, and stay there, where the door turns the light on and
+// off.
+static void draw_pantry_command(char line[LINE_SIZE]) {
+  static const char *const opening[] = {
+      "open jar", "drop firefly", "take table", "take magpie", "open door", "enter door",
+      "drop table",
+  };
+  static const char *const forms[] = {
+      "take %s", "drop %s", "open %s", "close %s", "put %s in %s", "put %s in %s", "put %s on %s",
+  };
+  static const story_Id cast[] = {YOU, MAGPIE, BRASS_KEY, SATCHEL, JAR, TABLE, DOOR};
+  if (turn < SIZE_OF(opening)) strcpy(line, opening[turn]);
+  else snprintf(line, LINE_SIZE, DRAW(forms), names[DRAW(cast)], names[DRAW(cast)]);
+}
+
+static void play_at_random(void draw(char line[LINE_SIZE])) {
   build_world();
   for (turn = 0; turn < TURNS; turn++) {
     char line[LINE_SIZE];
-    draw_command(line);
+    draw(line);
     strcpy(commands[turn], line);
 
     Snapshot before = take_snapshot();
@@ -95,12 +149,14 @@ static void play_at_random(void) {
     let_magpie_act();
     check_barriers_held(&before, MAGPIE);
   }
+  check_way_home();
   story_drop_World(&world);
 }
 
 int main(void) {
   for (int game = 1; game <= GAMES; game++) {
     srand(game);
-    play_at_random();
+    play_at_random(draw_command);
+    play_at_random(draw_pantry_command);
   }
 }
