@@ -44,4 +44,5 @@ None.
 - The place between two rooms can be reached from both, whether or not a door is there. A `between`
   that names anything but two different rooms is `elsewhere` for everyone.
 - A door never stops a hand, even on its way to a place in or on that door. It's `move` that refuses.
+- In the sample game, the magpie does nothing while I'm inside the satchel, at any depth.
 - There are no saved games or undo. A world lasts only as long as its process.

@@ -334,9 +334,16 @@ static void obey(char *verb) {
   else puts("Try look, up, down, enter, take, wear, drop, put, open, close, where or quit.");
 }
 
-// The magpie hides the brass key in the satchel whenever it thinks that it's alone.
+static bool is_in_satchel(story_Id id) {
+  story_Place place = MUST(story_World_place(&world, id)).ok;
+  story_IntOrNone holder = story_Place_holder(&place);
+  return holder.is_some && (holder.value == SATCHEL || is_in_satchel(holder.value));
+}
+
+// The magpie hides the brass key in the satchel whenever it thinks that it's alone. It leaves the
+// satchel be while the player is in it, or in the dark they could never get out.
 static void let_magpie_act(void) {
-  if (can_see(MAGPIE, YOU)) return;
+  if (can_see(MAGPIE, YOU) || is_in_satchel(YOU)) return;
   if (can_reach(MAGPIE, BRASS_KEY) && can_reach_place(MAGPIE, INSIDE(SATCHEL))) {
     MUST(story_World_move(&world, BRASS_KEY, INSIDE(SATCHEL)));
     MUST(story_World_set_closed(&world, SATCHEL, true));
