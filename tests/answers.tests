@@ -1,0 +1,108 @@
+// Answers that go by landmarks, among four rooms that all give light.
+
+import ../story { World }
+import ../world/scene { Id, Place, Traits }
+import ./house { add }
+
+const hall = 0
+const study = 1
+const rose_garden = 2
+const garden = 3
+
+fn four_rooms() -> World {
+  var world = World()
+  for name in ["hall", "study", "rose garden", "garden"] {
+    room = add(edit world, name, :offstage, Traits { kind: :room })
+    world.set_lit(room, true)
+  }
+
+  world
+}
+
+fn add_door_to(edit world: World, room: Id) -> Id {
+  add(edit world, "door", :between(hall, room), Traits { kind: :opaque_door })
+}
+
+fn add_container(edit world: World, name: Str, place: Place = :inside(hall)) -> Id {
+  add(edit world, name, place, Traits { kind: :opaque_container, is_supporter: true })
+}
+
+fn add_character(edit world: World, name: Str) -> Id {
+  add(edit world, name, :inside(hall), Traits { kind: :character })
+}
+
+test "an answer picks the shut door to the garden, and not the open one to the rose garden" {
+  var world = four_rooms()
+  first = add_door_to(edit world, rose_garden)
+  second = add_door_to(edit world, garden)
+  ann = add_character(edit world, "Ann")
+  world.set_closed(second, true)
+  doors: List<Id> = [first, second]
+  expect world.resolve(ann, "door") == :which(doors)
+
+  for answer in ["the garden", "to the garden", "the door to the garden"] {
+    expect world.resolve_answer(ann, doors, answer) == :present(second)
+  }
+
+  for answer in ["rose", "door"] {
+    expect world.resolve_answer(ann, doors, answer) == :present(first)
+  }
+
+  for answer in ["in the garden", "door to", "garden door"] {
+    expect world.resolve_answer(ann, doors, answer) == :unknown
+  }
+
+  world.set_words(garden, "garden", "herb")
+  expect world.resolve_answer(ann, doors, "garden") == :which(doors)
+}
+
+test "asked 'the door to the garden or the door?', 'the door' is the one with no landmark" {
+  var world = four_rooms()
+  first = add_door_to(edit world, garden)
+  second = add_door_to(edit world, study)
+  doors: List<Id> = [first, second]
+  for door in doors { world.set_closed(door, true) }
+  ann = add_character(edit world, "Ann")
+  expect world.resolve(ann, "door") == :which(doors)
+  expect world.resolve_answer(ann, doors, "the door") == :present(first)
+
+  world.set_closed(first, false)
+  expect world.resolve(ann, "door") == :which(doors)
+  expect world.resolve_answer(ann, doors, "the door") == :present(second)
+  expect world.resolve_answer(ann, doors, "garden") == :present(first)
+  expect world.resolve_answer(ann, doors, each("study", "the door to the study")) == :unknown
+}
+
+test "a link tells the key on the chest from those in it, by where I last perceived them" {
+  var world = four_rooms()
+  chest = add_container(edit world, "chest")
+  first = add(edit world, "key", :on(chest))
+  second = add(edit world, "key", :inside(chest))
+  third = add(edit world, "key", :inside(chest))
+  ann = add_character(edit world, "Ann")
+  keys: List<Id> = [first, second, third]
+  expect world.resolve(ann, "key") == :which(keys)
+  expect world.resolve_answer(ann, keys, "chest") == :which(keys)
+  expect world.resolve_answer(ann, keys, "on the chest") == :present(first)
+  expect world.resolve_answer(ann, keys, "the key in the chest") == :present(second)
+
+  world.move(ann, :inside(study))
+  world.move(second, :inside(garden))
+  expect world.resolve(ann, "key") == :which(keys)
+  expect world.resolve_answer(ann, keys, "in the chest") == :remembered(second)
+  expect world.resolve_answer(ann, keys, "garden") == :unknown
+}
+
+test "a choice's own words come first, even if it's another's landmark" {
+  var world = four_rooms()
+  plain = add_container(edit world, "box")
+  red = add_container(edit world, "red box")
+  inner = add_container(edit world, "box", :inside(red))
+  ann = add_character(edit world, "Ann")
+  boxes: List<Id> = [plain, red, inner]
+  expect world.resolve(ann, "box") == :which(boxes)
+  expect world.resolve_answer(ann, boxes, "red box") == :present(red)
+  expect world.resolve_answer(ann, boxes, "the red box in the hall") == :present(red)
+  expect world.resolve_answer(ann, boxes, "the box in the hall") == :present(plain)
+  expect world.resolve_answer(ann, boxes, "the box in the red box") == :present(inner)
+}
