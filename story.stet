@@ -378,6 +378,35 @@ pub proof fn every_choice_can_be_picked(
   }
 }
 
+// Repeating a choice as the question gave it, with any link and landmark, picks it or one that
+// reads the same. No choice or landmark may have a link among its words.
+pub proof fn repeating_a_choice_picks_it(
+  world: World,
+  character: Id,
+  phrase: Phrase,
+  earlier_choices: Set<Id>?,
+  offered: List<Id>,
+  choices: [Id],
+  wanted: Id,
+  answer: [u8],
+  parsed: Phrase,
+) {
+  require world.scene.is_character(character), world.scene.has(wanted)
+  require world.utterance(character, phrase, earlier_choices).means(:which(offered))
+  require choices.has(wanted), every id in choices { offered.has(id) }
+  require not world.vocabularies[wanted].nouns.is_empty()
+
+  spec said = world.utterance(character, parsed, Set.of(choices))
+
+  require said.repeats(wanted), every id in choices { not said.has_link_in_name(id) }
+
+  claim if Phrase(answer) returns typed
+      and typed == parsed
+      and world.resolve_answer(character, choices, answer) returns meaning {
+    meaning is :present(id) | :remembered(id) and said.read_alike(id, wanted)
+  }
+}
+
 // An object that a character has never seen and can't feel makes no difference to what they mean.
 // The two worlds may differ in how many of those they have, where they are and what they're called.
 pub proof fn hidden_objects_make_no_difference(

@@ -1,7 +1,9 @@
 // Answers that go by landmarks, among four rooms that all give light.
 
+import random
+
 import ../story { World }
-import ../world/scene { Id, Place, Traits }
+import ../world/scene { Id, Kind, Place, Traits }
 import ./house { add }
 
 const hall = 0
@@ -105,4 +107,80 @@ test "a choice's own words come first, even if it's another's landmark" {
   expect world.resolve_answer(ann, boxes, "the red box in the hall") == :present(red)
   expect world.resolve_answer(ann, boxes, "the box in the hall") == :present(plain)
   expect world.resolve_answer(ann, boxes, "the box in the red box") == :present(inner)
+}
+
+// There are few words, so that one name is often part of another. "Worn" is only half of a link.
+const few_words: List<Text> = ["rose", "box", "worn"]
+
+fn draw_name(edit rng: random.Rng) -> Text {
+  (few_words.filter(_ => rng.below(4) == 0) + [few_words[rng.below(few_words.size)]]).join(" ")
+}
+
+fn draw_place(edit rng: random.Rng, object_count: Int) -> Place {
+  holder = rng.below(object_count)
+  match rng.below(8) {
+    0 => :inside(holder)
+    1 => :on(holder)
+    2 => :carried_by(holder)
+    3 => :worn_by(holder)
+    4 | 5 => :between(rng.below(4), rng.below(4))
+    else => :inside(rng.below(4))
+  }
+}
+
+// Gives a choice as a question would, with each name's words in a fixed order.
+fn describe(world: World, names: [Text], character: Id, id: Id) -> Text {
+  landmark = world.landmark(character, id) else return with_article(names[id])
+  :at(place) | :missing_from(place) = world.recall(character, id) else panic("it has no place")
+  link = match place {
+    :offstage => panic("it was perceived offstage")
+    :inside(_) => "in"
+    :on(_) => "on"
+    :carried_by(_) => "carried by"
+    :worn_by(_) => "worn by"
+    :between(_, _) => "to"
+  }
+
+  "{with_article(names[id])} {link} {with_article(names[landmark])}"
+}
+
+fn with_article(name: Str) -> Text {
+  "the " + few_words.filter(word => name.contains(word)).join(" ")
+}
+
+test "in drawn worlds, repeating a choice picks it or one that reads the same" {
+  var rng = random.new(each(0..60)), world = World(), names = List<Text>()
+  kinds = List.filled(4, Kind.room)
+    + List.filled_by(12, _ => Kind.all[rng.below(Kind.all.size)])
+    + [Kind.character]
+  for id, kind in kinds {
+    names.push(draw_name(edit rng))
+    _ = add(edit world, names[id], :offstage, Traits {
+      kind,
+      is_supporter: true,
+      is_wearable: true,
+    })
+  }
+
+  ann = kinds.size - 1
+  for _ in 0..150 {
+    id = rng.below(kinds.size)
+    match rng.below(6) {
+      0 => world.set_closed(id, rng.below(3) > 0)
+      1 => world.set_lit(id, rng.below(3) > 0)
+      else => world.move(id, draw_place(edit rng, kinds.size))
+    } catch _ {
+      continue
+    }
+
+    for phrase in few_words {
+      :which(choices) = world.resolve(ann, phrase) else continue
+      for wanted in choices {
+        offer = describe(world, names, ann, wanted)
+        meaning = world.resolve_answer(ann, choices, offer)
+        expect meaning is :present(picked) | :remembered(picked)
+          and describe(world, names, ann, picked) == offer
+      }
+    }
+  }
 }

@@ -130,3 +130,61 @@ pub spec fn Utterance.settles(self, as_phrase: Meaning, meaning: Meaning) -> Boo
     meaning == as_phrase and every id in ids { not is_plainest(@vocabularies, ids, id) }
   }
 }
+
+pub spec fn Utterance.has_landmark(self, id: Id) -> Bool {
+  @mind.landmark(@character, id) is not none
+}
+
+// Returns the words that a question puts between a choice and its landmark, if it has one.
+pub spec fn Utterance.link(self, id: Id) -> [Text] {
+  if not @has_landmark(id) { return [] }
+  :at(place) | :missing_from(place) = @mind.recall(id) else return []
+  match place {
+    :offstage => []
+    :inside(_) => ["in"]
+    :on(_) => ["on"]
+    :carried_by(_) => ["carried", "by"]
+    :worn_by(_) => ["worn", "by"]
+    :between(_, _) => ["to"]
+  }
+}
+
+pub spec fn Utterance.landmark_words(self, id: Id) -> [Text] {
+  landmark = @mind.landmark(@character, id) else return []
+  words_of(@vocabularies, landmark)
+}
+
+pub spec fn Utterance.has_link_at(self, id: Id, at: Int) -> Bool {
+  end = at + @link(id).size
+  0 <= at and end <= @phrase.words.size and @phrase.words[at..end] == @link(id)
+}
+
+// Tests whether an answer is all of a choice's words, and then any link and all of its landmark's.
+pub spec fn Utterance.repeats(self, id: Id) -> Bool {
+  any at in 0..=@phrase.words.size { @repeats_with_link_at(id, at) }
+}
+
+pub spec fn Utterance.repeats_with_link_at(self, id: Id, at: Int) -> Bool {
+  @has_link_at(id, at)
+    and are_same_words(@phrase.words[..at], words_of(@vocabularies, id))
+    and are_same_words(@phrase.words[at + @link(id).size..], @landmark_words(id))
+}
+
+// Tests whether a question would describe two choices in the same words.
+pub spec fn Utterance.read_alike(self, a: Id, b: Id) -> Bool {
+  are_same_words(words_of(@vocabularies, a), words_of(@vocabularies, b))
+    and @link(a) == @link(b)
+    and are_same_words(@landmark_words(a), @landmark_words(b))
+}
+
+pub spec fn include_a_link(words: [Text]) -> Bool {
+  words.has("in")
+    or words.has("on")
+    or words.has("to")
+    or (words.has("by") and (words.has("carried") or words.has("worn")))
+}
+
+// Tests whether a link could be taken for part of a choice's name, or its landmark's.
+pub spec fn Utterance.has_link_in_name(self, id: Id) -> Bool {
+  include_a_link(words_of(@vocabularies, id)) or include_a_link(@landmark_words(id))
+}
