@@ -15,11 +15,14 @@ None.
 6. A clarifying question never offers me an object that I haven't seen, or names one other than
    myself as a landmark. My answer never means one that wasn't offered.
 7. A change that's refused changes nothing. One that's made does just what was asked.
-8. An object that I've never seen and can't feel makes no difference to what my phrase means.
-9. A phrase never means an object that lacks a word of mine, other than a skipped article. It's
-   never unknown if one that I've seen or can feel has them all.
+8. An object that I've never seen and can't feel makes no difference to what my phrase or my answer
+   means.
+9. A phrase never means an object that lacks a word of mine, other than a skipped article, though an
+   answer may. It's never unknown if one that I've seen or can feel has them all.
 10. In an unchanged world, some answer picks each choice offered, or one with identical words, if it
-    has a noun and neither "the" nor "an".
+    has a noun and neither "the" nor "an". Repeating all its words, with any link and landmark, picks
+    it or one that reads the same, if the choices and landmarks each have a noun, and no link or
+    article among their words.
 11. Feeling what holds me never tells me where it is, and a question never offers it until I've seen
     it.
 12. A door is always between two different rooms or offstage, and holds nothing. Nothing else is ever
@@ -27,16 +30,18 @@ None.
 13. While every door of my room is closed and opaque, nothing that happens wholly in other rooms
     changes what I see or remember.
 14. No hand reaches into another room, and neither sight nor light crosses two doors.
-15. A world without doors gives every answer as it did before there were doors.
+15. The rules for doors make no difference to a world that has none.
 16. A change of which I perceive nothing alters no landmark for me, even if it moves me. Nor does
     moving a thing where I can't perceive it change its landmark. A landmark that was withheld under
     rule 6 appears once I see it, whatever showed it to me.
-17. Asking for a landmark changes nothing, and every other query answers as it did before there were
-    landmarks.
+17. Asking for a landmark changes nothing. Landmarks make no difference to any other query, except
+    the one for an answer.
 
 ## Other rules
 - Words are split only at whitespace, so the engine strips any punctuation. Accents count, a curly
   apostrophe differs from a straight one, and Turkish dotless ı doesn't match its capital.
+- An answer's articles are skipped before it's split at its link. So "in the chest" fits, but "in a
+  chest" needs "a" among the chest's words.
 - The library isn't told who makes a move. So someone who puts a thing down in the dark remembers it
   as missing from their hands, and not where they put it.
 - A change is perceived by the light that's left after it. Someone who is left in the dark as the

@@ -314,7 +314,11 @@ export fn World.resolve(self, character: Id, phrase: [u8]) -> Meaning fails Refu
 }
 
 // Returns which of a question's choices a character means by their answer, such as "the brass".
-// Rather than ask again, it takes the first of those left that has no word which another lacks.
+// Rather than ask again, it takes one of those left that has no word which another lacks. Those
+// with no landmark come first, and then the lowest id.
+//
+// An answer that fits no choice's own words is read by their landmarks. It can be "the chest", "in
+// the chest" or "the key in the chest". The other links are "on", "carried by", "worn by" and "to".
 export fn World.resolve_answer(self, character: Id, choices: [Id], answer: [u8]) -> Meaning
     fails Refusal {
   claim succeeds

@@ -109,6 +109,46 @@ test "a choice's own words come first, even if it's another's landmark" {
   expect world.resolve_answer(ann, boxes, "the box in the red box") == :present(inner)
 }
 
+test "a link has to be said whole and in its place, though case and articles don't count" {
+  var world = four_rooms()
+  bob = add_character(edit world, "old Bob")
+  hat = Traits { kind: :thing, is_wearable: true }
+  carried = add(edit world, "felt hat", :carried_by(bob), hat)
+  worn = add(edit world, "felt hat", :worn_by(bob), hat)
+  ann = add_character(edit world, "Ann")
+  hats: List<Id> = [carried, worn]
+  expect world.resolve_answer(ann, hats, "carried by Bob") == :present(carried)
+  expect world.resolve_answer(ann, hats, "A hat felt WORN By the Bob old") == :present(worn)
+  for answer in [
+    "", "by Bob", "worn Bob", "by worn Bob", "worn by", "Bob worn by hat", "worn by a Bob",
+  ] {
+    expect world.resolve_answer(ann, hats, answer) == :unknown
+  }
+}
+
+test "a landmark doesn't pick what I've only felt, or prefer what's present" {
+  var world = four_rooms()
+  ann = add_character(edit world, "Ann")
+  lost = add(edit world, "gold coin", :carried_by(ann))
+  kept = add(edit world, "silver coin", :carried_by(ann))
+  world.set_lit(hall, false)
+  world.move(lost, :inside(garden))
+  felt = add(edit world, "coin", :carried_by(ann))
+  expect world.resolve_answer(ann, [felt, kept, lost, kept], "Ann") == :which([lost, kept])
+  expect world.resolve_answer(ann, [felt, lost], "carried by Ann") == :remembered(lost)
+  expect world.resolve_answer(ann, [felt], "carried by Ann") == :unknown
+}
+
+test "a name may contain a link, but then its own words can hide another choice's landmark" {
+  var world = four_rooms()
+  box = add_container(edit world, "box")
+  jack = add(edit world, "jack", :inside(box))
+  toy = add(edit world, "jack in box")
+  ann = add_character(edit world, "Ann")
+  expect world.resolve_answer(ann, [jack, toy], "the jack in the box in the hall") == :present(toy)
+  expect world.resolve_answer(ann, [jack, toy], "the jack in the box") == :present(toy)
+}
+
 // There are few words, so that one name is often part of another. "Worn" is only half of a link.
 const few_words: List<Text> = ["rose", "box", "worn"]
 

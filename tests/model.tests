@@ -11,8 +11,8 @@ import ../world/scene { Id, Kind, Place, Traits }
 import ../world/senses { Barrier, Sense }
 
 // There are few words, and each can be a noun or an adjective, so that phrases often fit several
-// objects in different ways. "a" is also an article.
-type Word = box | key | iron | a | the
+// objects in different ways. "a" is also an article, and the last six make up the links.
+type Word = box | key | iron | a | the | inside | on | to | carried | worn | by
 
 data Prop { traits: Traits, nouns: List<Word> = [], adjectives: List<Word> = [] }
 
@@ -52,7 +52,25 @@ const sample_phrases: List<List<Word>> = [
   [:the, :iron, :key, :box],
 ]
 
-fn spell(words: [Word]) -> Text { words.map(word => word.name).join(" ") }
+// These are only tried as answers.
+const sample_answers: List<List<Word>> = [
+  [:inside],
+  [:inside, :the, :box],
+  [:inside, :a, :box],
+  [:a, :key, :inside, :box],
+  [:key, :inside, :inside, :box],
+  [:box, :on, :key],
+  [:on, :box],
+  [:iron, :to, :box],
+  [:to, :box],
+  [:by, :iron],
+  [:carried, :by, :iron],
+  [:key, :worn, :by, :iron],
+]
+
+fn spell(words: [Word]) -> Text {
+  words.map(word => if word is :inside { "in" } else { word.name }).join(" ")
+}
 
 type Surface = outer(Id) | inner(Id) | doorway(Id, Id)
 
@@ -262,19 +280,28 @@ fn Model.landmark(self, character: Id, id: Id) -> Id? {
   if @seen.has((character, landmark)) or landmark == character { landmark } else { none }
 }
 
-fn Model.meaning(self, character: Id, sight: View, choices: [Id], phrase: [Word]) -> Meaning {
+fn without_articles(phrase: [Word]) -> List<Word> {
   var words = List<Word>()
   for at, word in phrase {
     is_article = word is :the or (word is :a and at == 0)
     if not is_article or at == phrase.size - 1 { words.push(word) }
   }
 
+  words
+}
+
+fn Model.is_felt(self, character: Id, sight: View, id: Id) -> Bool {
+  is_under = surface_at(@places[character]) is some(:inner(owner) | :outer(owner)) and owner == id
+  sight.is_in_play and (id == character or is_held(@places[id], character) or is_under)
+}
+
+fn Model.meaning(self, character: Id, sight: View, choices: [Id], phrase: [Word]) -> Meaning {
+  words = without_articles(phrase)
   var best = List<Id>(), best_rank = (false, false, false, false)
   for id, prop in @props {
     if not choices.has(id) { continue }
     is_seen = @seen.has((character, id))
-    is_under = surface_at(@places[character]) is some(:inner(owner) | :outer(owner)) and owner == id
-    is_felt = sight.is_in_play and (id == character or is_held(@places[id], character) or is_under)
+    is_felt = @is_felt(character, sight, id)
     misfits = words.count(word => not (prop.nouns + prop.adjectives).has(word))
     if not (is_seen or is_felt) or words.is_empty() or misfits > 0 { continue }
 
@@ -300,11 +327,86 @@ fn Model.meaning(self, character: Id, sight: View, choices: [Id], phrase: [Word]
 
 fn Model.words(self, id: Id) -> Set<Word> { Set.of(@props[id].nouns + @props[id].adjectives) }
 
+fn Model.link(self, character: Id, id: Id) -> List<Word> {
+  :at(place) | :missing_from(place) = @memories[(character, id)] else return []
+  match place {
+    :offstage => []
+    :inside(_) => [:inside]
+    :on(_) => [:on]
+    :carried_by(_) => [:carried, :by]
+    :worn_by(_) => [:worn, :by]
+    :between(_, _) => [:to]
+  }
+}
+
+data Offer { id: Id, words: Set<Word>, link: List<Word>, landmark_words: Set<Word> }
+
+fn is_part(said: [Word], name: Set<Word>) -> Bool {
+  said.size >= 1 and said.all(word => name.has(word))
+}
+
+fn Offer.fits(self, said: [Word]) -> Bool {
+  for end in 0..=said.size {
+    if not is_part(said[end..], @landmark_words) { continue }
+    if end == 0 or said[..end] == @link { return true }
+    for start in 0..end {
+      if is_part(said[..start], @words) and said[start..end] == @link { return true }
+    }
+  }
+
+  false
+}
+
+fn Model.plainest(self, ids: [Id]) -> List<Id> {
+  ids.filter(id => ids.all(other => @words(other).has_all(@words(id))))
+}
+
+fn Model.answer_by_landmark(
+  self,
+  character: Id,
+  sight: View,
+  choices: [Id],
+  said: [Word],
+) -> Meaning {
+  var fitting = List<Offer>()
+  for id in @ids().filter(id => choices.has(id) and @seen.has((character, id))) {
+    landmark = @landmark(character, id) else continue
+    offer = Offer {
+      id,
+      words: @words(id),
+      link: @link(character, id),
+      landmark_words: @words(landmark),
+    }
+
+    if offer.fits(said) { fitting.push(offer) }
+  }
+
+  var kept = fitting.filter(a => fitting.all(b => b.landmark_words.has_all(a.landmark_words)))
+  if kept.is_empty() { kept = fitting }
+
+  var ids = kept.map(offer => offer.id)
+  are_alike =
+    kept.all(a => kept.all(b => a.link == b.link and a.landmark_words == b.landmark_words))
+  if are_alike and @plainest(ids).min() is some(id) { ids = [id] }
+
+  match ids {
+    [] => :unknown
+    [id] if @is_felt(character, sight, id) or sight.barrier(id) is :clear => :present(id)
+    [id] => :remembered(id)
+    else => :which(ids)
+  }
+}
+
 fn Model.answer(self, character: Id, sight: View, choices: [Id], phrase: [Word]) -> Meaning {
   meaning = @meaning(character, sight, choices, phrase)
+  if meaning is :unknown {
+    return @answer_by_landmark(character, sight, choices, without_articles(phrase))
+  }
+
   :which(ids) = meaning else return meaning
-  plainest = ids.filter(id => ids.all(other => @words(other).has_all(@words(id))))
-  if plainest.min() is some(id) { @meaning(character, sight, [id], phrase) } else { meaning }
+  picked =
+    @plainest(ids).min_by(id => (@landmark(character, id) is not none, id)) else return meaning
+  @meaning(character, sight, [picked], phrase)
 }
 
 const max_id = 16
@@ -423,13 +525,15 @@ fn expect_same_answers(world: World, model: Model, character: Id, sight: View) {
     }
   }
 
-  for at, phrase in sample_phrases {
-    text = spell(phrase)
-    expect world.resolve(character, text) == model.meaning(character, sight, model.ids(), phrase)
+  for phrase in sample_phrases {
+    expect world.resolve(character, spell(phrase))
+      == model.meaning(character, sight, model.ids(), phrase)
+  }
 
+  for at, phrase in sample_phrases + sample_answers {
     // Which object is left out of the choices varies with the phrase.
     choices = model.ids().filter(id => id != at).reversed()
-    expect world.resolve_answer(character, choices, text)
+    expect world.resolve_answer(character, choices, spell(phrase))
       == model.answer(character, sight, choices, phrase)
   }
 }
@@ -465,7 +569,12 @@ fn random_traits(edit rng: random.Rng) -> Traits {
   }
 }
 
-fn random_words(edit rng: random.Rng) -> List<Word> { Word.all.filter(_ => rng.below(5) < 2) }
+// A link's words are rarer than the others.
+fn random_words(edit rng: random.Rng) -> List<Word> {
+  Word.all.filter(
+    word => rng.below(if word is :box | :key | :iron | :a | :the { 5 } else { 12 }) < 2
+  )
+}
 
 // Most changes are moves, and lights are mostly put out, so that there's darkness too.
 fn random_change(edit rng: random.Rng, object_count: Int) -> Change {

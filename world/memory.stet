@@ -14,7 +14,7 @@ pub type Memory =
   | missing_from(Place)
 
 // Returns where the object was last perceived, whether or not it has since been found gone.
-fn Memory.last_place(self) -> Place? {
+pub fn Memory.last_place(self) -> Place? {
   match self {
     :unknown => none
     :at(place) | :missing_from(place) => place

@@ -112,9 +112,14 @@ pub spec fn words_of(vocabularies: [Vocabulary], id: Id) -> [Text] {
   vocabulary.words()
 }
 
-// An answer means what it would as a phrase, unless that's a question with a plainest object. Then
-// it means that one, or the first if there are several.
+// An answer goes by the choices' own words if it could mean any of them so, and else by landmarks.
 pub spec fn Utterance.means_as_answer(self, meaning: Meaning) -> Bool {
+  if @means(:unknown) { @means_by_landmark(meaning) } else { @means_by_own_words(meaning) }
+}
+
+// An answer means what it would as a phrase, unless that's a question with a plainest object. Then
+// it means that one, or the one that wins the tie if there are several.
+pub spec fn Utterance.means_by_own_words(self, meaning: Meaning) -> Bool {
   any as_phrase: Meaning { @means(as_phrase) and @settles(as_phrase, meaning) }
 }
 
@@ -124,11 +129,16 @@ pub spec fn Utterance.settles(self, as_phrase: Meaning, meaning: Meaning) -> Boo
     (meaning is :present(_)) == @is_present(id)
       and is_plainest(@vocabularies, ids, id)
       and every other in ids {
-        if is_plainest(@vocabularies, ids, other) { id <= other }
+        if is_plainest(@vocabularies, ids, other) { @wins_tie(id, other) }
       }
   } else {
     meaning == as_phrase and every id in ids { not is_plainest(@vocabularies, ids, id) }
   }
+}
+
+// Those with no landmark come first, and then the lowest id.
+pub spec fn Utterance.wins_tie(self, id: Id, other: Id) -> Bool {
+  if @has_landmark(id) == @has_landmark(other) { id <= other } else { @has_landmark(other) }
 }
 
 pub spec fn Utterance.has_landmark(self, id: Id) -> Bool {
@@ -157,6 +167,64 @@ pub spec fn Utterance.landmark_words(self, id: Id) -> [Text] {
 pub spec fn Utterance.has_link_at(self, id: Id, at: Int) -> Bool {
   end = at + @link(id).size
   0 <= at and end <= @phrase.words.size and @phrase.words[at..end] == @link(id)
+}
+
+// Tests whether an answer is any of a choice's words, then its link, and then one or more of its
+// landmark's.
+pub spec fn Utterance.fits_with_link_at(self, id: Id, at: Int) -> Bool {
+  end = at + @link(id).size
+  @has_link_at(id, at)
+    and end < @phrase.words.size
+    and are_among(@phrase.words[..at], words_of(@vocabularies, id))
+    and are_among(@phrase.words[end..], @landmark_words(id))
+}
+
+pub spec fn Utterance.fits_by_landmark(self, id: Id) -> Bool {
+  @allows(id)
+    and @mind.has_seen(id)
+    and @has_landmark(id)
+    and @phrase.words.size > 0
+    and (are_among(@phrase.words, @landmark_words(id))
+      or any at in 0..@phrase.words.size { @fits_with_link_at(id, at) })
+}
+
+// Tests whether a choice fits, and its landmark has no word that another fitting one's lacks.
+pub spec fn Utterance.has_plainest_landmark(self, id: Id) -> Bool {
+  @fits_by_landmark(id) and every other: Id {
+    if @fits_by_landmark(other) { are_among(@landmark_words(id), @landmark_words(other)) }
+  }
+}
+
+// The choices with the plainest landmarks are kept, or all that fit if there are none.
+pub spec fn Utterance.keeps(self, id: Id) -> Bool {
+  @has_plainest_landmark(id)
+    or (@fits_by_landmark(id) and every other: Id { not @has_plainest_landmark(other) })
+}
+
+// Tests whether all the kept choices have one's link and landmark words, and all of its own words.
+pub spec fn Utterance.is_plainest_kept(self, id: Id) -> Bool {
+  @keeps(id) and every other: Id {
+    if @keeps(other) {
+      @link(id) == @link(other)
+        and are_same_words(@landmark_words(id), @landmark_words(other))
+        and are_among(words_of(@vocabularies, id), words_of(@vocabularies, other))
+    }
+  }
+}
+
+pub spec fn Utterance.means_by_landmark(self, meaning: Meaning) -> Bool {
+  match meaning {
+    :unknown => every id: Id { not @fits_by_landmark(id) }
+    :present(id) | :remembered(id) => (meaning is :present(_)) == @is_present(id)
+      and @is_plainest_kept(id)
+      and every other: Id {
+        if @is_plainest_kept(other) { id <= other }
+      }
+    :which(ids) => ids.size >= 2
+      and laws.is_increasing(ids)
+      and every id: Id { ids.has(id) == @keeps(id) and not @is_plainest_kept(id) }
+    :indistinct => false
+  }
 }
 
 // Tests whether an answer is all of a choice's words, and then any link and all of its landmark's.

@@ -2,6 +2,7 @@
 
 import unicode
 
+import ./landmarks
 import ./laws
 import ./memory { Mind }
 import ./phrase_laws { Utterance }
@@ -59,9 +60,9 @@ pub fn Vocabulary.new(nouns: [u8], adjectives: [u8]) -> Vocabulary fails Refusal
 
 pub spec fn Vocabulary.words(self) -> [Text] { @nouns + @adjectives }
 
-fn Vocabulary.has(self, word: Text) -> Bool { @nouns.has(word) or @adjectives.has(word) }
+pub fn Vocabulary.has(self, word: Text) -> Bool { @nouns.has(word) or @adjectives.has(word) }
 
-fn Vocabulary.has_all(self, other: Vocabulary) -> Bool {
+pub fn Vocabulary.has_all(self, other: Vocabulary) -> Bool {
   claim result == phrase_laws.are_among(other.words(), @words())
 
   other.nouns.all(word => @has(word)) and other.adjectives.all(word => @has(word))
@@ -241,7 +242,7 @@ pub fn Phrase.meaning(
 }
 
 // Returns the first of some objects that has no word which another of them lacks.
-fn plainest(ids: [Id], vocabularies: [Vocabulary]) -> Id? {
+pub fn plainest(ids: [Id], vocabularies: [Vocabulary]) -> Id? {
   proved require laws.is_increasing(ids), every id in ids { 0 <= id < vocabularies.size }
   claim if result is some(found) { phrase_laws.is_plainest(vocabularies, ids, found) }
   claim every id in ids {
@@ -267,7 +268,16 @@ fn plainest(ids: [Id], vocabularies: [Vocabulary]) -> Id? {
   if ids.all(id => vocabularies[id].has_all(vocabularies[best])) { best } else { none }
 }
 
-// Like `meaning`, but doesn't ask again if one of the objects that are left is the plainest.
+// Like `plainest`, but of several with the same words, those with no landmark come first. They were
+// offered by those words alone, so no other answer could pick them.
+fn plainest_choice(ids: [Id], vocabularies: [Vocabulary], character: Id, mind: Mind) -> Id? {
+  first = try plainest(ids, vocabularies)
+  twins = ids.filter(id => vocabularies[first].has_all(vocabularies[id]))
+  twins.first_where(id => mind.landmark(character, id) is none) else first
+}
+
+// Like `meaning`, but doesn't ask again if one of the objects that are left is the plainest. An
+// answer that fits no choice's own words is read by their landmarks.
 pub fn Phrase.meaning_as_answer(
   self,
   choices: Set<Id>,
@@ -282,8 +292,19 @@ pub fn Phrase.meaning_as_answer(
   claim utterance.means_as_answer(result)
   claim result.reveals_nothing(scene, character, mind)
 
-  meaning = @meaning(choices, vocabularies, scene, character, mind, sight)
-  :which(ids) = meaning else return meaning
-  id = plainest(ids, vocabularies) else return meaning
-  if is_at_hand(scene, character, sight, id) { :present(id) } else { :remembered(id) }
+  left: List<Id> = match @meaning(choices, vocabularies, scene, character, mind, sight) {
+    :unknown => landmarks.narrow(self, choices, vocabularies, character, mind)
+    :which(ids) => if plainest_choice(ids, vocabularies, character, mind) is some(id) {
+      [id]
+    } else {
+      ids
+    }
+    settled => return settled
+  }
+
+  match left {
+    [] => :unknown
+    [id] => if is_at_hand(scene, character, sight, id) { :present(id) } else { :remembered(id) }
+    else => :which(left)
+  }
 }
