@@ -51,7 +51,7 @@ out/example
 [hosts/c/cellar.c](hosts/c/cellar.c) is a small game to start an engine from, and
 [cellar.txt](hosts/c/cellar.txt) shows it being played.
 [cellar_doors.txt](hosts/c/cellar_doors.txt) shows its door and its window, and
-[cellar_landmarks.txt](hosts/c/cellar_landmarks.txt) its questions.
+[cellar_answers.txt](hosts/c/cellar_answers.txt) its questions.
 
 ```sh
 cc -iquote out hosts/c/cellar.c out/story_rt.c out/libstory.a -pthread -o out/cellar
@@ -99,42 +99,11 @@ if (barrier.kind == story_Barrier_clear && !MUST(story_World_is_closed(&world, d
 ### Telling choices apart
 
 To ask "the door to the garden or the door to the study?", name each choice's `landmark` after it,
-if it has one. The place in `recall` says whether that's "in", "on", "carried by", "worn by" or "to".
+if it has one. The place in `recall` gives the *link* that goes between them, which is "in", "on",
+"carried by", "worn by" or "to".
 
-To let the player answer "study", pass the landmarks as the choices of an answer, and take the object
-that has the one that's meant. Try this once the answer has fitted none of the choices themselves, as
-`ask_which` does in cellar.c.
-
-```c
-// Returns the only choice whose landmark the answer means, or -1.
-story_Id pick_by_landmark(const story_World *world, story_Id ann, story_IntList choices,
-                          const char *answer) {
-  story_Id landmarks[choices.size], owners[choices.size];
-  size_t count = 0;
-  for (size_t i = 0; i < choices.size; i++) {
-    story_IntOrNone landmark = MUST(story_World_landmark(world, ann, choices.data[i])).ok;
-    if (!landmark.is_some) continue;
-    landmarks[count] = landmark.value;
-    owners[count++] = choices.data[i];
-  }
-
-  story_IntSlice offered = {.data = landmarks, .size = count};
-  story_MeaningOrRefusal result = story_World_resolve_answer(world, ann, offered, words(answer));
-  if (result.kind != story_MeaningOrRefusal_ok) return -1;
-  story_Id meant = -1;
-  if (result.ok.kind == story_Meaning_present) meant = result.ok.present;
-  if (result.ok.kind == story_Meaning_remembered) meant = result.ok.remembered;
-  story_drop_Meaning(&result.ok);
-
-  story_Id picked = -1;
-  for (size_t i = 0; i < count; i++) {
-    if (landmarks[i] != meant) continue;
-    if (picked != -1) return -1;  // Several have this landmark, so that doesn't settle it.
-    picked = owners[i];
-  }
-  return picked;
-}
-```
+Give the same choices and the player's answer to `resolve_answer`, as `ask_which` does in cellar.c.
+It reads "study", "to the study" and "the door to the study" by itself.
 
 ## How the world behaves
 
@@ -199,19 +168,42 @@ it doesn't count as seeing it, and doesn't tell them where it is.
 | `which` | Several that they've seen. Ask, and give the list and their answer to `resolve_answer` |
 | `indistinct` | Several that they've only felt, so there's nothing to ask |
 
-An answer is read by the same rules, as a phrase of its own that can only mean one of the choices.
-Where that would give `which`, there's one more step. If one of the objects left has no word that
-any of the others lacks, the answer means that one, or the lowest id if several qualify. Nouns and
-adjectives count alike. So "the key" picks a plain key over a brass key, and "coin" picks the first
-of two identical coins. You can leave out choices that don't suit your verb, such as a coin that's
-already in hand for "take".
+**Answers.** An answer is first read by the same rules, as a phrase of its own that can only mean one
+of the choices. Where that would give `which`, there's one last step. If one of the objects left has
+no word that any of the others lacks, the answer means that one. If several qualify, those with no
+landmark come first, and then the lowest id. Nouns and adjectives count alike. So "the key" picks a
+plain key over a brass key, and "the door" picks a door with no landmark over the door to the garden.
+You can leave out choices that don't suit your verb, such as a coin that's already in hand for "take".
+
+**Only if that gives `unknown` is an answer read by landmarks,** among the choices that the character
+has seen and that have one.
+
+1. It fits a choice if it's the landmark's words ("chest"), the link and then those ("in the chest"),
+   or the choice's words and then both ("key in the chest"). Each part needs one or more of its
+   object's words, in any order. Case and articles are treated as in a phrase.
+2. Of the choices that fit, those are kept whose landmark has no word that any other's lacks, or all
+   of them if there are none. So "garden" picks the door to the garden over the door to the rose
+   garden. It doesn't matter whether a landmark is in view, or named by a noun.
+3. If those left all have the same link, and landmarks with identical words, the last step above is
+   tried on their own words.
+4. One choice left is `present` or `remembered`, as that choice itself is. Several are `which`, and
+   none is `unknown`.
+
+**Limits of answers.**
+
+- Choices that read exactly alike go to the lowest id, as two plain keys in one chest do, or two
+  plain doors to unseen rooms.
+- A name that contains a link can hide another choice. If a toy called "jack in the box" is offered
+  along with a jack that's in a box, "the jack in the box" picks the toy.
+- An article in a name may be skipped, and then it tells nothing apart. "The door to The Garden" picks
+  a door to a plain "garden", if that's offered too.
 
 **Limits of phrases.**
 
 - "Half a loaf" needs "a" among the loaf's words.
 - "A pill" never singles out pill A, though "the A pill" and "pill A" do.
-- A phrase goes by an object's present words. To keep a change secret, rename the object once it's
-  seen.
+- A phrase goes by an object's present words, and an answer by a landmark's. To keep a change secret,
+  rename the object once it's seen.
 - A thing that was only felt can't be named once it's no longer felt.
 
 ## What's proved

@@ -53,6 +53,9 @@ static void build_world(void) {
   // The characters come last, so that they don't watch the world being built.
   add("magpie", (story_Traits){.kind = story_Kind_character}, INSIDE(KITCHEN));
   add("me", (story_Traits){.kind = story_Kind_character}, INSIDE(KITCHEN));
+
+  // A question says "carried by you", and an answer may repeat that.
+  MUST(story_World_set_words(&world, YOU, words("me you"), words("")));
 }
 
 // ---- Prose ----
@@ -79,19 +82,14 @@ static void print_place(story_Place place) {
   print_relation(place, story_Place_holder(&place).value);
 }
 
-static story_Id landmark_of(story_Id id) {
-  story_IntOrNone landmark = MUST(story_World_landmark(&world, YOU, id)).ok;
-  return landmark.is_some ? landmark.value : NOTHING;
-}
-
 static void print_choice(story_Id id) {
   printf("the %s", names[id]);
-  story_Id landmark = landmark_of(id);
-  if (landmark == NOTHING) return;
+  story_IntOrNone landmark = MUST(story_World_landmark(&world, YOU, id)).ok;
+  if (!landmark.is_some) return;
 
   story_Memory memory = MUST(story_World_recall(&world, YOU, id)).ok;
   printf(" ");
-  print_relation(memory.kind == story_Memory_at ? memory.at : memory.missing_from, landmark);
+  print_relation(memory.kind == story_Memory_at ? memory.at : memory.missing_from, landmark.value);
 }
 
 static bool can_see(story_Id character, story_Id id) {
@@ -146,30 +144,6 @@ static char *read_line(void) {
 
 static story_Id interpret(story_MeaningOrRefusal result, bool is_answer);
 
-// Returns the one choice whose landmark an answer means, or else says why not and returns NOTHING.
-static story_Id pick_by_landmark(story_IntList choices, const char *answer) {
-  story_Id landmarks[COUNT];
-  story_IntSlice offered = {.data = landmarks, .size = 0};
-  for (size_t i = 0; i < choices.size; i++) {
-    story_Id landmark = landmark_of(choices.data[i]);
-    if (landmark != NOTHING) landmarks[offered.size++] = landmark;
-  }
-
-  story_Id meant = interpret(story_World_resolve_answer(&world, YOU, offered, words(answer)), true);
-  if (meant == NOTHING) return NOTHING;
-
-  story_Id id = NOTHING;
-  for (size_t i = 0; i < choices.size; i++) {
-    if (landmark_of(choices.data[i]) != meant) continue;
-    if (id != NOTHING) {
-      puts("That doesn't settle it.");
-      return NOTHING;
-    }
-    id = choices.data[i];
-  }
-  return id;
-}
-
 static story_Id ask_which(story_IntList choices) {
   printf("Which do you mean: ");
   for (size_t i = 0; i < choices.size; i++) {
@@ -181,10 +155,7 @@ static story_Id ask_which(story_IntList choices) {
   char *answer = read_line();
   if (!answer) return NOTHING;
   story_IntSlice offered = {.data = choices.data, .size = choices.size};
-  story_MeaningOrRefusal result = story_World_resolve_answer(&world, YOU, offered, words(answer));
-  bool fits_none =
-      result.kind == story_MeaningOrRefusal_ok && result.ok.kind == story_Meaning_unknown;
-  story_Id id = fits_none ? pick_by_landmark(choices, answer) : interpret(result, true);
+  story_Id id = interpret(story_World_resolve_answer(&world, YOU, offered, words(answer)), true);
   free(answer);
   return id;
 }
