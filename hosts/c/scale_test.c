@@ -85,6 +85,17 @@ static void test_wide_world(void) {
     assert(box.is_some && box.value == choices.data[i] - 1);
   }
   print_time("the landmarks of 4,800 coins", start, 1);
+
+  // Every coin fits this answer, and the last has the plainest landmark.
+  story_Id last = choices.data[choices.size - 1];
+  for (size_t i = 0; i < choices.size; i++) {
+    const char *adjectives = choices.data[i] == last ? "" : "glass";
+    MUST(story_World_set_words(&world, choices.data[i] - 1, words("box"), words(adjectives)));
+  }
+  start = clock();
+  coin = MUST(story_World_resolve_answer(&world, player, choices, words("coin in the box"))).ok;
+  assert(coin.kind == story_Meaning_remembered && coin.remembered == last);
+  print_time("an answer by their landmarks", start, 1);
   story_drop_Meaning(&coins);
   story_drop_World(&world);
 }
