@@ -249,11 +249,14 @@ These hold for every world that the calls can build. [world/laws.stet](world/law
 - An object that a character has never seen and can't feel makes no difference to what a phrase or
   an answer means, unless it changes what they perceive, as when an unseen chest shuts out the light.
 - A `which` question offers at least two different objects, and the character has seen them all.
-- `resolve_answer` follows the same rules among the choices, then takes its last step, and never
-  names anything else.
+- Once text is split into words, `resolve_answer` gives exactly the meaning that's described above,
+  by the choices' own words and then by landmarks. It never names anything but a choice.
 - If a `which` question offers an object that has a noun, then answering with exactly its words picks
   it, or one with identical words. The world mustn't have changed since the question, and a skipped
   article doesn't count as one of the answer's words.
+- On the same terms, repeating all of a choice's words, with any link and landmark, picks it or one
+  that reads the same. Its landmark needs at least one word, and no choice or landmark may have a
+  link among its words.
 - Every list of ids is in increasing order, with no repeats.
 - A change that's refused changes nothing.
 - No index or lookup in this library's own code is out of range, whatever ids you pass. Only
@@ -261,10 +264,8 @@ These hold for every world that the calls can build. [world/laws.stet](world/law
 
 ### Where the proofs stop
 
-- Splitting text into words, and ignoring its case, are only tested.
-- It isn't proved that answering by a landmark can pick each choice, and sometimes it can't. A
-  landmark that's in view is preferred to one that's remembered. So "the garden" picks an open door to
-  the rose garden over a shut door to the garden.
+- Splitting text into words, ignoring its case, and keeping its words in order as articles are
+  skipped, are only tested.
 - `move` ignores barriers, so a character only stops at a lid if the engine asks about it.
 - The proofs say when a call is refused, but not which reason it gives.
 - The rules about changes cover each method of `World`, so write any new call that changes a world
@@ -287,16 +288,15 @@ A header from `stet build` calls every claim "not proved", since a build doesn't
 - Examples check how text is split into words, that case doesn't count and accents do, and the
   reason for each refusal.
 - Drawn objects check that an answer with all of a choice's words can be typed, by putting "the"
-  before them.
+  before them. Drawn worlds check that each choice can be typed just as a question gives it.
 - Examples and generated stories check that a room has no landmark, and that only a door is
   remembered as being between rooms.
 - Transcripts check the game's questions, and answering them by a landmark.
 - The C interface and the game are run with checks for leaks and bad memory use.
 - Random games check that neither the player nor the magpie moves anything through a closed lid
-  or door.
-- The examples from before there were doors check that a world without them answers as it did.
-  The older examples also check that landmarks changed no other query. Asking for one can't change a
-  world, since the compiler only lets the call read it.
+  or door, and that the player can always get back to the kitchen.
+- The examples from before there were doors check that they make no difference to a world without
+  them. Asking for a landmark can't change a world, since the compiler only lets the call read it.
 
 As a check on the laws themselves, generated stories are compared with a separate, plain model. They
 add, move, close, light and rename objects and doors, and each character resolves phrases and

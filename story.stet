@@ -383,7 +383,8 @@ pub proof fn every_choice_can_be_picked(
 }
 
 // Repeating a choice as the question gave it, with any link and landmark, picks it or one that
-// reads the same. No choice or landmark may have a link among its words.
+// reads the same. It needs a noun, its landmark needs a word, and no choice or landmark may have a
+// link among its words.
 pub proof fn repeating_a_choice_picks_it(
   world: World,
   character: Id,
@@ -393,21 +394,29 @@ pub proof fn repeating_a_choice_picks_it(
   choices: [Id],
   wanted: Id,
   answer: [u8],
-  parsed: Phrase,
 ) {
   require world.scene.is_character(character), world.scene.has(wanted)
   require world.utterance(character, phrase, earlier_choices).means(:which(offered))
   require choices.has(wanted), every id in choices { offered.has(id) }
   require not world.vocabularies[wanted].nouns.is_empty()
+  require if laws.landmark(world.minds[character], character, wanted) is some(landmark) {
+    phrase_laws.words_of(world.vocabularies, landmark).size > 0
+  }
 
-  spec said = world.utterance(character, parsed, Set.of(choices))
-
-  require said.repeats(wanted), every id in choices { not said.has_link_in_name(id) }
-
-  claim if Phrase(answer) returns typed
-      and typed == parsed
+  claim if Phrase(answer) returns parsed
       and world.resolve_answer(character, choices, answer) returns meaning {
-    meaning is :present(id) | :remembered(id) and said.read_alike(id, wanted)
+    said = world.utterance(character, parsed, Set.of(choices))
+    if said.repeats(wanted) and every choice in choices { not said.has_link_in_name(choice) } {
+      meaning is :present(id) | :remembered(id) and said.read_alike(id, wanted)
+    }
+  }
+
+  if Phrase(answer) returns parsed
+      and world.resolve_answer(character, choices, answer) returns meaning {
+    said = world.utterance(character, parsed, Set.of(choices))
+    if said.repeats(wanted) and every choice in choices { not said.has_link_in_name(choice) } {
+      answers.repetition_picks(said, wanted, meaning)
+    }
   }
 }
 
@@ -435,7 +444,11 @@ pub proof fn hidden_objects_make_no_difference(
     in_a == in_b
   }
 
-  claim if a.resolve_answer(character, choices, phrase) returns in_a
+  // An answer also goes by where they last perceived the objects that they've seen.
+  spec recall_alike = secrecy.recall_alike(a.minds[character], b.minds[character])
+
+  claim if recall_alike
+      and a.resolve_answer(character, choices, phrase) returns in_a
       and b.resolve_answer(character, choices, phrase) returns in_b {
     in_a == in_b
   }
@@ -448,12 +461,13 @@ pub proof fn hidden_objects_make_no_difference(
     secrecy.same_meaning(said_in_a, said_in_b, in_a, in_b)
   }
 
-  if Phrase(phrase) returns parsed
+  if recall_alike
+      and Phrase(phrase) returns parsed
       and a.resolve_answer(character, choices, phrase) returns in_a
       and b.resolve_answer(character, choices, phrase) returns in_b {
     said_in_a = a.utterance(character, parsed, Set.of(choices))
     said_in_b = b.utterance(character, parsed, Set.of(choices))
-    secrecy.same_answer(said_in_a, said_in_b, in_a, in_b)
+    secrecy.same_answer(said_in_a, said_in_b, character, in_a, in_b)
   }
 }
 
@@ -473,6 +487,8 @@ pub proof fn closed_doors_hide_everything(before: World, after: World, character
     before.minds[character].recall(id) == after.minds[character].recall(id)
       and before.minds[character].has_seen(id) == after.minds[character].has_seen(id)
   }
+
+  claim before.minds[character].last_room == after.minds[character].last_room
 
   rooms.sealed_room_looks_the_same(before.scene, after.scene, character, room)
   rooms.stays_current(before.scene, after.scene, character, before.minds[character])

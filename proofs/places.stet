@@ -62,6 +62,16 @@ pub proof fn notices_only_nearby(scene: Scene, character: Id, id: Id) {
   }
 }
 
+// Whoever can see anything can see themselves.
+pub proof fn sees_themselves(scene: Scene, character: Id) {
+  require scene.is_character(character)
+  claim every id: Id {
+    if can_sense(scene, character, :sight, id) { can_sense(scene, character, :sight, character) }
+  }
+
+  is_in_room_around(scene, character)
+}
+
 pub proof fn no_wall_spans_rooms(scene: Scene, here: Place, there: Place) {
   claim every wall: Id {
     if is_container(scene, wall) and encloses(scene, wall, here) and encloses(scene, wall, there) {

@@ -1,7 +1,7 @@
 // Says what a character can see, reach and feel, for the claims in the other modules. None of this
 // is built. It's kept apart from the code that it checks, and shouldn't be merged with it.
 
-import ./memory { Memory }
+import ./memory { Memory, Mind }
 import ./scene { Id, Place, Scene }
 import ./senses { Barrier, Sense }
 
@@ -276,6 +276,12 @@ pub spec fn marker(place: Place, room: Id?) -> Id? {
     :inside(holder) | :on(holder) | :carried_by(holder) | :worn_by(holder) => holder
     :between(a, b) => if room == a { b } else if room == b { a } else { min(a, b) }
   }
+}
+
+pub spec fn landmark(mind: Mind, character: Id, id: Id) -> Id? {
+  :at(place) | :missing_from(place) = mind.recall(id) else return none
+  object = try marker(place, mind.last_room)
+  if object == character or mind.has_seen(object) { object } else { none }
 }
 
 // Tests whether an object is in a room, or is one of its doors.

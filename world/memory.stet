@@ -1,5 +1,6 @@
 // Keeps what one character has seen, and where they believe that things are.
 
+import ../proofs/places
 import ./laws
 import ./scene { Id, Place, Scene }
 import ./senses { Zone }
@@ -41,6 +42,8 @@ pub fn Mind.recall(self, id: Id) -> Memory { @memories.get(id) else :unknown }
 
 // Returns the object by which a question can tell another apart, for this mind's character.
 pub fn Mind.landmark(self, character: Id, id: Id) -> Id? {
+  claim result == laws.landmark(self, character, id)
+
   place = try @recall(id).last_place()
   landmark = match place {
     :between(a, b) if @last_room == min(a, b) => max(a, b)
@@ -75,7 +78,8 @@ pub spec fn Mind.is_current_about_room(self, scene: Scene, character: Id) -> Boo
 }
 
 pub spec fn Mind.is_current_about(self, scene: Scene, character: Id, id: Id) -> Bool {
-  place = scene.places.get(id) else return @recall(id) is :unknown
+  place = scene.places.get(id) else return @recall(id) is :unknown and not @has_seen(id)
+  if @has_seen(id) and not @has_seen(character) { return false }
   if laws.can_sense(scene, character, :sight, id) and not @has_seen(id) { return false }
   if laws.locates(scene, character, id) { return @recall(id) == :at(place) }
   if @recall(id) is :at(believed) {
@@ -85,10 +89,12 @@ pub spec fn Mind.is_current_about(self, scene: Scene, character: Id, id: Id) -> 
   true
 }
 
-// Tests whether a mind's memories are of objects and places that a scene has.
-pub spec fn Mind.belongs_in(self, scene: Scene) -> Bool {
+// Tests whether a mind's memories are of objects and places that a scene has. Whoever has seen
+// anything has also seen themselves.
+pub spec fn Mind.belongs_in(self, scene: Scene, character: Id) -> Bool {
   every id: Id {
     (scene.has(id) or @recall(id) is :unknown)
+      and (not @has_seen(id) or (scene.has(id) and @has_seen(character)))
       and if @recall(id) is :at(place) { scene.has_place(place) }
   }
 }
@@ -103,7 +109,7 @@ pub spec fn Mind.has_taken_in(self, scene: Scene, character: Id, id: Id) -> Bool
 // Takes in all that the character can see and feel now. Only the objects in `ids` can be new to
 // them, though any may be found gone.
 pub fn Mind.perceive(edit self, scene: Scene, character: Id, sight: Zone, ids: [Id]) {
-  proved require sight.is_for(scene, character, :sight), @belongs_in(scene)
+  proved require sight.is_for(scene, character, :sight), @belongs_in(scene, character)
   proved require every id: Id { scene.has(id) or not ids.has(id) }
   proved require every id: Id { ids.has(id) or @has_taken_in(scene, character, id) }
   claim @follows_from(old self, scene, character)
@@ -124,6 +130,8 @@ pub fn Mind.perceive(edit self, scene: Scene, character: Id, sight: Zone, ids: [
   }
 
   prove every id: Id { @has_taken_in(scene, character, id) }
+  proof places.sees_themselves(scene, character)
+  prove @has_taken_in(scene, character, character)
   @notice_absences(scene, character, sight)
   if sight.room is some(room)
       and (scene.places[character] == :inside(room) or sight.has_object(scene, room)) {
@@ -139,7 +147,7 @@ spec fn after_looking(scene: Scene, character: Id, id: Id, memory: Memory) -> Me
 }
 
 fn Mind.notice_absences(edit self, scene: Scene, character: Id, sight: Zone) {
-  proved require sight.is_for(scene, character, :sight), @belongs_in(scene)
+  proved require sight.is_for(scene, character, :sight), @belongs_in(scene, character)
   claim every id: Id {
     @recall(id) == after_looking(scene, character, id, (old self).recall(id))
   }

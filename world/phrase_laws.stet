@@ -129,7 +129,7 @@ pub spec fn Utterance.settles(self, as_phrase: Meaning, meaning: Meaning) -> Boo
     (meaning is :present(_)) == @is_present(id)
       and is_plainest(@vocabularies, ids, id)
       and every other in ids {
-        if is_plainest(@vocabularies, ids, other) { @wins_tie(id, other) }
+        if is_plainest(@vocabularies, ids, other) { wins_tie(@mind, @character, id, other) }
       }
   } else {
     meaning == as_phrase and every id in ids { not is_plainest(@vocabularies, ids, id) }
@@ -137,12 +137,13 @@ pub spec fn Utterance.settles(self, as_phrase: Meaning, meaning: Meaning) -> Boo
 }
 
 // Those with no landmark come first, and then the lowest id.
-pub spec fn Utterance.wins_tie(self, id: Id, other: Id) -> Bool {
-  if @has_landmark(id) == @has_landmark(other) { id <= other } else { @has_landmark(other) }
+pub spec fn wins_tie(mind: Mind, character: Id, id: Id, other: Id) -> Bool {
+  is_bare = laws.landmark(mind, character, id) is none
+  if is_bare == (laws.landmark(mind, character, other) is none) { id <= other } else { is_bare }
 }
 
 pub spec fn Utterance.has_landmark(self, id: Id) -> Bool {
-  @mind.landmark(@character, id) is not none
+  laws.landmark(@mind, @character, id) is not none
 }
 
 // Returns the words that a question puts between a choice and its landmark, if it has one.
@@ -160,32 +161,41 @@ pub spec fn Utterance.link(self, id: Id) -> [Text] {
 }
 
 pub spec fn Utterance.landmark_words(self, id: Id) -> [Text] {
-  landmark = @mind.landmark(@character, id) else return []
+  landmark = laws.landmark(@mind, @character, id) else return []
   words_of(@vocabularies, landmark)
 }
 
-pub spec fn Utterance.has_link_at(self, id: Id, at: Int) -> Bool {
-  end = at + @link(id).size
-  0 <= at and end <= @phrase.words.size and @phrase.words[at..end] == @link(id)
+pub spec fn has_link_at(said: [Text], link: [Text], at: Int) -> Bool {
+  0 <= at and at + link.size <= said.size and said[at..at + link.size] == link
 }
 
-// Tests whether an answer is any of a choice's words, then its link, and then one or more of its
-// landmark's.
-pub spec fn Utterance.fits_with_link_at(self, id: Id, at: Int) -> Bool {
-  end = at + @link(id).size
-  @has_link_at(id, at)
-    and end < @phrase.words.size
-    and are_among(@phrase.words[..at], words_of(@vocabularies, id))
-    and are_among(@phrase.words[end..], @landmark_words(id))
+// Tests whether what's said is any of a choice's own words, then its link, and then one or more of
+// its landmark's.
+pub spec fn fits_with_link_at(
+  said: [Text],
+  own: [Text],
+  link: [Text],
+  landmark: [Text],
+  at: Int,
+) -> Bool {
+  end = at + link.size
+  has_link_at(said, link, at)
+    and end < said.size
+    and every i in 0..at { own.has(said[i]) }
+    and every i in end..said.size { landmark.has(said[i]) }
+}
+
+pub spec fn fits_offer(said: [Text], own: [Text], link: [Text], landmark: [Text]) -> Bool {
+  opaque
+  (said.size > 0 and are_among(said, landmark))
+    or any at in 0..said.size { fits_with_link_at(said, own, link, landmark, at) }
 }
 
 pub spec fn Utterance.fits_by_landmark(self, id: Id) -> Bool {
   @allows(id)
     and @mind.has_seen(id)
     and @has_landmark(id)
-    and @phrase.words.size > 0
-    and (are_among(@phrase.words, @landmark_words(id))
-      or any at in 0..@phrase.words.size { @fits_with_link_at(id, at) })
+    and fits_offer(@phrase.words, words_of(@vocabularies, id), @link(id), @landmark_words(id))
 }
 
 // Tests whether a choice fits, and its landmark has no word that another fitting one's lacks.
@@ -212,17 +222,25 @@ pub spec fn Utterance.is_plainest_kept(self, id: Id) -> Bool {
   }
 }
 
+// Tests whether landmarks leave just some choices. That's the first of the plainest that are kept,
+// or all that are kept if none is plainest.
+pub spec fn Utterance.leaves(self, ids: [Id]) -> Bool {
+  if ids is [id] {
+    @is_plainest_kept(id) and every other: Id {
+      if @is_plainest_kept(other) { id <= other }
+    }
+  } else {
+    laws.is_increasing(ids)
+      and every id: Id { ids.has(id) == @keeps(id) and not @is_plainest_kept(id) }
+  }
+}
+
 pub spec fn Utterance.means_by_landmark(self, meaning: Meaning) -> Bool {
   match meaning {
     :unknown => every id: Id { not @fits_by_landmark(id) }
-    :present(id) | :remembered(id) => (meaning is :present(_)) == @is_present(id)
-      and @is_plainest_kept(id)
-      and every other: Id {
-        if @is_plainest_kept(other) { id <= other }
-      }
-    :which(ids) => ids.size >= 2
-      and laws.is_increasing(ids)
-      and every id: Id { ids.has(id) == @keeps(id) and not @is_plainest_kept(id) }
+    :present(id) => @leaves([id]) and @is_present(id)
+    :remembered(id) => @leaves([id]) and not @is_present(id)
+    :which(ids) => @leaves(ids) and ids.size >= 2
     :indistinct => false
   }
 }
@@ -233,7 +251,7 @@ pub spec fn Utterance.repeats(self, id: Id) -> Bool {
 }
 
 pub spec fn Utterance.repeats_with_link_at(self, id: Id, at: Int) -> Bool {
-  @has_link_at(id, at)
+  has_link_at(@phrase.words, @link(id), at)
     and are_same_words(@phrase.words[..at], words_of(@vocabularies, id))
     and are_same_words(@phrase.words[at + @link(id).size..], @landmark_words(id))
 }

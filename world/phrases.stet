@@ -243,10 +243,12 @@ pub fn Phrase.meaning(
 
 // Returns the first of some objects that has no word which another of them lacks.
 pub fn plainest(ids: [Id], vocabularies: [Vocabulary]) -> Id? {
-  proved require laws.is_increasing(ids), every id in ids { 0 <= id < vocabularies.size }
+  proved require every id in ids { 0 <= id < vocabularies.size }
   claim if result is some(found) { phrase_laws.is_plainest(vocabularies, ids, found) }
   claim every id in ids {
-    if phrase_laws.is_plainest(vocabularies, ids, id) { result is some(found) and found <= id }
+    if phrase_laws.is_plainest(vocabularies, ids, id) {
+      result is some(found) and if laws.is_increasing(ids) { found <= id }
+    }
   }
 
   // The first that qualifies displaces whatever came before it, and is never displaced itself. So
@@ -256,11 +258,14 @@ pub fn plainest(ids: [Id], vocabularies: [Vocabulary]) -> Id? {
     invariant ids.has(best)
     invariant every done in 0..at {
       if phrase_laws.is_plainest(vocabularies, ids, ids[done]) {
-        best <= ids[done] and phrase_laws.is_plainest(vocabularies, ids, best)
+        phrase_laws.is_plainest(vocabularies, ids, best)
+          and if laws.is_increasing(ids) { best <= ids[done] }
       }
     }
 
-    invariant every rest in at..ids.size { best <= ids[rest] }
+    invariant if laws.is_increasing(ids) {
+      every rest in at..ids.size { best <= ids[rest] }
+    }
 
     if not vocabularies[id].has_all(vocabularies[best]) { best = id }
   }
@@ -271,9 +276,21 @@ pub fn plainest(ids: [Id], vocabularies: [Vocabulary]) -> Id? {
 // Like `plainest`, but of several with the same words, those with no landmark come first. They were
 // offered by those words alone, so no other answer could pick them.
 fn plainest_choice(ids: [Id], vocabularies: [Vocabulary], character: Id, mind: Mind) -> Id? {
+  proved require laws.is_increasing(ids), every id in ids { 0 <= id < vocabularies.size }
+  claim if result is some(found) { phrase_laws.is_plainest(vocabularies, ids, found) }
+  claim every id in ids {
+    if phrase_laws.is_plainest(vocabularies, ids, id) {
+      result is some(found) and phrase_laws.wins_tie(mind, character, found, id)
+    }
+  }
+
   first = try plainest(ids, vocabularies)
-  twins = ids.filter(id => vocabularies[first].has_all(vocabularies[id]))
-  twins.first_where(id => mind.landmark(character, id) is none) else first
+  for id in ids {
+    is_twin = vocabularies[first].has_all(vocabularies[id])
+    if is_twin and mind.landmark(character, id) is none { return id }
+  }
+
+  first
 }
 
 // Like `meaning`, but doesn't ask again if one of the objects that are left is the plainest. An
@@ -288,12 +305,13 @@ pub fn Phrase.meaning_as_answer(
   sight: Zone,
 ) -> Meaning {
   proved require sight.is_for(scene, character, :sight), vocabularies.size == scene.size()
+  proved require mind.belongs_in(scene, character)
   spec utterance = Utterance { phrase: self, choices, vocabularies, scene, character, mind }
   claim utterance.means_as_answer(result)
   claim result.reveals_nothing(scene, character, mind)
 
   left: List<Id> = match @meaning(choices, vocabularies, scene, character, mind, sight) {
-    :unknown => landmarks.narrow(self, choices, vocabularies, character, mind)
+    :unknown => landmarks.narrow(self, choices, vocabularies, proof_only(scene), character, mind)
     :which(ids) => if plainest_choice(ids, vocabularies, character, mind) is some(id) {
       [id]
     } else {
