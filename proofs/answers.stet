@@ -48,19 +48,6 @@ spec fn is_link(words: [Text]) -> Bool {
     or (words.size == 2 and (words[0] == "carried" or words[0] == "worn") and words[1] == "by")
 }
 
-// Words that have no link on either side of one have no other.
-proof fn has_one_link(said: [Text], link: [Text], at: Int, other: [Text], other_at: Int) {
-  require is_link(link), has_link_at(said, link, at)
-  require is_link(other), has_link_at(said, other, other_at)
-  require not include_a_link(said[..at]), not include_a_link(said[at + link.size..])
-  claim other_at == at and other == link
-
-  prove said[at] == link[0] and said[at + link.size - 1] == link[link.size - 1]
-  prove said[other_at] == other[0] and said[other_at + other.size - 1] == other[other.size - 1]
-  prove every i in 0..at { said[..at].has(said[i]) }
-  prove every i in at + link.size..said.size { said[at + link.size..].has(said[i]) }
-}
-
 // Any choice that fits the repetition of another has its link, and at least its words.
 proof fn fits_with_more_words(answer: Utterance, wanted: Id, at: Int, id: Id) {
   require answer.has_landmark(wanted), answer.repeats_with_link_at(wanted, at)
@@ -72,30 +59,17 @@ proof fn fits_with_more_words(answer: Utterance, wanted: Id, at: Int, id: Id) {
 
   said = answer.phrase.words
   own = words_of(answer.vocabularies, id)
-  says_a_link(answer, wanted, at)
-  prove is_link(answer.link(id))
   prove not are_among(said, answer.landmark_words(id))
   prove every other_at in 0..said.size {
     if fits_with_link_at(said, own, answer.link(id), answer.landmark_words(id), other_at) {
       other_at == at and answer.link(id) == answer.link(wanted)
     }
-  } by {
-    has_one_link(said, answer.link(wanted), at, answer.link(id), other_at)
-  }
-
-  prove fits_with_link_at(said, own, answer.link(id), answer.landmark_words(id), at) by {
-    unfold fits_offer(said, own, answer.link(id), answer.landmark_words(id))
   }
 }
 
 proof fn says_a_link(answer: Utterance, wanted: Id, at: Int) {
   require answer.has_landmark(wanted), has_link_at(answer.phrase.words, answer.link(wanted), at)
   claim is_link(answer.link(wanted)) and include_a_link(answer.phrase.words)
-
-  said = answer.phrase.words
-  link = answer.link(wanted)
-  prove is_link(link)
-  prove said[at] == link[0] and said[at + link.size - 1] == link[link.size - 1]
 }
 
 proof fn fits_its_repetition(answer: Utterance, wanted: Id, at: Int) {
@@ -103,15 +77,6 @@ proof fn fits_its_repetition(answer: Utterance, wanted: Id, at: Int) {
   require answer.allows(wanted), answer.mind.has_seen(wanted)
   require answer.landmark_words(wanted).size > 0
   claim answer.fits_by_landmark(wanted)
-
-  said = answer.phrase.words
-  own = words_of(answer.vocabularies, wanted)
-  link = answer.link(wanted)
-  prove said[at + link.size..].has(answer.landmark_words(wanted)[0])
-  prove every i in 0..at { said[..at].has(said[i]) }
-  prove every i in at + link.size..said.size { said[at + link.size..].has(said[i]) }
-  prove fits_with_link_at(said, own, link, answer.landmark_words(wanted), at)
-  prove fits_offer(said, own, link, answer.landmark_words(wanted))
 }
 
 proof fn landmark_picks(answer: Utterance, wanted: Id, at: Int, meaning: Meaning) {
@@ -166,7 +131,6 @@ pub proof fn repetition_picks(answer: Utterance, wanted: Id, meaning: Meaning) {
     if answer.has_landmark(wanted) {
       landmark_picks(answer, wanted, at, meaning)
     } else {
-      prove at == answer.phrase.words.size
       all_words_pick(answer, wanted, meaning)
     }
   }

@@ -68,8 +68,6 @@ pub proof fn sees_themselves(scene: Scene, character: Id) {
   claim every id: Id {
     if can_sense(scene, character, :sight, id) { can_sense(scene, character, :sight, character) }
   }
-
-  is_in_room_around(scene, character)
 }
 
 pub proof fn no_wall_spans_rooms(scene: Scene, here: Place, there: Place) {

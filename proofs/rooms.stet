@@ -307,7 +307,6 @@ proof fn same_room_around(before: Scene, after: Scene, character: Id, room: Id, 
 
   if place.holder() is some(holder) and holder != room {
     prove not is_shut_in(after, after.places[holder])
-    places.is_in_room_around(after, holder)
     places.goes_with_place(after, holder)
     prove locates(after, character, holder)
     same_room_around(before, after, character, room, after.places[holder])

@@ -108,8 +108,6 @@ proof fn same_ids(a: [Id], b: [Id]) {
   require laws.is_increasing(a), laws.is_increasing(b)
   require every id: Id { a.has(id) == b.has(id) }
   claim a == b
-
-  same_members_sorted(a, b, (x, y) => x < y)
 }
 
 proof fn same_by_own_words(a: Utterance, b: Utterance, in_a: Meaning, in_b: Meaning) {
