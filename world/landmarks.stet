@@ -1,5 +1,6 @@
 // Reads an answer by the landmarks of a question's choices, as in "the key in the chest".
 
+import ../proofs/narrowing
 import ./laws
 import ./memory { Mind }
 import ./phrase_laws { Utterance }
@@ -7,15 +8,15 @@ import ./phrases { Phrase, Vocabulary }
 import ./scene { Id, Place, Scene }
 
 // A choice as a question gives it, which is by its own words, then its link's and its landmark's.
-data Choice { id: Id, link: List<Text>, landmark: Id }
+pub data Choice { id: Id, link: List<Text>, landmark: Id }
 
-spec fn Choice.describes(self, utterance: Utterance) -> Bool {
+pub spec fn Choice.describes(self, utterance: Utterance) -> Bool {
   utterance.fits_by_landmark(@id)
     and @link == utterance.link(@id)
     and laws.landmark(utterance.mind, utterance.character, @id) == @landmark
 }
 
-// Tests whether a list has each choice that fits an answer, in order.
+// Tests whether a list has just the choices before `end` that fit an answer, in order.
 spec fn lists_fitting(choices: [Choice], utterance: Utterance, end: Id) -> Bool {
   every choice in choices { choice.id < end and choice.describes(utterance) }
     and every later in 0..choices.size {
@@ -121,45 +122,23 @@ pub fn narrow(
 
   fitting = fitting_choices(answer, offered, vocabularies, scene, character, mind)
   landmarks = fitting.map(choice => choice.landmark)
-  prove every choice in fitting { landmarks.has(choice.landmark) }
-  prove every choice in fitting {
-    utterance.has_plainest_landmark(choice.id)
-      == phrase_laws.is_plainest(vocabularies, landmarks, choice.landmark)
-  }
-
+  proof narrowing.finds_plainest_landmarks(utterance, fitting, landmarks)
   landmark = phrases.plainest(landmarks, vocabularies) else {
-    prove every id: Id { not utterance.has_plainest_landmark(id) }
-    prove every id: Id { utterance.keeps(id) == utterance.fits_by_landmark(id) }
-    prove every id: Id { not utterance.is_plainest_kept(id) }
-    prove fitting.size != 1
-    return ids_of(fitting)
+    all = ids_of(fitting)
+    proof narrowing.leaves_all_that_fit(utterance, all)
+    return all
   }
 
   // This leaves only landmarks with identical words.
   kept = fitting.filter(choice => vocabularies[landmark].has_all(vocabularies[choice.landmark]))
-  ids = ids_of(kept)
-  prove not kept.is_empty()
-  prove laws.is_increasing(ids)
   prove every choice in fitting {
     kept.has(choice) == utterance.has_plainest_landmark(choice.id)
   }
 
-  prove every id: Id { ids.has(id) == utterance.has_plainest_landmark(id) }
-  prove every id: Id { ids.has(id) == utterance.keeps(id) }
-  if not kept.all(choice => choice.link == kept[0].link) {
-    prove every choice in kept {
-      utterance.keeps(choice.id) and choice.link == utterance.link(choice.id)
-    }
-
-    prove every id: Id { not utterance.is_plainest_kept(id) }
-    return ids
-  }
-
-  prove every id in ids { utterance.link(id) == kept[0].link }
-  prove every id: Id {
-    utterance.is_plainest_kept(id) == phrase_laws.is_plainest(vocabularies, ids, id)
-  }
-
+  ids = ids_of(kept)
+  prove laws.is_increasing(ids)
+  proof narrowing.links_decide(utterance, kept, ids)
+  if not kept.all(choice => choice.link == kept[0].link) { return ids }
   if phrases.plainest(ids, vocabularies) is some(id) { [id] } else { ids }
 }
 
