@@ -18,8 +18,6 @@ pub proof fn finds_plainest_landmarks(utterance: Utterance, fitting: [Choice], l
     utterance.has_plainest_landmark(choice.id)
       == phrase_laws.is_plainest(utterance.vocabularies, landmark_ids, choice.landmark)
   }
-
-  prove every choice in fitting { landmark_ids.has(choice.landmark) }
 }
 
 pub proof fn leaves_all_that_fit(utterance: Utterance, ids: [Id]) {
@@ -28,8 +26,6 @@ pub proof fn leaves_all_that_fit(utterance: Utterance, ids: [Id]) {
   require every id: Id { not utterance.has_plainest_landmark(id) }
   claim utterance.leaves(ids)
 
-  prove every id: Id { utterance.keeps(id) == utterance.fits_by_landmark(id) }
-  prove every id: Id { not utterance.is_plainest_kept(id) }
   prove ids.size != 1
 }
 
