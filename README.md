@@ -103,7 +103,8 @@ if it has one. The place in `recall` gives the *link* that goes between them, wh
 "carried by", "worn by" or "to".
 
 Give the same choices and the player's answer to `resolve_answer`, as `ask_which` does in cellar.c.
-It reads "study", "to the study" and "the door to the study" by itself.
+It reads "study", "to the study" and "the door to the study" by itself. If your questions say
+"carried by you", make "you" one of the player's words.
 
 ## How the world behaves
 

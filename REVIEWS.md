@@ -1,5 +1,8 @@
 # Reviews
 
+Of the bugs below, only the slow turn with watchers in the hub is still open. README.md has today's
+rules for answers and for a door's landmark, which have changed since these reviews.
+
 ## 2027-01-08, after landmarks
 
 **What I tried,** all through the C interface of a release.

@@ -1,6 +1,6 @@
-// Plays the sample game at random, and checks that nothing ever passes through a closed lid or door,
-// whoever acts, and that the player is never trapped. It goes only by where things are, and asks the
-// library about no barrier.
+// Plays the sample game at random. It checks that nothing ever passes through a closed lid or door,
+// whoever acts, and that the player is never trapped. It goes only by where things are, and asks
+// the library about no barrier.
 
 #define main play_from_input
 #include "cellar.c"
