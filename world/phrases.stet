@@ -286,8 +286,8 @@ fn plainest_choice(ids: [Id], vocabularies: [Vocabulary], character: Id, mind: M
 
   first = try plainest(ids, vocabularies)
   for id in ids {
-    is_twin = vocabularies[first].has_all(vocabularies[id])
-    if is_twin and mind.landmark(character, id) is none { return id }
+    if mind.landmark(character, id) is not none { continue }
+    if vocabularies[first].has_all(vocabularies[id]) { return id }
   }
 
   first
