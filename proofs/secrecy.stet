@@ -4,7 +4,7 @@ import ../world/laws
 import ../world/memory { Mind }
 import ../world/phrase_laws { Utterance, is_plainest, words_of }
 import ../world/phrases { Meaning }
-import ../world/scene { Id }
+import ../world/scene { Id, Scene }
 
 spec fn seem_alike(a: Utterance, b: Utterance) -> Bool {
   a.phrase == b.phrase and a.choices == b.choices and every id: Id {
@@ -47,6 +47,18 @@ pub spec fn recall_alike(a: Mind, b: Mind) -> Bool {
   }
 }
 
+// What has been seen has the same landmark in both minds, and that has been seen too.
+proof fn same_landmarks(a: Mind, b: Mind, scene: Scene, character: Id) {
+  require recall_alike(a, b), a.belongs_in(scene, character)
+  require every id: Id { a.has_seen(id) == b.has_seen(id) }
+  claim every id: Id {
+    if a.has_seen(id) {
+      laws.landmark(a, character, id) == laws.landmark(b, character, id)
+        and if laws.landmark(a, character, id) is some(landmark) { a.has_seen(landmark) }
+    }
+  }
+}
+
 // Tests whether a question would give each object that has been seen in the same words.
 spec fn offer_alike(a: Utterance, b: Utterance) -> Bool {
   every id: Id {
@@ -63,18 +75,10 @@ spec fn offer_alike(a: Utterance, b: Utterance) -> Bool {
 pub proof fn same_answer(a: Utterance, b: Utterance, character: Id, in_a: Meaning, in_b: Meaning) {
   require seem_alike(a, b), a.means_as_answer(in_a), b.means_as_answer(in_b)
   require a.character == character, b.character == character, recall_alike(a.mind, b.mind)
-  require a.mind.belongs_in(a.scene, character)
+  require a.scene.is_character(character), a.mind.belongs_in(a.scene, character)
   claim in_a == in_b
 
-  prove every id: Id {
-    if a.mind.has_seen(id) {
-      laws.landmark(a.mind, a.character, id) == laws.landmark(b.mind, b.character, id)
-        and if laws.landmark(a.mind, a.character, id) is some(landmark) {
-          a.mind.has_seen(landmark)
-        }
-    }
-  }
-
+  same_landmarks(a.mind, b.mind, a.scene, character)
   prove offer_alike(a, b)
   prove every id: Id { a.could_mean(id) == b.could_mean(id) }
 
