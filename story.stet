@@ -453,6 +453,17 @@ pub proof fn hidden_objects_make_no_difference(
     in_a == in_b
   }
 
+  // Without these two steps, the proof takes a far longer search.
+  prove a.minds[character].belongs_in(a.scene, character)
+  prove every said: Phrase {
+    every offered: Set<Id>? {
+      secrecy.seem_alike(
+        a.utterance(character, said, offered),
+        b.utterance(character, said, offered),
+      )
+    }
+  }
+
   if Phrase(phrase) returns parsed
       and a.resolve(character, phrase) returns in_a
       and b.resolve(character, phrase) returns in_b {

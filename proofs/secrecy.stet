@@ -6,7 +6,7 @@ import ../world/phrase_laws { Utterance, is_plainest, words_of }
 import ../world/phrases { Meaning }
 import ../world/scene { Id, Scene }
 
-spec fn seem_alike(a: Utterance, b: Utterance) -> Bool {
+pub spec fn seem_alike(a: Utterance, b: Utterance) -> Bool {
   a.phrase == b.phrase and a.choices == b.choices and every id: Id {
     a.mind.has_seen(id) == b.mind.has_seen(id)
       and a.is_present(id) == b.is_present(id)
