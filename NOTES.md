@@ -4,38 +4,34 @@
 None.
 
 ## Rules that must always hold
-1. Each object is in one place, and is never in, on or held by itself, however indirectly.
-2. Nobody reaches through a closed container, even a glass one, to take a thing or to put it there.
-   Nothing else in a room stops a hand.
-3. Light and sight pass through closed glass, but never through a closed opaque container, and
-   nobody sees without light.
-4. The barrier that I'm told about really is in the way, and is the first that is.
-5. Where I remember a thing changes only when I perceive it somewhere, or perceive that it's gone.
-   I only miss it from the place where I last perceived it.
-6. A clarifying question never offers me an object that I haven't seen, or names one other than
-   myself as a landmark. My answer never means one that wasn't offered.
-7. A change that's refused changes nothing. One that's made does just what was asked.
-8. An object that I've never seen and can't feel makes no difference to what my phrase or my answer
-   means.
-9. A phrase never means an object that lacks a word of mine, other than a skipped article, though an
-   answer may. It's never unknown if one that I've seen or can feel has them all.
-10. In an unchanged world, some answer picks each choice offered, or one with identical words, if it
-    has a noun and neither "the" nor "an". Repeating all its words, with any link and landmark, picks
-    it or one that reads the same, if the choices and landmarks each have a noun, and no link or
-    article among their words.
-11. Feeling what holds me never tells me where it is, and a question never offers it until I've seen
-    it.
-12. A door is always between two different rooms or offstage, and holds nothing. Nothing else is ever
-    between rooms.
-13. While every door of my room is closed and opaque, nothing that happens wholly in other rooms
-    changes what I see or remember.
-14. No hand reaches into another room, and neither sight nor light crosses two doors.
-15. The rules for doors make no difference to a world that has none.
-16. A change of which I perceive nothing alters no landmark for me, even if it moves me. Nor does
-    moving a thing where I can't perceive it change its landmark. A landmark that was withheld under
-    rule 6 appears once I see it, whatever showed it to me.
-17. Asking for a landmark changes nothing. Landmarks make no difference to any other query, except
-    the one for an answer.
+1. Each object is in one place, and is never in, on or held by itself, however indirectly. A door is
+   always between two different rooms or offstage, and holds nothing. Nothing else is ever between
+   rooms.
+2. A change that's made does just what was asked. One that's refused changes nothing, and nor does a
+   query, such as asking for a landmark.
+3. Nobody reaches into another room, or through a closed container, even a glass one, to take a thing
+   or to put it there. Nothing else in a room stops a hand.
+4. Light and sight pass through closed glass, but never through a closed opaque container or across
+   two doors, and nobody sees without light.
+5. The barrier that I'm told about really is in the way, and is the first that is.
+6. While every door of my room is closed and opaque, nothing that happens wholly in other rooms
+   changes what I see or remember.
+7. Where I remember a thing changes only when I perceive it somewhere, or perceive that it's gone.
+   I only miss it from the place where I last perceived it. Feeling what holds me never tells me
+   where that is.
+8. A change of which I perceive nothing alters no landmark for me, even if it moves me. Nor does
+   moving a thing where I can't perceive it change its landmark.
+9. A clarifying question never offers me an object that I haven't seen, even one that I can feel
+   holding me, or names one other than myself as a landmark. A landmark that was withheld appears
+   once I see it, whatever showed it to me.
+10. An object that I've never seen and can't feel makes no difference to what my phrase or my answer
+    means.
+11. A phrase never means an object that lacks a word of mine, other than a skipped article, though an
+    answer may. It's never unknown if one that I've seen or can feel has them all.
+12. My answer never means an object that wasn't offered. In an unchanged world, some answer picks
+    each choice offered, or one with identical words, if it has a noun and neither "the" nor "an".
+    Repeating all its words, with any link and landmark, picks it or one that reads the same, if the
+    choices and landmarks each have a noun, and no link or article among their words.
 
 ## Other rules
 - Words are split only at whitespace, so the engine strips any punctuation. Accents count, a curly
