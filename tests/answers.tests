@@ -1,42 +1,18 @@
-// Answers that go by landmarks, among four rooms that all give light.
+// Answers that go by landmarks.
 
 import random
 
 import ../story { World }
 import ../world/scene { Id, Kind, Place, Traits }
-import ./house { add }
-
-const hall = 0
-const study = 1
-const rose_garden = 2
-const garden = 3
-
-fn four_rooms() -> World {
-  var world = World()
-  for name in ["hall", "study", "rose garden", "garden"] {
-    room = add(edit world, name, :offstage, Traits { kind: :room })
-    world.set_lit(room, true)
-  }
-
-  world
-}
-
-fn add_door_to(edit world: World, room: Id) -> Id {
-  add(edit world, "door", :between(hall, room), Traits { kind: :opaque_door })
-}
-
-fn add_container(edit world: World, name: Str, place: Place = :inside(hall)) -> Id {
-  add(edit world, name, place, Traits { kind: :opaque_container, is_supporter: true })
-}
-
-fn add_character(edit world: World, name: Str) -> Id {
-  add(edit world, name, :inside(hall), Traits { kind: :character })
+import ./helpers {
+  add, add_character, add_container, add_door, empty_rooms, garden, hall, set_name, study,
 }
 
 test "an answer picks the shut door to the garden, and not the open one to the rose garden" {
-  var world = four_rooms()
-  first = add_door_to(edit world, rose_garden)
-  second = add_door_to(edit world, garden)
+  var world = empty_rooms()
+  set_name(edit world, study, "rose garden")
+  first = add_door(edit world, "door", hall, study)
+  second = add_door(edit world, "door", hall, garden)
   ann = add_character(edit world, "Ann")
   world.set_closed(second, true)
   doors: List<Id> = [first, second]
@@ -54,14 +30,14 @@ test "an answer picks the shut door to the garden, and not the open one to the r
     expect world.resolve_answer(ann, doors, answer) == :unknown
   }
 
-  world.set_words(garden, "garden", "herb")
+  set_name(edit world, garden, "herb garden")
   expect world.resolve_answer(ann, doors, "garden") == :which(doors)
 }
 
 test "asked 'the door to the garden or the door?', 'the door' is the one with no landmark" {
-  var world = four_rooms()
-  first = add_door_to(edit world, garden)
-  second = add_door_to(edit world, study)
+  var world = empty_rooms()
+  first = add_door(edit world, "door", hall, garden)
+  second = add_door(edit world, "door", hall, study)
   doors: List<Id> = [first, second]
   for door in doors { world.set_closed(door, true) }
   ann = add_character(edit world, "Ann")
@@ -76,7 +52,7 @@ test "asked 'the door to the garden or the door?', 'the door' is the one with no
 }
 
 test "a link tells the key on the chest from those in it, by where I last perceived them" {
-  var world = four_rooms()
+  var world = empty_rooms()
   chest = add_container(edit world, "chest")
   first = add(edit world, "key", :on(chest))
   second = add(edit world, "key", :inside(chest))
@@ -96,7 +72,7 @@ test "a link tells the key on the chest from those in it, by where I last percei
 }
 
 test "a choice's own words come first, even if it's another's landmark" {
-  var world = four_rooms()
+  var world = empty_rooms()
   plain = add_container(edit world, "box")
   red = add_container(edit world, "red box")
   inner = add_container(edit world, "box", :inside(red))
@@ -110,7 +86,7 @@ test "a choice's own words come first, even if it's another's landmark" {
 }
 
 test "a link has to be said whole and in its place, though case and articles don't count" {
-  var world = four_rooms()
+  var world = empty_rooms()
   bob = add_character(edit world, "old Bob")
   hat = Traits { kind: :thing, is_wearable: true }
   carried = add(edit world, "felt hat", :carried_by(bob), hat)
@@ -127,7 +103,7 @@ test "a link has to be said whole and in its place, though case and articles don
 }
 
 test "a landmark doesn't pick what I've only felt, or prefer what's present" {
-  var world = four_rooms()
+  var world = empty_rooms()
   ann = add_character(edit world, "Ann")
   lost = add(edit world, "gold coin", :carried_by(ann))
   kept = add(edit world, "silver coin", :carried_by(ann))
@@ -140,7 +116,7 @@ test "a landmark doesn't pick what I've only felt, or prefer what's present" {
 }
 
 test "a name may contain a link, but then its own words can hide another choice's landmark" {
-  var world = four_rooms()
+  var world = empty_rooms()
   box = add_container(edit world, "box")
   jack = add(edit world, "jack", :inside(box))
   toy = add(edit world, "jack in box")

@@ -1,47 +1,14 @@
-// Doors and windows, among a lit hall and garden, and a dark cellar and vault.
+// Doors and windows: where they go, and what passes through them.
 
 import ../story { World }
 import ../world/scene { Id, Place, Traits }
-import ./house { add, cellar, hall }
-
-const vault = 2
-const garden = 3
-
-fn four_rooms() -> World {
-  var world = World()
-  for name in ["hall", "cellar", "vault", "garden"] {
-    _ = add(edit world, name, :offstage, Traits { kind: :room })
-  }
-
-  world.set_lit(hall, true)
-  world.set_lit(garden, true)
-  world
-}
-
-fn add_door(edit world: World, name: Str, a: Id, b: Id, is_closed: Bool = false) -> Id {
-  door = add(edit world, name, :between(a, b), Traits { kind: :opaque_door })
-  world.set_closed(door, is_closed)
-  door
-}
-
-fn add_window(edit world: World, a: Id, b: Id) -> Id {
-  window = add(edit world, "window", :between(a, b), Traits { kind: :transparent_door })
-  world.set_closed(window, true)
-  window
-}
-
-fn add_closed_box(edit world: World, name: Str, room: Id) -> Id {
-  box = add(edit world, name, :inside(room), Traits { kind: :opaque_container })
-  world.set_closed(box, true)
-  box
-}
-
-fn add_character(edit world: World, name: Str, room: Id = hall) -> Id {
-  add(edit world, name, :inside(room), Traits { kind: :character })
+import ./helpers {
+  add, add_character, add_container, add_door, add_supporter, add_window, cellar, empty_rooms,
+  garden, hall, vault,
 }
 
 test "a door starts offstage and open, and closes as a container does" {
-  var world = four_rooms()
+  var world = empty_rooms()
   door = world.add(Traits { kind: each(:opaque_door, :transparent_door) })
   expect world.place(door) == :offstage and world.room(door) is none and not world.is_closed(door)
   world.set_closed(door, true)
@@ -49,21 +16,21 @@ test "a door starts offstage and open, and closes as a container does" {
 }
 
 test "a door's rooms are given in either order, and reported lower first" {
-  var world = four_rooms()
-  oak = add_door(edit world, "oak door", garden, cellar)
-  iron = add_door(edit world, "iron door", cellar, garden)
-  expect world.place(each(oak, iron)) == :between(cellar, garden) and world.room(oak) == cellar
+  var world = empty_rooms()
+  oak = add_door(edit world, "oak door", cellar, garden)
+  iron = add_door(edit world, "iron door", garden, cellar)
+  expect world.place(each(oak, iron)) == :between(garden, cellar) and world.room(oak) == garden
 
-  place: Place = each(:between(cellar, garden), :between(garden, cellar))
-  expect place.holder() == cellar and world.objects_at(place) == [oak, iron]
-  expect world.objects_at(:inside(each(cellar, garden))).is_empty()
+  place: Place = each(:between(garden, cellar), :between(cellar, garden))
+  expect place.holder() == garden and world.objects_at(place) == [oak, iron]
+  expect world.objects_at(:inside(each(garden, cellar))).is_empty()
 }
 
 test "only a door goes between rooms, and it goes nowhere else and holds nothing" {
-  var world = four_rooms()
+  var world = empty_rooms()
   traits = Traits { kind: :opaque_door, is_supporter: true, is_wearable: true }
   door = add(edit world, "oak door", :between(hall, cellar), traits)
-  chest = add_closed_box(edit world, "chest", hall)
+  chest = add_container(edit world, "chest", is_closed: true)
   ann = add_character(edit world, "Ann")
 
   bad_places: List<Place> = [
@@ -84,7 +51,7 @@ test "only a door goes between rooms, and it goes nowhere else and holds nothing
 }
 
 test "a bad id is refused on either side of a doorway" {
-  var world = four_rooms()
+  var world = empty_rooms()
   door = add_door(edit world, "oak door", hall, cellar)
   ann = add_character(edit world, "Ann")
   id = each(-1, 99, Int.min_value(), Int.max_value())
@@ -95,10 +62,10 @@ test "a bad id is refused on either side of a doorway" {
 }
 
 test "a door and its place are at hand in both of its rooms, and in no other" {
-  var world = four_rooms()
+  var world = empty_rooms()
   door = add_door(edit world, "oak door", hall, garden, is_closed: each(true, false))
-  ann = add_character(edit world, "Ann", each(hall, garden))
-  bob = add_character(edit world, "Bob", vault)
+  ann = add_character(edit world, "Ann", :inside(each(hall, garden)))
+  bob = add_character(edit world, "Bob", :inside(vault))
   expect world.sight_barrier(ann, door) == :clear and world.reach_barrier(ann, door) == :clear
   expect world.recall(ann, door) == :at(:between(hall, garden))
   expect world.sight_barrier(bob, door) == :elsewhere
@@ -110,17 +77,17 @@ test "a door and its place are at hand in both of its rooms, and in no other" {
 }
 
 test "a doorway needs two rooms, but no door" {
-  var world = four_rooms()
+  var world = empty_rooms()
   ann = add_character(edit world, "Ann")
   expect world.reach_barrier_at(ann, :between(vault, hall)) == :clear
   expect world.reach_barrier_at(ann, :between(hall, each(hall, ann))) == :elsewhere
 }
 
 test "a closed container stands between its occupant and a door" {
-  var world = four_rooms()
+  var world = empty_rooms()
   door = add_door(edit world, "oak door", hall, garden)
-  chest = add_closed_box(edit world, "chest", each(hall, garden))
-  ann = add_character(edit world, "Ann", chest)
+  chest = add_container(edit world, "chest", :inside(each(hall, garden)), is_closed: true)
+  ann = add_character(edit world, "Ann", :inside(chest))
   world.set_lit(ann, true)
   expect world.sight_barrier(ann, door) == :closed(chest)
   expect world.reach_barrier(ann, door) == :closed(chest)
@@ -128,10 +95,10 @@ test "a closed container stands between its occupant and a door" {
 }
 
 test "a door that's moved is missed from both sides, and isn't felt in the dark" {
-  var world = four_rooms()
+  var world = empty_rooms()
   door = add_door(edit world, "oak door", hall, garden, is_closed: true)
-  ann = add_character(edit world, "Ann", each(hall, garden))
-  bob = add_character(edit world, "Bob", each(cellar, vault))
+  ann = add_character(edit world, "Ann", :inside(each(hall, garden)))
+  bob = add_character(edit world, "Bob", :inside(each(cellar, vault)))
   world.move(door, :between(vault, cellar))
   expect world.recall(ann, door) == :missing_from(:between(hall, garden))
   expect world.recall(bob, door) == :unknown and world.resolve(bob, "door") == :unknown
@@ -141,11 +108,11 @@ test "a door that's moved is missed from both sides, and isn't felt in the dark"
 }
 
 test "light crosses one open or transparent door, but not a second" {
-  var world = four_rooms()
+  var world = empty_rooms()
   oak = add_door(edit world, "oak door", hall, cellar, is_closed: true)
   window = add_window(edit world, cellar, vault)
-  ann = add_character(edit world, "Ann", cellar)
-  bob = add_character(edit world, "Bob", vault)
+  ann = add_character(edit world, "Ann", :inside(cellar))
+  bob = add_character(edit world, "Bob", :inside(vault))
   expect world.visible(each(ann, bob)).is_empty()
 
   world.set_closed(oak, false)
@@ -155,14 +122,14 @@ test "light crosses one open or transparent door, but not a second" {
 }
 
 test "a closed opaque container keeps light from crossing a door, at either end" {
-  var world = four_rooms()
+  var world = empty_rooms()
   door = add_door(edit world, "oak door", cellar, vault)
-  casket = add_closed_box(edit world, "casket", vault)
+  casket = add_container(edit world, "casket", :inside(vault), is_closed: true)
   lamp = add(edit world, "lamp", :inside(casket))
   world.set_lit(lamp, true)
-  crate = add_closed_box(edit world, "crate", cellar)
-  ann = add_character(edit world, "Ann", cellar)
-  bob = add_character(edit world, "Bob", crate)
+  crate = add_container(edit world, "crate", :inside(cellar), is_closed: true)
+  ann = add_character(edit world, "Ann", :inside(cellar))
+  bob = add_character(edit world, "Bob", :inside(crate))
   expect world.visible(ann).is_empty()
 
   world.set_closed(casket, false)
@@ -170,10 +137,10 @@ test "a closed opaque container keeps light from crossing a door, at either end"
 }
 
 test "an open door shows the next room, but puts nothing there in reach" {
-  var world = four_rooms()
+  var world = empty_rooms()
   door = add_door(edit world, "oak door", cellar, hall, is_closed: true)
   barrel = add(edit world, "barrel", :inside(cellar))
-  bob = add_character(edit world, "Bob", cellar)
+  bob = add_character(edit world, "Bob", :inside(cellar))
   ann = add_character(edit world, "Ann")
   expect world.place(door) == :between(hall, cellar) and world.room(door) == hall
   expect world.recall(ann, door) == :at(:between(hall, cellar))
@@ -192,11 +159,11 @@ test "an open door shows the next room, but puts nothing there in reach" {
 }
 
 test "a theft is watched through a window" {
-  var world = four_rooms()
+  var world = empty_rooms()
   _ = add_window(edit world, hall, garden)
-  bench = add(edit world, "bench", :inside(garden), Traits { kind: :thing, is_supporter: true })
+  bench = add_supporter(edit world, "bench", :inside(garden))
   key = add(edit world, "key", :on(bench))
-  chest = add_closed_box(edit world, "chest", garden)
+  chest = add_container(edit world, "chest", :inside(garden), is_closed: true)
   coin = add(edit world, "coin", :inside(chest))
   ann = add_character(edit world, "Ann")
   expect world.recall(ann, key) == :at(:on(bench)) and world.reach_barrier(ann, key) == :elsewhere
@@ -215,12 +182,12 @@ fn add_passage(edit world: World) -> Passage {
   oak = add_door(edit world, "oak door", hall, cellar)
   iron = add_door(edit world, "iron door", cellar, vault)
   barrel = add(edit world, "barrel", :inside(cellar))
-  casket = add_closed_box(edit world, "casket", vault)
+  casket = add_container(edit world, "casket", :inside(vault), is_closed: true)
   Passage { oak, iron, barrel, casket, ring: add(edit world, "ring", :inside(casket)) }
 }
 
 test "sight doesn't cross a second door" {
-  var world = four_rooms()
+  var world = empty_rooms()
   Passage { oak, iron, barrel, casket, ring } = add_passage(edit world)
   ann = add_character(edit world, "Ann")
   expect world.sight_barrier(ann, barrel) == :clear
@@ -235,7 +202,7 @@ test "sight doesn't cross a second door" {
 }
 
 test "a lamp that's lit two rooms away shows the room in between" {
-  var world = four_rooms()
+  var world = empty_rooms()
   Passage { oak, barrel, .. } = add_passage(edit world)
   world.set_lit(hall, false)
   _ = add_window(edit world, hall, garden)
@@ -249,7 +216,7 @@ test "a lamp that's lit two rooms away shows the room in between" {
 }
 
 test "a door that gives light lights only its two rooms" {
-  var world = four_rooms()
+  var world = empty_rooms()
   Passage { iron, barrel, casket, .. } = add_passage(edit world)
   world.set_lit(hall, false)
   world.set_closed(iron, true)
@@ -266,7 +233,7 @@ test "a door that gives light lights only its two rooms" {
 }
 
 test "of several doors, any that's open gives a view, and otherwise the first is named" {
-  var world = four_rooms()
+  var world = empty_rooms()
   oak = add_door(edit world, "oak door", hall, garden, is_closed: true)
   iron = add_door(edit world, "iron door", hall, garden, is_closed: true)
   bench = add(edit world, "bench", :inside(garden))
@@ -284,14 +251,15 @@ test "of several doors, any that's open gives a view, and otherwise the first is
 }
 
 test "the barriers on the way to the next room are met in order" {
-  var world = four_rooms()
+  var world = empty_rooms()
   door = add_door(edit world, "oak door", cellar, vault, is_closed: true)
-  chest = add_closed_box(edit world, "chest", vault)
-  ring = add(edit world, "ring", :inside(add_closed_box(edit world, "casket", chest)))
-  crate = add_closed_box(edit world, "crate", cellar)
-  sack = add_closed_box(edit world, "sack", crate)
+  chest = add_container(edit world, "chest", :inside(vault), is_closed: true)
+  casket = add_container(edit world, "casket", :inside(chest), is_closed: true)
+  ring = add(edit world, "ring", :inside(casket))
+  crate = add_container(edit world, "crate", :inside(cellar), is_closed: true)
+  sack = add_container(edit world, "sack", :inside(crate), is_closed: true)
   _ = add_window(edit world, hall, cellar)
-  ann = add_character(edit world, "Ann", sack)
+  ann = add_character(edit world, "Ann", :inside(sack))
   expect world.sight_barrier(ann, ring) == :darkness
 
   world.set_lit(ann, true)
@@ -306,11 +274,11 @@ test "the barriers on the way to the next room are met in order" {
 }
 
 test "of the objects that are present, those in the speaker's own room are preferred" {
-  var world = four_rooms()
+  var world = empty_rooms()
   _ = add_window(edit world, hall, garden)
   brass = add(edit world, "brass key")
   iron = add(edit world, "iron key", :inside(garden))
-  wardrobe = add_closed_box(edit world, "wardrobe", hall)
+  wardrobe = add_container(edit world, "wardrobe", is_closed: true)
   ann = add_character(edit world, "Ann")
   expect world.resolve(ann, "key") == :present(brass)
   expect world.resolve(ann, "iron key") == :present(iron)
@@ -325,19 +293,19 @@ test "of the objects that are present, those in the speaker's own room are prefe
 }
 
 test "a speaker's own room includes itself and its doors, but a noun counts for more" {
-  var world = four_rooms()
+  var world = empty_rooms()
   door = add_door(edit world, "oak door", hall, garden)
   _ = add(edit world, "toy door")
   _ = add(edit world, "toy garden")
   tree = add(edit world, "potted oak")
-  ann = add_character(edit world, "Ann", garden)
+  ann = add_character(edit world, "Ann", :inside(garden))
   expect world.resolve(ann, "door") == :present(door)
   expect world.resolve(ann, "garden") == :present(garden)
   expect world.resolve(ann, "oak") == :present(tree)
 }
 
 test "nothing that happens behind a closed opaque door is noticed until it's opened" {
-  var world = four_rooms()
+  var world = empty_rooms()
   Passage { oak, iron, barrel, ring, .. } = add_passage(edit world)
   ann = add_character(edit world, "Ann")
   world.set_closed(oak, true)

@@ -1,29 +1,13 @@
-// Things that are hard to name, each in a world with nothing but a lit hall, a dark cellar and Ann.
+// Things that are hard to name.
 
-import ../story { World }
 import ../world/scene { Id, Place, Traits }
-import ./house { add }
-
-const hall = 0
-const cellar = 1
-
-fn bare_rooms() -> World {
-  var world = World()
-  _ = add(edit world, "hall", :offstage, Traits { kind: :room })
-  _ = add(edit world, "cellar", :offstage, Traits { kind: :room })
-  world.set_lit(hall, true)
-  world
-}
-
-fn add_ann(edit world: World, place: Place = :inside(hall)) -> Id {
-  add(edit world, "Ann", place, Traits { kind: :character })
-}
+import ./helpers { add, add_character, add_container, add_supporter, cellar, empty_rooms, hall }
 
 test "the vitamin A pill is never taken for the B pill" {
-  var world = bare_rooms()
+  var world = empty_rooms()
   pill_a = add(edit world, "vitamin a pill")
   pill_b = add(edit world, "vitamin b pill")
-  ann = add_ann(edit world)
+  ann = add_character(edit world, "Ann")
   expect world.resolve(ann, each("vitamin a pill", "the A pill", "a a pill")) == :present(pill_a)
   expect world.resolve(ann, "a pill") == :which([pill_a, pill_b])
   expect world.resolve(ann, "a vitamin b pill") == :present(pill_b)
@@ -35,12 +19,12 @@ test "the vitamin A pill is never taken for the B pill" {
 }
 
 test "an 'a' within a phrase has to be one of the object's words, and a 'the' or an 'an' doesn't" {
-  var world = bare_rooms()
+  var world = empty_rooms()
   _ = add(edit world, "vitamin a pill", :inside(cellar))
   _ = add(edit world, "vitamin b pill")
   loaf = add(edit world, "half loaf")
   portrait = add(edit world, "of king portrait")
-  ann = add_ann(edit world)
+  ann = add_character(edit world, "Ann")
   expect world.resolve(ann, each("vitamin a pill", "half a loaf")) == :unknown
   expect world.resolve(ann, "a half loaf") == :present(loaf)
   expect world.resolve(ann, "half an loaf") == :present(loaf)
@@ -51,14 +35,14 @@ test "an 'a' within a phrase has to be one of the object's words, and a 'the' or
 }
 
 test "an answer picks a plain key from among keys with more words" {
-  var world = bare_rooms()
+  var world = empty_rooms()
   brass = add(edit world, "brass key")
   plain = add(edit world, "key")
   iron = add(edit world, "iron key")
   world.set_words(brass, "key latchkey", "brass")
   world.set_words(plain, "key latchkey", "")
   world.set_words(iron, "key latchkey", "iron")
-  ann = add_ann(edit world)
+  ann = add_character(edit world, "Ann")
   keys: List<Id> = [brass, plain, iron]
   expect world.resolve(ann, "key") == :which(keys)
   expect world.resolve_answer(ann, keys, "the key") == :present(plain)
@@ -70,11 +54,11 @@ test "an answer picks a plain key from among keys with more words" {
 }
 
 test "an answer picks the first of two identical coins, unless only the other is present" {
-  var world = bare_rooms()
+  var world = empty_rooms()
   silver = add(edit world, "silver coin")
   gold = add(edit world, "gold coin")
   twin = add(edit world, "gold coin")
-  ann = add_ann(edit world)
+  ann = add_character(edit world, "Ann")
   coins = [twin, gold, silver]
   expect world.resolve(ann, "gold coin") == :which([gold, twin])
   expect world.resolve_answer(ann, coins, "gold") == :present(gold)
@@ -86,22 +70,22 @@ test "an answer picks the first of two identical coins, unless only the other is
 }
 
 test "the plainest choice goes by which words it has, and not their kind, order, case or number" {
-  var world = bare_rooms()
+  var world = empty_rooms()
   fancy = add(edit world, "old brass key")
   plain = add(edit world, "key KEY Key Brass")
   twin = add(edit world, "brass key")
   iron = add(edit world, "big old iron key")
-  ann = add_ann(edit world)
+  ann = add_character(edit world, "Ann")
   expect world.resolve_answer(ann, [fancy, plain, twin], "brass key") == :present(plain)
   expect world.resolve_answer(ann, [fancy, twin, iron], "key") == :which([fancy, twin, iron])
 }
 
 test "an answer doesn't pick a plain key that's hidden, or one of two coins that are only felt" {
-  var world = bare_rooms()
+  var world = empty_rooms()
   plain = add(edit world, "key", :inside(cellar))
   brass = add(edit world, "brass key")
   iron = add(edit world, "iron key")
-  ann = add_ann(edit world)
+  ann = add_character(edit world, "Ann")
   expect world.resolve_answer(ann, [plain, brass, iron], "key") == :which([brass, iron])
 
   world.move(ann, :inside(cellar))
@@ -111,11 +95,10 @@ test "an answer doesn't pick a plain key that's hidden, or one of two coins that
 }
 
 test "someone who wakes in a dark coffin can name it, and learns nothing else" {
-  var world = bare_rooms()
-  coffin = add(edit world, "coffin", traits: Traits { kind: :opaque_container })
-  world.set_closed(coffin, true)
+  var world = empty_rooms()
+  coffin = add_container(edit world, "coffin", is_closed: true)
   _ = add(edit world, "nail", :inside(coffin))
-  ann = add_ann(edit world, :inside(coffin))
+  ann = add_character(edit world, "Ann", :inside(coffin))
   expect world.resolve(ann, "coffin") == :present(coffin)
   expect world.resolve_answer(ann, [coffin], "coffin") == :present(coffin)
   expect world.resolve(ann, each("nail", "hall")) == :unknown
@@ -127,9 +110,9 @@ test "someone who wakes in a dark coffin can name it, and learns nothing else" {
 }
 
 test "a slab that's felt underfoot counts as one in the hand does, until it's left" {
-  var world = bare_rooms()
-  slab = add(edit world, "stone slab", :inside(cellar), Traits { kind: :thing, is_supporter: true })
-  ann = add_ann(edit world, :on(slab))
+  var world = empty_rooms()
+  slab = add_supporter(edit world, "stone slab", :inside(cellar))
+  ann = add_character(edit world, "Ann", :on(slab))
   expect world.resolve(ann, "slab") == :present(slab)
   expect world.resolve(ann, "cellar") == :unknown
 
@@ -143,9 +126,9 @@ test "a slab that's felt underfoot counts as one in the hand does, until it's le
 }
 
 test "a stowaway feels the wardrobe, but not where it has been taken" {
-  var world = bare_rooms()
-  wardrobe = add(edit world, "wardrobe", traits: Traits { kind: :opaque_container })
-  ann = add_ann(edit world)
+  var world = empty_rooms()
+  wardrobe = add_container(edit world, "wardrobe")
+  ann = add_character(edit world, "Ann")
   world.move(ann, :inside(wardrobe))
   world.set_closed(wardrobe, true)
   world.move(wardrobe, :inside(cellar))
@@ -154,8 +137,8 @@ test "a stowaway feels the wardrobe, but not where it has been taken" {
 }
 
 test "someone feels whoever carries or wears them" {
-  var world = bare_rooms()
-  ann = add_ann(edit world, :inside(cellar))
+  var world = empty_rooms()
+  ann = add_character(edit world, "Ann", :inside(cellar))
   place: Place = each(:carried_by(ann), :worn_by(ann))
   snake = add(edit world, "snake", place, Traits { kind: :character, is_wearable: true })
   expect world.resolve(snake, "Ann") == :present(ann)

@@ -2,15 +2,8 @@ import random
 
 import ../story { World }
 import ../world/phrases { Meaning }
-import ../world/scene { Id, Place, Traits }
-import ./house { ann, bob, brass_key, cellar, chest, desk, glass_box, house, iron_key }
-
-fn add_thing(edit world: World, nouns: Str, adjectives: Str, place: Place) -> Id {
-  id = world.add(Traits { kind: :thing })
-  world.set_words(id, nouns, adjectives)
-  world.move(id, place)
-  id
-}
+import ../world/scene { Id, Place }
+import ./helpers { add, ann, bob, brass_key, cellar, chest, desk, glass_box, house, iron_key }
 
 // Has Ann answer the question that a phrase raises.
 fn answer(world: World, phrase: Str, reply: Str) -> Meaning {
@@ -35,7 +28,7 @@ test "a phrase that fits two things asks which, even if one is behind glass" {
 test "a hidden object makes no difference until it's seen" {
   var world = house()
   world.set_closed(chest, true)
-  gold_key = add_thing(edit world, "key", "gold", :inside(chest))
+  gold_key = add(edit world, "gold key", :inside(chest))
   expect world.resolve(ann, "gold key") == :unknown
   world.move(ann, :inside(cellar))
   expect world.resolve(ann, "key") == :which([brass_key, iron_key])
@@ -48,9 +41,10 @@ test "a hidden object makes no difference until it's seen" {
 test "a hidden object makes no difference to a phrase of several words that fits known ones" {
   var world = house()
   world.set_closed(chest, true)
-  spare_key = add_thing(edit world, "key", "brass", :on(desk))
+  spare_key = add(edit world, "brass key", :on(desk))
   hiding_place: Place = each(:inside(chest), :inside(cellar), :carried_by(bob), :offstage)
-  _ = add_thing(edit world, each("key", "iron key brass"), "brass iron", hiding_place)
+  hidden = add(edit world, "key", hiding_place)
+  world.set_words(hidden, each("key", "iron key brass"), "brass iron")
 
   expect world.resolve(ann, "brass key") == :which([brass_key, spare_key])
   expect world.resolve(ann, "iron key") == :remembered(iron_key)
@@ -66,7 +60,8 @@ test "what's present wins over what's remembered" {
 
 test "a noun wins over an adjective, even from memory" {
   var world = house()
-  flatiron = add_thing(edit world, "iron flatiron", "", :on(desk))
+  flatiron = add(edit world, "flatiron", :on(desk))
+  world.set_words(flatiron, "iron flatiron", "")
   expect world.resolve(ann, "iron") == :present(flatiron)
   world.move(flatiron, :offstage)
   expect world.resolve(ann, "iron") == :remembered(flatiron)
@@ -74,10 +69,11 @@ test "a noun wins over an adjective, even from memory" {
 
 test "one noun among several words wins over adjectives alone, and a second counts for no more" {
   var world = house()
-  _ = add_thing(edit world, "ring", "brass key", :on(desk))
+  _ = add(edit world, "brass key ring", :on(desk))
   expect world.resolve(ann, "brass key") == :present(brass_key)
 
-  trophy = add_thing(edit world, "brass key", "", :on(desk))
+  trophy = add(edit world, "trophy", :on(desk))
+  world.set_words(trophy, "brass key", "")
   expect world.resolve(ann, "brass key") == :which([brass_key, trophy])
 }
 
@@ -90,7 +86,7 @@ test "something that's only been felt can be named, but is never offered" {
   expect world.resolve(bob, "iron key") == :present(iron_key)
 
   world.move(ann, :inside(cellar))
-  _ = add_thing(edit world, "key", "gold", :carried_by(ann))
+  _ = add(edit world, "gold key", :carried_by(ann))
   world.move(brass_key, :carried_by(ann))
   expect world.resolve(ann, "key") == :present(brass_key)
   world.move(iron_key, :carried_by(ann))
@@ -100,34 +96,34 @@ test "something that's only been felt can be named, but is never offered" {
 
 test "a last word isn't taken for an article" {
   var world = house()
-  locker_a = add_thing(edit world, "locker", "A", :on(desk))
-  locker_b = add_thing(edit world, "locker", "B", :on(desk))
+  locker_a = add(edit world, "A locker", :on(desk))
+  locker_b = add(edit world, "B locker", :on(desk))
   expect world.resolve(ann, "locker a") == :present(locker_a)
   expect world.resolve(ann, "a locker") == :which([locker_a, locker_b])
 }
 
 test "an answer about locker A never means locker B" {
   var world = house()
-  red_a = add_thing(edit world, "locker", "red A", :on(desk))
-  _ = add_thing(edit world, "locker", "blue A", :on(desk))
-  _ = add_thing(edit world, "locker", "red green B", :on(desk))
+  red_a = add(edit world, "red A locker", :on(desk))
+  _ = add(edit world, "blue A locker", :on(desk))
+  _ = add(edit world, "red green B locker", :on(desk))
   expect answer(world, "locker a", "red") == :present(red_a)
   expect answer(world, "locker a", "green") == :unknown
 }
 
 test "an answer means what was offered, even if something else has that word as its noun" {
   var world = house()
-  key_ring = add_thing(edit world, "ring", "brass key", :on(desk))
-  _ = add_thing(edit world, "bell", "brass", :on(desk))
+  key_ring = add(edit world, "brass key ring", :on(desk))
+  _ = add(edit world, "brass bell", :on(desk))
   world.move(brass_key, :offstage)
   expect answer(world, "brass", "key") == :present(key_ring)
 }
 
 test "an answer may have articles, be an article, or leave a smaller question" {
   var world = house()
-  red_a = add_thing(edit world, "locker", "red A", :on(desk))
-  red_b = add_thing(edit world, "locker", "red B", :on(desk))
-  blue_b = add_thing(edit world, "locker", "blue B", :on(desk))
+  red_a = add(edit world, "red A locker", :on(desk))
+  red_b = add(edit world, "red B locker", :on(desk))
+  blue_b = add(edit world, "blue B locker", :on(desk))
   expect answer(world, "locker", each("the blue", "a blue locker")) == :present(blue_b)
   expect answer(world, "locker", "a") == :present(red_a)
   expect answer(world, "locker", "red") == :which([red_a, red_b])
@@ -136,7 +132,7 @@ test "an answer may have articles, be an article, or leave a smaller question" {
 
 test "choices may come in any order, and one that's hidden is still never offered" {
   var world = house()
-  gold_key = add_thing(edit world, "key", "gold", :inside(cellar))
+  gold_key = add(edit world, "gold key", :inside(cellar))
   choices = [gold_key, iron_key, brass_key, iron_key]
   expect world.resolve_answer(ann, choices, "key") == :which([brass_key, iron_key])
   expect world.resolve_answer(ann, choices, "gold") == :unknown
@@ -152,7 +148,8 @@ test "an answer only means what was offered, and picks any choice that it alone 
   for _ in 0..6 {
     nouns = draw_words(edit rng)
     adjectives = draw_words(edit rng)
-    id = add_thing(edit world, nouns.join(" "), adjectives.join(" "), :on(desk))
+    id = add(edit world, "", :on(desk))
+    world.set_words(id, nouns.join(" "), adjectives.join(" "))
     words_of[id] = nouns + adjectives
     if rng.below(3) == 0 { world.move(id, :offstage) }
   }
@@ -178,7 +175,8 @@ test "each choice that has a noun, or one with the same words, is picked by sayi
   for _ in 0..6 {
     nouns = draw_words(edit rng) + [few_words[rng.below(few_words.size)]]
     adjectives = draw_words(edit rng)
-    id = add_thing(edit world, nouns.join(" "), adjectives.join(" "), :on(desk))
+    id = add(edit world, "", :on(desk))
+    world.set_words(id, nouns.join(" "), adjectives.join(" "))
     words_of[id] = Set.of(adjectives + nouns)
     if rng.below(3) == 0 { world.move(id, :offstage) }
   }
@@ -195,10 +193,10 @@ test "each choice that has a noun, or one with the same words, is picked by sayi
 
 test "words are split at any whitespace, and at nothing else" {
   var world = house()
-  world.set_words(brass_key, "\tkey\u{a0}latch-key ", "ann's\nbrass")
-  phrase = each("ann's\u{a0}key", "an\u{2003}Ann's\r\nlatch-key")
+  world.set_words(brass_key, "\tkey\u{a0}latch-key ", "jo's\nbrass")
+  phrase = each("jo's\u{a0}key", "an\u{2003}Jo's\r\nlatch-key")
   expect world.resolve(ann, phrase) == :present(brass_key)
-  expect world.resolve(ann, each("latch", "ann", "brass key.", "brass,key")) == :unknown
+  expect world.resolve(ann, each("latch", "jo", "brass key.", "brass,key")) == :unknown
 }
 
 test "new words replace the old, and accents match however they're typed" {

@@ -1,4 +1,4 @@
-import ./house {
+import ./helpers {
   ann, bob, brass_key, cellar, chest, cloak, desk, glass_box, hall, house, iron_key, lamp,
 }
 

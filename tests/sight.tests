@@ -1,5 +1,7 @@
 import ../story { World }
-import ./house { ann, bob, brass_key, cellar, chest, cloak, glass_box, hall, house, iron_key, lamp }
+import ./helpers {
+  ann, bob, brass_key, cellar, chest, cloak, glass_box, hall, house, iron_key, lamp,
+}
 
 // Bob is in the dark cellar with a container, which has the lit lamp in it.
 fn lamp_in_cellar(container: Int) -> World {
