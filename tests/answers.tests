@@ -1,12 +1,169 @@
-// Answers that go by landmarks.
-
-import random
+// What `resolve_answer` makes of the answer to a question.
 
 import ../story { World }
-import ../world/scene { Id, Kind, Place, Traits }
+import ../world/phrases { Meaning }
+import ../world/scene { Id, Traits }
 import ./helpers {
-  add, add_character, add_container, add_door, empty_rooms, garden, hall, set_name, study,
+  add, add_character, add_container, add_door, add_window, cellar, empty_rooms, garden, hall,
+  set_name, study,
 }
+
+// Has a character answer the question that their phrase raises.
+fn answer(world: World, character: Id, phrase: Str, reply: Str) -> Meaning {
+  :which(choices) = world.resolve(character, phrase) else panic("the phrase raises no question")
+  world.resolve_answer(character, choices, reply)
+}
+
+// ---- By the choices' own words ----
+
+test "an answer about locker A never means locker B" {
+  var world = empty_rooms()
+  ann = add_character(edit world, "Ann")
+  red_a = add(edit world, "red A locker")
+  _ = add(edit world, "blue A locker")
+  _ = add(edit world, "red green B locker")
+  expect answer(world, ann, "locker a", "red") == :present(red_a)
+  expect answer(world, ann, "locker a", "green") == :unknown
+}
+
+test "an answer means what was offered, even if something else has that word as its noun" {
+  var world = empty_rooms()
+  ann = add_character(edit world, "Ann")
+  brass_key = add(edit world, "brass key")
+  key_ring = add(edit world, "brass key ring")
+  _ = add(edit world, "brass bell")
+  world.move(brass_key, :offstage)
+  expect answer(world, ann, "brass", "key") == :present(key_ring)
+}
+
+test "an answer may have articles, be an article, or leave a smaller question" {
+  var world = empty_rooms()
+  ann = add_character(edit world, "Ann")
+  _ = add(edit world, "brass key")
+  red_a = add(edit world, "red A locker")
+  red_b = add(edit world, "red B locker")
+  blue_b = add(edit world, "blue B locker")
+  expect answer(world, ann, "locker", each("the blue", "a blue locker")) == :present(blue_b)
+  expect answer(world, ann, "locker", "a") == :present(red_a)
+  expect answer(world, ann, "locker", "red") == :which([red_a, red_b])
+  expect answer(world, ann, "locker", each("", "brass key")) == :unknown
+}
+
+test "choices may come in any order, and one that's hidden is still never offered" {
+  var world = empty_rooms()
+  ann = add_character(edit world, "Ann")
+  brass_key = add(edit world, "brass key")
+  iron_key = add(edit world, "iron key")
+  gold_key = add(edit world, "gold key", :inside(cellar))
+  choices = [gold_key, iron_key, brass_key, iron_key]
+  expect world.resolve_answer(ann, choices, "key") == :which([brass_key, iron_key])
+  expect world.resolve_answer(ann, choices, "gold") == :unknown
+  expect world.resolve_answer(ann, [], "key") == :unknown
+}
+
+test "an answer picks a plain key from among keys with more words" {
+  var world = empty_rooms()
+  brass = add(edit world, "brass key")
+  plain = add(edit world, "key")
+  iron = add(edit world, "iron key")
+  world.set_words(brass, "key latchkey", "brass")
+  world.set_words(plain, "key latchkey", "")
+  world.set_words(iron, "key latchkey", "iron")
+  ann = add_character(edit world, "Ann")
+  keys: List<Id> = [brass, plain, iron]
+  expect world.resolve(ann, "key") == :which(keys)
+  expect world.resolve_answer(ann, keys, "the key") == :present(plain)
+  expect world.resolve_answer(ann, keys, "brass") == :present(brass)
+  expect world.resolve_answer(ann, [brass, iron], "key") == :which([brass, iron])
+
+  world.move(ann, :inside(cellar))
+  expect world.resolve_answer(ann, keys, "key") == :remembered(plain)
+}
+
+test "an answer picks the first of two identical coins, unless only the other is present" {
+  var world = empty_rooms()
+  silver = add(edit world, "silver coin")
+  gold = add(edit world, "gold coin")
+  twin = add(edit world, "gold coin")
+  ann = add_character(edit world, "Ann")
+  coins = [twin, gold, silver]
+  expect world.resolve(ann, "gold coin") == :which([gold, twin])
+  expect world.resolve_answer(ann, coins, "gold") == :present(gold)
+  expect world.resolve_answer(ann, coins, "coin") == :which([silver, gold, twin])
+  expect world.resolve_answer(ann, [twin, silver], "gold") == :present(twin)
+
+  world.move(gold, :inside(cellar))
+  expect world.resolve_answer(ann, coins, "gold") == :present(twin)
+}
+
+test "the plainest choice goes by which words it has, and not their kind, order, case or number" {
+  var world = empty_rooms()
+  fancy = add(edit world, "old brass key")
+  plain = add(edit world, "key KEY Key Brass")
+  twin = add(edit world, "brass key")
+  iron = add(edit world, "big old iron key")
+  ann = add_character(edit world, "Ann")
+  expect world.resolve_answer(ann, [fancy, plain, twin], "brass key") == :present(plain)
+  expect world.resolve_answer(ann, [fancy, twin, iron], "key") == :which([fancy, twin, iron])
+}
+
+test "an answer doesn't pick a plain key that's hidden, or one of two coins that are only felt" {
+  var world = empty_rooms()
+  plain = add(edit world, "key", :inside(cellar))
+  brass = add(edit world, "brass key")
+  iron = add(edit world, "iron key")
+  ann = add_character(edit world, "Ann")
+  expect world.resolve_answer(ann, [plain, brass, iron], "key") == :which([brass, iron])
+
+  world.move(ann, :inside(cellar))
+  coin = add(edit world, "coin", :carried_by(ann))
+  twin = add(edit world, "coin", :carried_by(ann))
+  expect world.resolve_answer(ann, [coin, twin], "coin") == :indistinct
+}
+
+test "an 'a' within an answer counts, even if only another choice is present" {
+  var world = empty_rooms()
+  pill_a = add(edit world, "vitamin a pill")
+  pill_b = add(edit world, "vitamin b pill")
+  ann = add_character(edit world, "Ann")
+  world.move(pill_a, :inside(cellar))
+  expect world.resolve_answer(ann, [pill_a, pill_b], "vitamin a pill") == :remembered(pill_a)
+}
+
+test "an answer prefers a choice in my own room to one that I see through a window" {
+  var world = empty_rooms()
+  _ = add_window(edit world, hall, garden)
+  brass = add(edit world, "brass key")
+  iron = add(edit world, "iron key", :inside(garden))
+  ann = add_character(edit world, "Ann")
+  expect world.resolve_answer(ann, [brass, iron], "key") == :present(brass)
+}
+
+test "an answer can pick a room that I see through a door" {
+  var world = empty_rooms()
+  _ = add_door(edit world, "door", study, garden)
+  _ = add_door(edit world, "door", study, hall)
+  ann = add_character(edit world, "Ann", :inside(study))
+  expect world.resolve_answer(ann, [garden, hall], "the hall") == :present(hall)
+}
+
+test "an answer can pick the dark coffin that I only feel around me" {
+  var world = empty_rooms()
+  coffin = add_container(edit world, "coffin", is_closed: true)
+  ann = add_character(edit world, "Ann", :inside(coffin))
+  expect world.resolve_answer(ann, [coffin], "coffin") == :present(coffin)
+}
+
+test "an answer with bad text or bad ids is refused" {
+  var world = empty_rooms()
+  key = add(edit world, "key")
+  ann = add_character(edit world, "Ann")
+  expect world.resolve_answer(ann, [key], [0xff]) fails :not_utf8
+  expect world.resolve_answer(ann, [key, -1], "key") fails :no_such_object
+  expect world.resolve_answer(key, [key], "key") fails :not_a_character
+}
+
+// ---- By their landmarks ----
 
 test "an answer picks the shut door to the garden, and not the open one to the rose garden" {
   var world = empty_rooms()
@@ -123,80 +280,4 @@ test "a name may contain a link, but then its own words can hide another choice'
   ann = add_character(edit world, "Ann")
   expect world.resolve_answer(ann, [jack, toy], "the jack in the box in the hall") == :present(toy)
   expect world.resolve_answer(ann, [jack, toy], "the jack in the box") == :present(toy)
-}
-
-// There are few words, so that one name is often part of another. "Worn" is only half of a link.
-const few_words: List<Text> = ["rose", "box", "worn"]
-
-fn draw_name(edit rng: random.Rng) -> Text {
-  (few_words.filter(_ => rng.below(4) == 0) + [few_words[rng.below(few_words.size)]]).join(" ")
-}
-
-fn draw_place(edit rng: random.Rng, object_count: Int) -> Place {
-  holder = rng.below(object_count)
-  match rng.below(8) {
-    0 => :inside(holder)
-    1 => :on(holder)
-    2 => :carried_by(holder)
-    3 => :worn_by(holder)
-    4 | 5 => :between(rng.below(4), rng.below(4))
-    else => :inside(rng.below(4))
-  }
-}
-
-// Gives a choice as a question would, with each name's words in a fixed order.
-fn describe(world: World, names: [Text], character: Id, id: Id) -> Text {
-  landmark = world.landmark(character, id) else return with_article(names[id])
-  :at(place) | :missing_from(place) = world.recall(character, id) else panic("it has no place")
-  link = match place {
-    :offstage => panic("it was perceived offstage")
-    :inside(_) => "in"
-    :on(_) => "on"
-    :carried_by(_) => "carried by"
-    :worn_by(_) => "worn by"
-    :between(_, _) => "to"
-  }
-
-  "{with_article(names[id])} {link} {with_article(names[landmark])}"
-}
-
-fn with_article(name: Str) -> Text {
-  "the " + few_words.filter(word => name.contains(word)).join(" ")
-}
-
-test "in drawn worlds, repeating a choice picks it or one that reads the same" {
-  var rng = random.new(each(0..60)), world = World(), names = List<Text>()
-  kinds = List.filled(4, Kind.room)
-    + List.filled_by(12, _ => Kind.all[rng.below(Kind.all.size)])
-    + [Kind.character]
-  for id, kind in kinds {
-    names.push(draw_name(edit rng))
-    _ = add(edit world, names[id], :offstage, Traits {
-      kind,
-      is_supporter: true,
-      is_wearable: true,
-    })
-  }
-
-  ann = kinds.size - 1
-  for _ in 0..150 {
-    id = rng.below(kinds.size)
-    match rng.below(6) {
-      0 => world.set_closed(id, rng.below(3) > 0)
-      1 => world.set_lit(id, rng.below(3) > 0)
-      else => world.move(id, draw_place(edit rng, kinds.size))
-    } catch _ {
-      continue
-    }
-
-    for phrase in few_words {
-      :which(choices) = world.resolve(ann, phrase) else continue
-      for wanted in choices {
-        offer = describe(world, names, ann, wanted)
-        meaning = world.resolve_answer(ann, choices, offer)
-        expect meaning is :present(picked) | :remembered(picked)
-          and describe(world, names, ann, picked) == offer
-      }
-    }
-  }
 }

@@ -273,37 +273,6 @@ test "the barriers on the way to the next room are met in order" {
   expect world.sight_barrier(ann, door) == :clear and world.sight_barrier(ann, ring) == :darkness
 }
 
-test "of the objects that are present, those in the speaker's own room are preferred" {
-  var world = empty_rooms()
-  _ = add_window(edit world, hall, garden)
-  brass = add(edit world, "brass key")
-  iron = add(edit world, "iron key", :inside(garden))
-  wardrobe = add_container(edit world, "wardrobe", is_closed: true)
-  ann = add_character(edit world, "Ann")
-  expect world.resolve(ann, "key") == :present(brass)
-  expect world.resolve(ann, "iron key") == :present(iron)
-  expect world.resolve_answer(ann, [brass, iron], "key") == :present(brass)
-
-  world.move(ann, :inside(wardrobe))
-  expect world.resolve(ann, "key") == :which([brass, iron])
-
-  world.move(ann, :inside(hall))
-  world.move(brass, :inside(wardrobe))
-  expect world.resolve(ann, "key") == :present(iron)
-}
-
-test "a speaker's own room includes itself and its doors, but a noun counts for more" {
-  var world = empty_rooms()
-  door = add_door(edit world, "oak door", hall, garden)
-  _ = add(edit world, "toy door")
-  _ = add(edit world, "toy garden")
-  tree = add(edit world, "potted oak")
-  ann = add_character(edit world, "Ann", :inside(garden))
-  expect world.resolve(ann, "door") == :present(door)
-  expect world.resolve(ann, "garden") == :present(garden)
-  expect world.resolve(ann, "oak") == :present(tree)
-}
-
 test "nothing that happens behind a closed opaque door is noticed until it's opened" {
   var world = empty_rooms()
   Passage { oak, iron, barrel, ring, .. } = add_passage(edit world)

@@ -34,7 +34,6 @@ test "a door's landmark is the room that I'm not in, or the lower if I'm in neit
 
   expect world.resolve(ann, "door") == :which([first, second])
   expect world.landmark(ann, first) == garden and world.landmark(ann, second) == hall
-  expect world.resolve_answer(ann, [garden, hall], "the hall") == :present(hall)
 
   world.move(ann, :offstage)
   expect world.landmark(ann, first) == garden and world.landmark(ann, second) == hall

@@ -1,3 +1,5 @@
+// What a character has seen, and where they recall that things are.
+
 import ./helpers {
   ann, bob, brass_key, cellar, chest, cloak, desk, glass_box, hall, house, iron_key, lamp,
 }

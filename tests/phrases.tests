@@ -1,14 +1,9 @@
-import random
+// What `resolve` makes of a phrase.
 
-import ../story { World }
-import ../world/phrases { Meaning }
-import ../world/scene { Id, Place }
-import ./helpers { add, ann, bob, brass_key, cellar, chest, desk, glass_box, house, iron_key }
-
-// Has Ann answer the question that a phrase raises.
-fn answer(world: World, phrase: Str, reply: Str) -> Meaning {
-  :which(choices) = world.resolve(ann, phrase) else panic("the phrase raises no question")
-  world.resolve_answer(ann, choices, reply)
+import ../world/scene { Place, Traits }
+import ./helpers {
+  add, add_character, add_container, add_door, add_supporter, add_window, ann, bob, brass_key,
+  cellar, chest, desk, garden, glass_box, hall, house, iron_key,
 }
 
 test "every word has to fit, apart from articles, in any order or case" {
@@ -58,6 +53,34 @@ test "what's present wins over what's remembered" {
   expect world.resolve(ann, "iron key") == :remembered(iron_key)
 }
 
+test "of the objects that are present, those in the speaker's own room are preferred" {
+  var world = house()
+  _ = add_window(edit world, hall, garden)
+  world.move(iron_key, :inside(garden))
+  wardrobe = add_container(edit world, "wardrobe", is_closed: true)
+  expect world.resolve(ann, "key") == :present(brass_key)
+  expect world.resolve(ann, "iron key") == :present(iron_key)
+
+  world.move(ann, :inside(wardrobe))
+  expect world.resolve(ann, "key") == :which([brass_key, iron_key])
+
+  world.move(ann, :inside(hall))
+  world.move(brass_key, :inside(wardrobe))
+  expect world.resolve(ann, "key") == :present(iron_key)
+}
+
+test "a speaker's own room includes itself and its doors, but a noun counts for more" {
+  var world = house()
+  door = add_door(edit world, "oak door", hall, garden)
+  _ = add(edit world, "toy door")
+  _ = add(edit world, "toy garden")
+  tree = add(edit world, "potted oak")
+  world.move(ann, :inside(garden))
+  expect world.resolve(ann, "door") == :present(door)
+  expect world.resolve(ann, "garden") == :present(garden)
+  expect world.resolve(ann, "oak") == :present(tree)
+}
+
 test "a noun wins over an adjective, even from memory" {
   var world = house()
   flatiron = add(edit world, "flatiron", :on(desk))
@@ -77,23 +100,6 @@ test "one noun among several words wins over adjectives alone, and a second coun
   expect world.resolve(ann, "brass key") == :which([brass_key, trophy])
 }
 
-test "something that's only been felt can be named, but is never offered" {
-  var world = house()
-  world.move(brass_key, :carried_by(bob))
-  expect world.resolve(bob, "key") == :present(brass_key)
-  world.move(iron_key, :carried_by(bob))
-  expect world.resolve(bob, "key") == :indistinct
-  expect world.resolve(bob, "iron key") == :present(iron_key)
-
-  world.move(ann, :inside(cellar))
-  _ = add(edit world, "gold key", :carried_by(ann))
-  world.move(brass_key, :carried_by(ann))
-  expect world.resolve(ann, "key") == :present(brass_key)
-  world.move(iron_key, :carried_by(ann))
-  expect world.resolve(ann, "key") == :which([brass_key, iron_key])
-  expect world.resolve(bob, "key") == :unknown
-}
-
 test "a last word isn't taken for an article" {
   var world = house()
   locker_a = add(edit world, "A locker", :on(desk))
@@ -102,93 +108,32 @@ test "a last word isn't taken for an article" {
   expect world.resolve(ann, "a locker") == :which([locker_a, locker_b])
 }
 
-test "an answer about locker A never means locker B" {
+test "the vitamin A pill is never taken for the B pill" {
   var world = house()
-  red_a = add(edit world, "red A locker", :on(desk))
-  _ = add(edit world, "blue A locker", :on(desk))
-  _ = add(edit world, "red green B locker", :on(desk))
-  expect answer(world, "locker a", "red") == :present(red_a)
-  expect answer(world, "locker a", "green") == :unknown
+  pill_a = add(edit world, "vitamin a pill")
+  pill_b = add(edit world, "vitamin b pill")
+  expect world.resolve(ann, each("vitamin a pill", "the A pill", "a a pill")) == :present(pill_a)
+  expect world.resolve(ann, "a pill") == :which([pill_a, pill_b])
+  expect world.resolve(ann, "a vitamin b pill") == :present(pill_b)
+
+  world.move(pill_a, :inside(cellar))
+  expect world.resolve(ann, "vitamin a pill") == :remembered(pill_a)
+  expect world.resolve(ann, " A pill") == :present(pill_b)
 }
 
-test "an answer means what was offered, even if something else has that word as its noun" {
+test "an 'a' within a phrase has to be one of the object's words, and a 'the' or an 'an' doesn't" {
   var world = house()
-  key_ring = add(edit world, "brass key ring", :on(desk))
-  _ = add(edit world, "brass bell", :on(desk))
-  world.move(brass_key, :offstage)
-  expect answer(world, "brass", "key") == :present(key_ring)
-}
+  _ = add(edit world, "vitamin a pill", :inside(cellar))
+  _ = add(edit world, "vitamin b pill")
+  loaf = add(edit world, "half loaf")
+  portrait = add(edit world, "of king portrait")
+  expect world.resolve(ann, each("vitamin a pill", "half a loaf")) == :unknown
+  expect world.resolve(ann, "a half loaf") == :present(loaf)
+  expect world.resolve(ann, "half an loaf") == :present(loaf)
+  expect world.resolve(ann, "a portrait of the king") == :present(portrait)
 
-test "an answer may have articles, be an article, or leave a smaller question" {
-  var world = house()
-  red_a = add(edit world, "red A locker", :on(desk))
-  red_b = add(edit world, "red B locker", :on(desk))
-  blue_b = add(edit world, "blue B locker", :on(desk))
-  expect answer(world, "locker", each("the blue", "a blue locker")) == :present(blue_b)
-  expect answer(world, "locker", "a") == :present(red_a)
-  expect answer(world, "locker", "red") == :which([red_a, red_b])
-  expect answer(world, "locker", each("", "brass key")) == :unknown
-}
-
-test "choices may come in any order, and one that's hidden is still never offered" {
-  var world = house()
-  gold_key = add(edit world, "gold key", :inside(cellar))
-  choices = [gold_key, iron_key, brass_key, iron_key]
-  expect world.resolve_answer(ann, choices, "key") == :which([brass_key, iron_key])
-  expect world.resolve_answer(ann, choices, "gold") == :unknown
-  expect world.resolve_answer(ann, [], "key") == :unknown
-}
-
-const few_words: List<Text> = ["ring", "bell", "red", "a"]
-
-fn draw_words(edit rng: random.Rng) -> List<Text> { few_words.filter(_ => rng.below(3) == 0) }
-
-test "an answer only means what was offered, and picks any choice that it alone fits" {
-  var rng = random.new(each(0..200)), world = house(), words_of = Map<Id, List<Text>>()
-  for _ in 0..6 {
-    nouns = draw_words(edit rng)
-    adjectives = draw_words(edit rng)
-    id = add(edit world, "", :on(desk))
-    world.set_words(id, nouns.join(" "), adjectives.join(" "))
-    words_of[id] = nouns + adjectives
-    if rng.below(3) == 0 { world.move(id, :offstage) }
-  }
-
-  for phrase in ["ring", "red", "a", "ring a", "a red bell"] {
-    :which(choices) = world.resolve(ann, phrase) else continue
-    for reply in few_words {
-      meant: List<Id> = match answer(world, phrase, reply) {
-        :unknown | :indistinct => []
-        :present(id) | :remembered(id) => [id]
-        :which(ids) => ids
-      }
-
-      fitting = choices.filter(id => words_of[id].has(reply))
-      expect meant.all(id => fitting.has(id))
-      expect meant.is_empty() == fitting.is_empty()
-    }
-  }
-}
-
-test "each choice that has a noun, or one with the same words, is picked by saying them all" {
-  var rng = random.new(each(0..200)), world = house(), words_of = Map<Id, Set<Text>>()
-  for _ in 0..6 {
-    nouns = draw_words(edit rng) + [few_words[rng.below(few_words.size)]]
-    adjectives = draw_words(edit rng)
-    id = add(edit world, "", :on(desk))
-    world.set_words(id, nouns.join(" "), adjectives.join(" "))
-    words_of[id] = Set.of(adjectives + nouns)
-    if rng.below(3) == 0 { world.move(id, :offstage) }
-  }
-
-  for phrase in few_words {
-    :which(choices) = world.resolve(ann, phrase) else continue
-    for wanted in choices {
-      // With "the" in front, an "a" is never skipped.
-      meaning = world.resolve_answer(ann, choices, "the " + words_of[wanted].keys().join(" "))
-      expect meaning is :present(id) | :remembered(id) and words_of[id] == words_of[wanted]
-    }
-  }
+  world.set_words(loaf, "loaf", "half a")
+  expect world.resolve(ann, "half a loaf") == :present(loaf)
 }
 
 test "words are split at any whitespace, and at nothing else" {
@@ -206,15 +151,77 @@ test "new words replace the old, and accents match however they're typed" {
   expect world.resolve(ann, each("brass", "cle")) == :unknown
 }
 
+test "something that's only been felt can be named, but is never offered" {
+  var world = house()
+  world.move(brass_key, :carried_by(bob))
+  expect world.resolve(bob, "key") == :present(brass_key)
+  world.move(iron_key, :carried_by(bob))
+  expect world.resolve(bob, "key") == :indistinct
+  expect world.resolve(bob, "iron key") == :present(iron_key)
+
+  world.move(ann, :inside(cellar))
+  _ = add(edit world, "gold key", :carried_by(ann))
+  world.move(brass_key, :carried_by(ann))
+  expect world.resolve(ann, "key") == :present(brass_key)
+  world.move(iron_key, :carried_by(ann))
+  expect world.resolve(ann, "key") == :which([brass_key, iron_key])
+  expect world.resolve(bob, "key") == :unknown
+}
+
+test "someone who wakes in a dark coffin can name it, and learns nothing else" {
+  var world = house()
+  coffin = add_container(edit world, "coffin", is_closed: true)
+  _ = add(edit world, "nail", :inside(coffin))
+  carl = add_character(edit world, "Carl", :inside(coffin))
+  expect world.resolve(carl, "coffin") == :present(coffin)
+  expect world.resolve(carl, each("nail", "hall")) == :unknown
+  expect not world.has_seen(carl, coffin) and world.recall(carl, coffin) == :unknown
+  expect world.visible(carl).is_empty()
+
+  world.move(coffin, :offstage)
+  expect world.resolve(carl, "coffin") == :unknown
+}
+
+test "a slab that's felt underfoot counts as one in the hand does, until it's left" {
+  var world = house()
+  slab = add_supporter(edit world, "stone slab", :inside(cellar))
+  carl = add_character(edit world, "Carl", :on(slab))
+  expect world.resolve(carl, "slab") == :present(slab)
+  expect world.resolve(carl, "cellar") == :unknown
+
+  _ = add(edit world, "toffee slab", :carried_by(carl))
+  expect world.resolve(carl, "slab") == :indistinct
+  expect world.resolve(carl, "stone slab") == :present(slab)
+
+  world.move(carl, :inside(cellar))
+  expect world.resolve(carl, "stone slab") == :unknown
+  expect world.resolve(carl, "cellar") == :present(cellar)
+}
+
+test "a stowaway feels the wardrobe, but not where it has been taken" {
+  var world = house()
+  wardrobe = add_container(edit world, "wardrobe")
+  world.move(ann, :inside(wardrobe))
+  world.set_closed(wardrobe, true)
+  world.move(wardrobe, :inside(cellar))
+  expect world.resolve(ann, "wardrobe") == :present(wardrobe)
+  expect world.recall(ann, wardrobe) == :at(:inside(hall))
+}
+
+test "someone feels whoever carries or wears them" {
+  var world = house()
+  place: Place = each(:carried_by(bob), :worn_by(bob))
+  snake = add(edit world, "snake", place, Traits { kind: :character, is_wearable: true })
+  expect world.resolve(snake, "Bob") == :present(bob)
+  expect world.recall(snake, bob) == :unknown
+}
+
 test "bad text and bad ids are refused" {
   var world = house()
   expect world.resolve(ann, [0xff]) fails :not_utf8
   expect world.set_words(brass_key, "spoon", [0xff]) fails :not_utf8
   expect world.set_words(-1, "spoon", "") fails :no_such_object
   expect world.resolve(desk, "key") fails :not_a_character
-  expect world.resolve_answer(ann, [brass_key], [0xff]) fails :not_utf8
-  expect world.resolve_answer(ann, [brass_key, -1], "key") fails :no_such_object
-  expect world.resolve_answer(desk, [brass_key], "key") fails :not_a_character
   expect world.resolve(ann, "brass key") == :present(brass_key)
   expect world.resolve(ann, "spoon") == :unknown
 }

@@ -1,3 +1,5 @@
+// Where objects really are, and which moves are refused.
+
 import ./helpers {
   ann, bob, brass_key, cellar, chest, cloak, desk, glass_box, hall, house, iron_key, lamp,
 }

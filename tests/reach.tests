@@ -1,3 +1,5 @@
+// What a character can touch within one room, and what stops them.
+
 import ./helpers {
   ann, bob, brass_key, cellar, chest, cloak, desk, glass_box, hall, house, iron_key, lamp,
 }

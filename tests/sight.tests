@@ -1,3 +1,5 @@
+// What light and sight get to within one room.
+
 import ../story { World }
 import ./helpers {
   ann, bob, brass_key, cellar, chest, cloak, glass_box, hall, house, iron_key, lamp,
