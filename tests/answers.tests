@@ -130,6 +130,19 @@ test "an 'a' within an answer counts, even if only another choice is present" {
   expect world.resolve_answer(ann, [pill_a, pill_b], "vitamin a pill") == :remembered(pill_a)
 }
 
+test "a name that begins with 'An' loses that word, unless it's said last" {
+  var world = empty_rooms()
+  an = add_character(edit world, "An Nguyen")
+  binh = add_character(edit world, "Binh Nguyen")
+  ann = add_character(edit world, "Ann")
+  expect world.resolve(ann, "An Nguyen") == :which([an, binh])
+  expect answer(world, ann, "An Nguyen", "An Nguyen") == :which([an, binh])
+  expect answer(world, ann, "An Nguyen", each("An", "Nguyen An")) == :present(an)
+
+  world.move(an, :inside(study))
+  expect world.resolve(ann, "An Nguyen") == :present(binh)
+}
+
 test "an answer prefers a choice in my own room to one that I see through a window" {
   var world = empty_rooms()
   _ = add_window(edit world, hall, garden)
@@ -280,4 +293,62 @@ test "a name may contain a link, but then its own words can hide another choice'
   ann = add_character(edit world, "Ann")
   expect world.resolve_answer(ann, [jack, toy], "the jack in the box in the hall") == :present(toy)
   expect world.resolve_answer(ann, [jack, toy], "the jack in the box") == :present(toy)
+}
+
+test "each character's answer goes by the landmarks that they remember" {
+  var world = empty_rooms()
+  chest = add_container(edit world, "chest")
+  first = add(edit world, "key")
+  second = add(edit world, "key", :inside(chest))
+  bob = add_character(edit world, "Bob")
+  ann = add_character(edit world, "Ann")
+  world.move(ann, :inside(study))
+  world.move(second, :carried_by(bob))
+
+  expect world.resolve(each(ann, bob), "key") == :which([first, second])
+  expect answer(world, ann, "key", "in the chest") == :remembered(second)
+  expect answer(world, bob, "key", "in the chest") == :unknown
+  expect answer(world, ann, "key", "carried by Bob") == :unknown
+  expect answer(world, bob, "key", "carried by Bob") == :present(second)
+}
+
+test "a room's name picks its door only once I've seen that room" {
+  var world = empty_rooms()
+  first = add_door(edit world, "door", hall, study, is_closed: true)
+  second = add_door(edit world, "door", hall, garden)
+  ann = add_character(edit world, "Ann")
+  set_name(edit world, study, "garden")
+  expect world.resolve(ann, "door") == :which([first, second])
+  expect answer(world, ann, "door", "garden") == :present(second)
+
+  world.set_closed(first, false)
+  expect answer(world, ann, "door", "garden") == :present(first)
+}
+
+test "an article in a landmark's name counts only if it's said last" {
+  var world = empty_rooms()
+  first = add_door(edit world, "door", hall, study)
+  second = add_door(edit world, "door", hall, garden)
+  ann = add_character(edit world, "Ann")
+  set_name(edit world, study, "The Garden")
+  expect world.resolve(ann, "door") == :which([first, second])
+  expect answer(world, ann, "door", "the door to The Garden") == :present(second)
+  expect answer(world, ann, "door", "Garden The") == :present(first)
+}
+
+test "an apple that I've eaten is still offered as carried by me, unless the engine leaves it out" {
+  var world = empty_rooms()
+  eaten = add(edit world, "apple")
+  whole = add(edit world, "apple")
+  ann = add_character(edit world, "Ann")
+  world.move(eaten, :carried_by(ann))
+  world.move(eaten, :offstage)
+  world.move(ann, :inside(study))
+
+  expect world.resolve(ann, "apple") == :which([eaten, whole])
+  expect world.recall(ann, eaten) == :missing_from(:carried_by(ann))
+  expect world.landmark(ann, eaten) == ann
+  expect answer(world, ann, "apple", "apple") == :remembered(eaten)
+  expect answer(world, ann, "apple", "in the hall") == :remembered(whole)
+  expect world.resolve_answer(ann, [whole], "apple") == :remembered(whole)
 }

@@ -63,6 +63,20 @@ test "someone who leaves is missed, and is remembered as having what they carrie
   expect world.recall(ann, lamp) == :at(:carried_by(bob))
 }
 
+test "someone who leaves with the only lamp isn't missed until there's light again" {
+  var world = house()
+  world.move(lamp, :carried_by(bob))
+  world.set_lit(lamp, true)
+  world.move(ann, :inside(cellar))
+  world.move(bob, :inside(hall))
+  expect world.recall(ann, bob) == :at(:inside(cellar))
+  expect world.resolve(ann, "Bob") == :remembered(bob)
+
+  world.set_lit(cellar, true)
+  expect world.recall(ann, bob) == :missing_from(:inside(cellar))
+  expect world.recall(ann, lamp) == :at(:carried_by(bob))
+}
+
 test "a stowaway sees the chest, but doesn't learn where it has been taken" {
   var world = house()
   world.set_lit(lamp, true)

@@ -151,6 +151,15 @@ test "new words replace the old, and accents match however they're typed" {
   expect world.resolve(ann, each("brass", "cle")) == :unknown
 }
 
+test "a curly apostrophe isn't a straight one, and a dotless ı doesn't match its capital" {
+  var world = house()
+  hat = add(edit world, "Bob's hat")
+  gate = add(edit world, "kapı")
+  expect world.resolve(ann, "BOB'S hat") == :present(hat)
+  expect world.resolve(ann, "Kapı") == :present(gate)
+  expect world.resolve(ann, each("Bob’s hat", "KAPI")) == :unknown
+}
+
 test "something that's only been felt can be named, but is never offered" {
   var world = house()
   world.move(brass_key, :carried_by(bob))
