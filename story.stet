@@ -4,9 +4,10 @@
 // A panic would abort the engine's process, so every index and lookup has to be proved.
 must only panic explicitly
 
-import ./proofs/answers
+import ./proofs/picking
 import ./proofs/rooms
 import ./proofs/secrecy
+import ./world/answers
 import ./world/laws
 import ./world/light { Lighting }
 import ./world/memory { Memory, Mind }
@@ -345,7 +346,7 @@ export fn World.resolve_answer(self, character: Id, choices: [Id], answer: [u8])
   offered = Set.of(choices)
   sight = Zone(@scene, @lighting, character, :sight)
   mind = @minds[character]
-  Phrase(answer).meaning_as_answer(offered, @vocabularies, @scene, character, mind, sight)
+  answers.meaning(Phrase(answer), offered, @vocabularies, @scene, character, mind, sight)
 }
 
 // No question is a trap. An answer with exactly a choice's words picks it, or one with the same
@@ -378,7 +379,7 @@ pub proof fn every_choice_can_be_picked(
   if Phrase(answer) returns parsed
       and phrase_laws.are_same_words(parsed.words, words)
       and world.resolve_answer(character, choices, answer) returns meaning {
-    answers.all_words_pick(world.utterance(character, parsed, Set.of(choices)), wanted, meaning)
+    picking.all_words_pick(world.utterance(character, parsed, Set.of(choices)), wanted, meaning)
   }
 }
 
@@ -415,7 +416,7 @@ pub proof fn repeating_a_choice_picks_it(
       and world.resolve_answer(character, choices, answer) returns meaning {
     said = world.utterance(character, parsed, Set.of(choices))
     if said.repeats(wanted) and every choice in choices { not said.has_link_in_name(choice) } {
-      answers.repetition_picks(said, wanted, meaning)
+      picking.repetition_picks(said, wanted, meaning)
     }
   }
 }

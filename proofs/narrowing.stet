@@ -1,6 +1,6 @@
 // Shows that each step of `narrow` keeps the choices that the laws do.
 
-import ../world/landmarks { Choice }
+import ../world/answers { Choice }
 import ../world/laws
 import ../world/phrase_laws { Utterance }
 import ../world/scene { Id }

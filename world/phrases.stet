@@ -2,7 +2,6 @@
 
 import unicode
 
-import ./landmarks
 import ./laws
 import ./memory { Mind }
 import ./phrase_laws { Utterance }
@@ -189,7 +188,7 @@ fn choose(take candidates: List<Candidate>, utterance: ProofOnly<Utterance>) -> 
 }
 
 // Tests whether a character can see or feel an object now.
-fn is_at_hand(scene: Scene, character: Id, sight: Zone, id: Id) -> Bool {
+pub fn is_at_hand(scene: Scene, character: Id, sight: Zone, id: Id) -> Bool {
   proved require scene.has(character), scene.has(id)
 
   sight.has_object(scene, id)
@@ -239,90 +238,4 @@ pub fn Phrase.meaning(
   }
 
   choose(candidates, proof_only(utterance))
-}
-
-// Returns the first of some objects that has no word which another of them lacks.
-pub fn plainest(ids: [Id], vocabularies: [Vocabulary]) -> Id? {
-  proved require every id in ids { 0 <= id < vocabularies.size }
-  claim if result is some(found) { phrase_laws.is_plainest(vocabularies, ids, found) }
-  claim every id in ids {
-    if phrase_laws.is_plainest(vocabularies, ids, id) {
-      result is some(found) and if laws.is_increasing(ids) { found <= id }
-    }
-  }
-
-  // The first that qualifies displaces whatever came before it, and is never displaced itself. So
-  // there's no need to compare every pair.
-  var best = try ids.first()
-  for at, id in ids {
-    invariant ids.has(best)
-    invariant every done in 0..at {
-      if phrase_laws.is_plainest(vocabularies, ids, ids[done]) {
-        phrase_laws.is_plainest(vocabularies, ids, best)
-          and if laws.is_increasing(ids) { best <= ids[done] }
-      }
-    }
-
-    invariant if laws.is_increasing(ids) {
-      every rest in at..ids.size { best <= ids[rest] }
-    }
-
-    if not vocabularies[id].has_all(vocabularies[best]) { best = id }
-  }
-
-  if ids.all(id => vocabularies[id].has_all(vocabularies[best])) { best } else { none }
-}
-
-// Like `plainest`, but of several with the same words, those with no landmark come first. They were
-// offered by those words alone, so no other answer could pick them.
-fn plainest_choice(ids: [Id], vocabularies: [Vocabulary], character: Id, mind: Mind) -> Id? {
-  proved require laws.is_increasing(ids), every id in ids { 0 <= id < vocabularies.size }
-  claim if result is some(found) { phrase_laws.is_plainest(vocabularies, ids, found) }
-  claim every id in ids {
-    if phrase_laws.is_plainest(vocabularies, ids, id) {
-      result is some(found) and phrase_laws.wins_tie(mind, character, found, id)
-    }
-  }
-
-  first = try plainest(ids, vocabularies)
-  for id in ids {
-    if mind.landmark(character, id) is not none { continue }
-    if vocabularies[first].has_all(vocabularies[id]) { return id }
-  }
-
-  first
-}
-
-// Like `meaning`, but doesn't ask again if one of the objects that are left is the plainest. An
-// answer that fits no choice's own words is read by their landmarks.
-pub fn Phrase.meaning_as_answer(
-  self,
-  choices: Set<Id>,
-  vocabularies: [Vocabulary],
-  scene: Scene,
-  character: Id,
-  mind: Mind,
-  sight: Zone,
-) -> Meaning {
-  proved require sight.is_for(scene, character, :sight), vocabularies.size == scene.size()
-  proved require mind.belongs_in(scene, character)
-  spec utterance = Utterance { phrase: self, choices, vocabularies, scene, character, mind }
-  claim utterance.means_as_answer(result)
-  claim result.reveals_nothing(scene, character, mind)
-
-  left: List<Id> = match @meaning(choices, vocabularies, scene, character, mind, sight) {
-    :unknown => landmarks.narrow(self, choices, vocabularies, proof_only(scene), character, mind)
-    :which(ids) => if plainest_choice(ids, vocabularies, character, mind) is some(id) {
-      [id]
-    } else {
-      ids
-    }
-    settled => return settled
-  }
-
-  match left {
-    [] => :unknown
-    [id] => if is_at_hand(scene, character, sight, id) { :present(id) } else { :remembered(id) }
-    else => :which(left)
-  }
 }

@@ -1,11 +1,103 @@
-// Reads an answer by the landmarks of a question's choices, as in "the key in the chest".
+// Works out which of a question's choices an answer means. It goes by their own words, as in "the
+// brass", and then by their landmarks, as in "the key in the chest".
 
 import ../proofs/narrowing
 import ./laws
 import ./memory { Mind }
 import ./phrase_laws { Utterance }
-import ./phrases { Phrase, Vocabulary }
+import ./phrases { Meaning, Phrase, Vocabulary }
 import ./scene { Id, Place, Scene }
+import ./senses { Zone }
+
+// Reads an answer as a phrase, but doesn't ask again if one of the choices that are left is the
+// plainest. An answer that fits no choice's own words is read by their landmarks.
+pub fn meaning(
+  answer: Phrase,
+  choices: Set<Id>,
+  vocabularies: [Vocabulary],
+  scene: Scene,
+  character: Id,
+  mind: Mind,
+  sight: Zone,
+) -> Meaning {
+  proved require sight.is_for(scene, character, :sight), vocabularies.size == scene.size()
+  proved require mind.belongs_in(scene, character)
+  spec utterance = Utterance { phrase: answer, choices, vocabularies, scene, character, mind }
+  claim utterance.means_as_answer(result)
+  claim result.reveals_nothing(scene, character, mind)
+
+  left: List<Id> = match answer.meaning(choices, vocabularies, scene, character, mind, sight) {
+    :unknown => narrow(answer, choices, vocabularies, proof_only(scene), character, mind)
+    :which(ids) => if plainest_choice(ids, vocabularies, character, mind) is some(id) {
+      [id]
+    } else {
+      ids
+    }
+    settled => return settled
+  }
+
+  match left {
+    [] => :unknown
+    [id] => if phrases.is_at_hand(scene, character, sight, id) {
+      :present(id)
+    } else {
+      :remembered(id)
+    }
+    else => :which(left)
+  }
+}
+
+// Returns the first of some objects that has no word which another of them lacks.
+fn plainest(ids: [Id], vocabularies: [Vocabulary]) -> Id? {
+  proved require every id in ids { 0 <= id < vocabularies.size }
+  claim if result is some(found) { phrase_laws.is_plainest(vocabularies, ids, found) }
+  claim every id in ids {
+    if phrase_laws.is_plainest(vocabularies, ids, id) {
+      result is some(found) and if laws.is_increasing(ids) { found <= id }
+    }
+  }
+
+  // The first that qualifies displaces whatever came before it, and is never displaced itself. So
+  // there's no need to compare every pair.
+  var best = try ids.first()
+  for at, id in ids {
+    invariant ids.has(best)
+    invariant every done in 0..at {
+      if phrase_laws.is_plainest(vocabularies, ids, ids[done]) {
+        phrase_laws.is_plainest(vocabularies, ids, best)
+          and if laws.is_increasing(ids) { best <= ids[done] }
+      }
+    }
+
+    invariant if laws.is_increasing(ids) {
+      every rest in at..ids.size { best <= ids[rest] }
+    }
+
+    if not vocabularies[id].has_all(vocabularies[best]) { best = id }
+  }
+
+  if ids.all(id => vocabularies[id].has_all(vocabularies[best])) { best } else { none }
+}
+
+// Like `plainest`, but of several with the same words, those with no landmark come first. They were
+// offered by those words alone, so no other answer could pick them.
+fn plainest_choice(ids: [Id], vocabularies: [Vocabulary], character: Id, mind: Mind) -> Id? {
+  proved require laws.is_increasing(ids), every id in ids { 0 <= id < vocabularies.size }
+  claim if result is some(found) { phrase_laws.is_plainest(vocabularies, ids, found) }
+  claim every id in ids {
+    if phrase_laws.is_plainest(vocabularies, ids, id) {
+      result is some(found) and phrase_laws.wins_tie(mind, character, found, id)
+    }
+  }
+
+  first = try plainest(ids, vocabularies)
+  for id in ids {
+    if mind.landmark(character, id) is not none { continue }
+    if vocabularies[first].has_all(vocabularies[id]) { return id }
+  }
+
+  first
+}
 
 // A choice as a question gives it, which is by its own words, then its link's and its landmark's.
 pub data Choice { id: Id, link: List<Text>, landmark: Id }
@@ -123,7 +215,7 @@ pub fn narrow(
   fitting = fitting_choices(answer, offered, vocabularies, scene, character, mind)
   landmarks = fitting.map(choice => choice.landmark)
   proof narrowing.finds_plainest_landmarks(utterance, fitting, landmarks)
-  landmark = phrases.plainest(landmarks, vocabularies) else {
+  landmark = plainest(landmarks, vocabularies) else {
     all = ids_of(fitting)
     proof narrowing.leaves_all_that_fit(utterance, all)
     return all
@@ -139,7 +231,7 @@ pub fn narrow(
   prove laws.is_increasing(ids)
   proof narrowing.links_decide(utterance, kept, ids)
   if not kept.all(choice => choice.link == kept[0].link) { return ids }
-  if phrases.plainest(ids, vocabularies) is some(id) { [id] } else { ids }
+  if plainest(ids, vocabularies) is some(id) { [id] } else { ids }
 }
 
 fn ids_of(choices: [Choice]) -> List<Id> {
