@@ -12,7 +12,7 @@ import ./world/laws
 import ./world/light { Lighting }
 import ./world/memory { Memory, Mind }
 import ./world/phrase_laws { Utterance }
-import ./world/phrases { Meaning, Phrase, Vocabulary }
+import ./world/phrases { Meaning, Phrase, Speaker, Vocabulary }
 import ./world/scene { Id, Place, Refusal, Scene, Traits }
 import ./world/senses { Barrier, Sense, Zone }
 import ./world/witnesses
@@ -310,8 +310,8 @@ export fn World.resolve(self, character: Id, phrase: [u8]) -> Meaning fails Refu
   claim if succeeds { result.reveals_nothing(@scene, character, @minds[character]) }
 
   @scene.check_character(character)
-  sight = Zone(@scene, @lighting, character, :sight)
-  Phrase(phrase).meaning(none, @vocabularies, @scene, character, @minds[character], sight)
+  speaker = Speaker(character, @minds[character], @scene, @lighting, @vocabularies)
+  phrases.meaning(speaker, Phrase(phrase), none)
 }
 
 // Returns which of a question's choices a character means by their answer, such as "the brass".
@@ -343,10 +343,8 @@ export fn World.resolve_answer(self, character: Id, choices: [Id], answer: [u8])
 
   @scene.check_character(character)
   if not choices.all(id => @scene.has(id)) { fail :no_such_object }
-  offered = Set.of(choices)
-  sight = Zone(@scene, @lighting, character, :sight)
-  mind = @minds[character]
-  answers.meaning(Phrase(answer), offered, @vocabularies, @scene, character, mind, sight)
+  speaker = Speaker(character, @minds[character], @scene, @lighting, @vocabularies)
+  answers.meaning(speaker, Phrase(answer), Set.of(choices))
 }
 
 // No question is a trap. An answer with exactly a choice's words picks it, or one with the same
@@ -577,6 +575,7 @@ pub proof fn nothing_crosses_two_doors(world: World, character: Id, id: Id) {
   }
 }
 
+// This doesn't go through a `Speaker`, so that the claims would catch a slip in making one.
 spec fn World.utterance(self, character: Id, phrase: Phrase, choices: Set<Id>?) -> Utterance {
   require @minds.has(character)
 

@@ -3,46 +3,25 @@
 
 import ../proofs/narrowing
 import ./laws
-import ./memory { Mind }
 import ./phrase_laws { Utterance }
-import ./phrases { Meaning, Phrase, Vocabulary }
-import ./scene { Id, Place, Scene }
-import ./senses { Zone }
+import ./phrases { Meaning, Phrase, Speaker, Vocabulary }
+import ./scene { Id, Place }
 
 // Reads an answer as a phrase, but doesn't ask again if one of the choices that are left is the
 // plainest. An answer that fits no choice's own words is read by their landmarks.
-pub fn meaning(
-  answer: Phrase,
-  choices: Set<Id>,
-  vocabularies: [Vocabulary],
-  scene: Scene,
-  character: Id,
-  mind: Mind,
-  sight: Zone,
-) -> Meaning {
-  proved require sight.is_for(scene, character, :sight), vocabularies.size == scene.size()
-  proved require mind.belongs_in(scene, character)
-  spec utterance = Utterance { phrase: answer, choices, vocabularies, scene, character, mind }
-  claim utterance.means_as_answer(result)
-  claim result.reveals_nothing(scene, character, mind)
+pub fn meaning(speaker: Speaker, answer: Phrase, offered: Set<Id>) -> Meaning {
+  claim speaker.utterance(answer, offered).means_as_answer(result)
+  claim result.reveals_nothing(speaker.scene, speaker.character, speaker.mind)
 
-  left: List<Id> = match answer.meaning(choices, vocabularies, scene, character, mind, sight) {
-    :unknown => narrow(answer, choices, vocabularies, proof_only(scene), character, mind)
-    :which(ids) => if plainest_choice(ids, vocabularies, character, mind) is some(id) {
-      [id]
-    } else {
-      ids
-    }
+  left: List<Id> = match phrases.meaning(speaker, answer, offered) {
+    :unknown => narrow(speaker, answer, offered)
+    :which(ids) => if plainest_choice(speaker, ids) is some(id) { [id] } else { ids }
     settled => return settled
   }
 
   match left {
     [] => :unknown
-    [id] => if phrases.is_at_hand(scene, character, sight, id) {
-      :present(id)
-    } else {
-      :remembered(id)
-    }
+    [id] => if speaker.perceives(id) { :present(id) } else { :remembered(id) }
     else => :which(left)
   }
 }
@@ -81,19 +60,19 @@ fn plainest(ids: [Id], vocabularies: [Vocabulary]) -> Id? {
 
 // Like `plainest`, but of several with the same words, those with no landmark come first. They were
 // offered by those words alone, so no other answer could pick them.
-fn plainest_choice(ids: [Id], vocabularies: [Vocabulary], character: Id, mind: Mind) -> Id? {
-  proved require laws.is_increasing(ids), every id in ids { 0 <= id < vocabularies.size }
-  claim if result is some(found) { phrase_laws.is_plainest(vocabularies, ids, found) }
+fn plainest_choice(speaker: Speaker, ids: [Id]) -> Id? {
+  proved require laws.is_increasing(ids), every id in ids { 0 <= id < speaker.vocabularies.size }
+  claim if result is some(found) { phrase_laws.is_plainest(speaker.vocabularies, ids, found) }
   claim every id in ids {
-    if phrase_laws.is_plainest(vocabularies, ids, id) {
-      result is some(found) and phrase_laws.wins_tie(mind, character, found, id)
+    if phrase_laws.is_plainest(speaker.vocabularies, ids, id) {
+      result is some(found) and phrase_laws.wins_tie(speaker.mind, speaker.character, found, id)
     }
   }
 
-  first = try plainest(ids, vocabularies)
+  first = try plainest(ids, speaker.vocabularies)
   for id in ids {
-    if mind.landmark(character, id) is not none { continue }
-    if vocabularies[first].has_all(vocabularies[id]) { return id }
+    if speaker.landmark(id) is not none { continue }
+    if speaker.vocabularies[first].has_all(speaker.vocabularies[id]) { return id }
   }
 
   first
@@ -154,36 +133,20 @@ fn fits(words: [Text], own: Vocabulary, link: [Text], landmark: Vocabulary) -> B
   false
 }
 
-// Lists the choices that the character has seen, and that an answer fits by their landmarks.
-fn fitting_choices(
-  answer: Phrase,
-  offered: Set<Id>,
-  vocabularies: [Vocabulary],
-  scene: ProofOnly<Scene>,
-  character: Id,
-  mind: Mind,
-) -> List<Choice> {
-  proved require vocabularies.size == scene.size(), mind.belongs_in(scene, character)
-  spec utterance = Utterance {
-    phrase: answer,
-    choices: offered,
-    vocabularies,
-    scene,
-    character,
-    mind,
-  }
-
-  claim lists_fitting(result, utterance, scene.size())
+// Lists the choices that the speaker has seen, and that an answer fits by their landmarks.
+fn fitting_choices(speaker: Speaker, answer: Phrase, offered: Set<Id>) -> List<Choice> {
+  spec utterance = speaker.utterance(answer, offered)
+  claim lists_fitting(result, utterance, speaker.scene.size())
 
   var choices = List<Choice>()
-  for id, own in vocabularies {
+  for id, own in speaker.vocabularies {
     invariant lists_fitting(choices, utterance, id)
 
-    if not (offered.has(id) and mind.has_seen(id)) { continue }
-    place = mind.recall(id).last_place() else continue
-    landmark = mind.landmark(character, id) else continue
+    if not (offered.has(id) and speaker.mind.has_seen(id)) { continue }
+    place = speaker.mind.recall(id).last_place() else continue
+    landmark = speaker.landmark(id) else continue
     link = link_for(place)
-    if fits(answer.words, own, link, vocabularies[landmark]) {
+    if fits(answer.words, own, link, speaker.vocabularies[landmark]) {
       choices.push(Choice { id, link, landmark })
     }
   }
@@ -192,28 +155,14 @@ fn fitting_choices(
 }
 
 // Lists the choices that are left once an answer has been read by their landmarks.
-pub fn narrow(
-  answer: Phrase,
-  offered: Set<Id>,
-  vocabularies: [Vocabulary],
-  scene: ProofOnly<Scene>,
-  character: Id,
-  mind: Mind,
-) -> List<Id> {
-  proved require vocabularies.size == scene.size(), mind.belongs_in(scene, character)
-  spec utterance = Utterance {
-    phrase: answer,
-    choices: offered,
-    vocabularies,
-    scene,
-    character,
-    mind,
-  }
-
+fn narrow(speaker: Speaker, answer: Phrase, offered: Set<Id>) -> List<Id> {
+  spec utterance = speaker.utterance(answer, offered)
   claim utterance.leaves(result)
 
-  fitting = fitting_choices(answer, offered, vocabularies, scene, character, mind)
+  vocabularies = speaker.vocabularies
+  fitting = fitting_choices(speaker, answer, offered)
   landmarks = fitting.map(choice => choice.landmark)
+  prove every choice in fitting { 0 <= choice.landmark < vocabularies.size }
   proof narrowing.finds_plainest_landmarks(utterance, fitting, landmarks)
   landmark = plainest(landmarks, vocabularies) else {
     all = ids_of(fitting)

@@ -3,6 +3,7 @@
 import unicode
 
 import ./laws
+import ./light { Lighting }
 import ./memory { Mind }
 import ./phrase_laws { Utterance }
 import ./scene { Id, Refusal, Scene }
@@ -101,6 +102,54 @@ fn Phrase.has_noun_of(self, vocabulary: Vocabulary) -> Bool {
   @words.any(word => vocabulary.nouns.has(word))
 }
 
+// A character who says something, with all that their meaning depends on. It lasts for one call,
+// and borrows from the world so that nothing is copied.
+pub type Speaker {
+  pub readonly character: Id,
+  pub readonly mind: read Mind,
+  pub readonly sight: Zone,
+  pub readonly scene: read Scene,
+  pub readonly vocabularies: [Vocabulary],
+}
+  claim @sight.is_for(@scene, @character, :sight)
+  claim @mind.belongs_in(@scene, @character)
+  claim @vocabularies.size == @scene.size()
+
+pub fn Speaker.new(
+  character: Id,
+  mind: Mind,
+  scene: Scene,
+  lighting: Lighting,
+  vocabularies: [Vocabulary],
+) -> Speaker {
+  proved require scene.is_character(character), mind.belongs_in(scene, character)
+  proved require lighting.fits(scene), vocabularies.size == scene.size()
+
+  Speaker { character, mind, sight: Zone(scene, lighting, character, :sight), scene, vocabularies }
+}
+
+pub spec fn Speaker.utterance(self, phrase: Phrase, choices: Set<Id>?) -> Utterance {
+  Utterance {
+    phrase,
+    choices,
+    vocabularies: @vocabularies,
+    scene: @scene,
+    character: @character,
+    mind: @mind,
+  }
+}
+
+// Tests whether the speaker can see or feel an object now.
+pub fn Speaker.perceives(self, id: Id) -> Bool {
+  proved require @scene.has(id)
+
+  @sight.has_object(@scene, id)
+    or senses.feels_object(@scene, @character, id)
+    or senses.feels_holder(@scene, @character, id)
+}
+
+pub fn Speaker.landmark(self, id: Id) -> Id? { @mind.landmark(@character, id) }
+
 // An object that a phrase fits, and that the character has seen or can feel.
 data Candidate {
   id: Id,
@@ -187,33 +236,14 @@ fn choose(take candidates: List<Candidate>, utterance: ProofOnly<Utterance>) -> 
   }
 }
 
-// Tests whether a character can see or feel an object now.
-pub fn is_at_hand(scene: Scene, character: Id, sight: Zone, id: Id) -> Bool {
-  proved require scene.has(character), scene.has(id)
-
-  sight.has_object(scene, id)
-    or senses.feels_object(scene, character, id)
-    or senses.feels_holder(scene, character, id)
-}
-
-// `vocabularies` has one for each of the scene's objects, and `mind` is the character's. If there
-// are `choices`, it means nothing else.
-pub fn Phrase.meaning(
-  self,
-  choices: Set<Id>?,
-  vocabularies: [Vocabulary],
-  scene: Scene,
-  character: Id,
-  mind: Mind,
-  sight: Zone,
-) -> Meaning {
-  proved require sight.is_for(scene, character, :sight), vocabularies.size == scene.size()
-  spec utterance = Utterance { phrase: self, choices, vocabularies, scene, character, mind }
+// Returns which object a speaker means. If there are `choices`, it's none but those.
+pub fn meaning(speaker: Speaker, phrase: Phrase, choices: Set<Id>?) -> Meaning {
+  spec utterance = speaker.utterance(phrase, choices)
   claim utterance.means(result)
-  claim result.reveals_nothing(scene, character, mind)
+  claim result.reveals_nothing(speaker.scene, speaker.character, speaker.mind)
 
   var candidates = List<Candidate>()
-  for id, vocabulary in vocabularies {
+  for id, vocabulary in speaker.vocabularies {
     invariant are_in_order(candidates)
     invariant every candidate in candidates { candidate.id < id and candidate.describes(utterance) }
     invariant every done in 0..id {
@@ -223,15 +253,15 @@ pub fn Phrase.meaning(
     }
 
     if choices is some(offered) and not offered.has(id) { continue }
-    if not @fits(vocabulary) { continue }
-    is_seen = mind.has_seen(id)
-    is_present = is_at_hand(scene, character, sight, id)
+    if not phrase.fits(vocabulary) { continue }
+    is_seen = speaker.mind.has_seen(id)
+    is_present = speaker.perceives(id)
     if is_seen or is_present {
       candidates.push(Candidate {
         id,
-        is_named_by_noun: @has_noun_of(vocabulary),
+        is_named_by_noun: phrase.has_noun_of(vocabulary),
         is_present,
-        is_here: is_present and sight.shares_room(scene, :on(id)),
+        is_here: is_present and speaker.sight.shares_room(speaker.scene, :on(id)),
         is_seen,
       })
     }
