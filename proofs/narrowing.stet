@@ -5,7 +5,7 @@ import ../world/laws
 import ../world/phrase_laws { Utterance }
 import ../world/scene { Id }
 
-pub proof fn finds_plainest_landmarks(utterance: Utterance, fitting: [Choice], landmark_ids: [Id]) {
+pub proof fn finds_plainest_landmarks(utterance: Utterance, fitting: [Choice]) {
   require every choice in fitting { choice.describes(utterance) }
   require every id: Id {
     if utterance.fits_by_landmark(id) {
@@ -13,10 +13,10 @@ pub proof fn finds_plainest_landmarks(utterance: Utterance, fitting: [Choice], l
     }
   }
 
-  require landmark_ids == fitting.map(choice => choice.landmark)
+  spec landmarks = fitting.map(choice => choice.landmark)
   claim every choice in fitting {
     utterance.has_plainest_landmark(choice.id)
-      == phrase_laws.is_plainest(utterance.vocabularies, landmark_ids, choice.landmark)
+      == phrase_laws.is_plainest(utterance.vocabularies, landmarks, choice.landmark)
   }
 }
 

@@ -90,9 +90,7 @@ pub spec fn Choice.describes(self, utterance: Utterance) -> Bool {
 // Tests whether a list has just the choices before `end` that fit an answer, in order.
 spec fn lists_fitting(choices: [Choice], utterance: Utterance, end: Id) -> Bool {
   every choice in choices { choice.id < end and choice.describes(utterance) }
-    and every later in 0..choices.size {
-      every earlier in 0..later { choices[earlier].id < choices[later].id }
-    }
+    and laws.is_increasing(ids_of(choices))
     and every id in 0..end {
       if utterance.fits_by_landmark(id) {
         any choice in choices { choice.id == id }
@@ -159,28 +157,40 @@ fn narrow(speaker: Speaker, answer: Phrase, offered: Set<Id>) -> List<Id> {
   spec utterance = speaker.utterance(answer, offered)
   claim utterance.leaves(result)
 
-  vocabularies = speaker.vocabularies
   fitting = fitting_choices(speaker, answer, offered)
-  landmarks = fitting.map(choice => choice.landmark)
-  prove every choice in fitting { 0 <= choice.landmark < vocabularies.size }
-  proof narrowing.finds_plainest_landmarks(utterance, fitting, landmarks)
-  landmark = plainest(landmarks, vocabularies) else {
+  kept = with_plainest_landmarks(fitting, speaker.vocabularies)
+  proof narrowing.finds_plainest_landmarks(utterance, fitting)
+  prove every choice in fitting {
+    kept.has(choice) == utterance.has_plainest_landmark(choice.id)
+  }
+
+  if kept.is_empty() {
     all = ids_of(fitting)
     proof narrowing.leaves_all_that_fit(utterance, all)
     return all
-  }
-
-  // This leaves only landmarks with identical words.
-  kept = fitting.filter(choice => vocabularies[landmark].has_all(vocabularies[choice.landmark]))
-  prove every choice in fitting {
-    kept.has(choice) == utterance.has_plainest_landmark(choice.id)
   }
 
   ids = ids_of(kept)
   prove laws.is_increasing(ids)
   proof narrowing.links_decide(utterance, kept, ids)
   if not kept.all(choice => choice.link == kept[0].link) { return ids }
-  if plainest(ids, vocabularies) is some(id) { [id] } else { ids }
+  if plainest(ids, speaker.vocabularies) is some(id) { [id] } else { ids }
+}
+
+// Keeps the choices whose landmark has no word that another's lacks, of which there may be none.
+fn with_plainest_landmarks(choices: [Choice], vocabularies: [Vocabulary]) -> List<Choice> {
+  proved require every choice in choices { 0 <= choice.landmark < vocabularies.size }
+  spec landmarks = choices.map(choice => choice.landmark)
+  claim if laws.is_increasing(ids_of(choices)) { laws.is_increasing(ids_of(result)) }
+  claim every choice: Choice {
+    result.has(choice)
+      == (choices.has(choice) and phrase_laws.is_plainest(vocabularies, landmarks, choice.landmark))
+  }
+
+  landmark = plainest(choices.map(choice => choice.landmark), vocabularies) else return []
+
+  // Any other that qualifies has identical words.
+  choices.filter(choice => vocabularies[landmark].has_all(vocabularies[choice.landmark]))
 }
 
 fn ids_of(choices: [Choice]) -> List<Id> {

@@ -173,9 +173,7 @@ spec fn Candidate.describes(self, utterance: Utterance) -> Bool {
 }
 
 spec fn are_in_order(candidates: [Candidate]) -> Bool {
-  every later in 0..candidates.size {
-    every earlier in 0..later { candidates[earlier].id < candidates[later].id }
-  }
+  laws.is_increasing(candidates.map(candidate => candidate.id))
 }
 
 // Keeps just the preferred candidates, unless there are none.
