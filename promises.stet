@@ -202,7 +202,7 @@ pub proof fn unperceived_change_keeps_landmarks(
 
   if after.minds[character].last_room is some(room)
       and laws.can_tell_room(after.scene, character, room) {
-    rooms.could_tell_room_before(before.scene, after.scene, character, room)
+    bearings.could_tell_room_before(before.scene, after.scene, character, room)
   }
 
   prove after.minds[character].last_room == before.minds[character].last_room

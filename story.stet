@@ -6,6 +6,8 @@ must only panic explicitly
 
 part promises
 
+import ./proofs/adding
+import ./proofs/bearings
 import ./proofs/picking
 import ./proofs/rooms
 import ./proofs/secrecy
@@ -66,9 +68,9 @@ export fn World.add(edit self, traits: Traits) -> Id {
   claim @vocabularies == old @vocabularies + [Vocabulary.empty()]
 
   id = @scene.add(traits)
-  proof rooms.adding_keeps_lighting(old @scene, @scene, traits, @lighting)
+  proof adding.keeps_lighting(old @scene, @scene, traits, @lighting)
   prove every character, mind in @minds { mind.is_current(@scene, character) } by {
-    rooms.adding_goes_unnoticed(old @scene, @scene, traits, character, mind)
+    adding.goes_unnoticed(old @scene, @scene, traits, character, mind)
   }
 
   @vocabularies.push(Vocabulary.empty())

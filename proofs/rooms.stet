@@ -2,13 +2,12 @@
 // is why a world only has to inform the witnesses.
 
 import ../world/laws {
-  blocks, can_sense, can_tell_room, crosses_door, encloses, has_light, has_way_between,
-  has_way_through_door, has_way_to, is_closed_and_opaque, is_shut_in, joins, locates, opens_onto,
-  perceives_place, shines_on, shows_nothing_new,
+  blocks, can_sense, crosses_door, encloses, has_light, has_way_between, has_way_through_door,
+  has_way_to, is_shut_in, opens_onto, perceives_place, shines_on,
 }
 import ../world/light { Lighting }
 import ../world/memory { Mind }
-import ../world/scene { Id, Place, Scene, Traits }
+import ../world/scene { Id, Place, Scene }
 import ./places
 
 pub spec fn keeps_objects(before: Scene, after: Scene) -> Bool {
@@ -84,7 +83,7 @@ proof fn same_membership(before: Scene, after: Scene, room: Id, place: Place) {
   }
 }
 
-proof fn same_way_to(before: Scene, after: Scene, room: Id, here: Place, id: Id) {
+pub proof fn same_way_to(before: Scene, after: Scene, room: Id, here: Place, id: Id) {
   require is_unchanged(before, after, room), after.room_around(here) == room
   claim has_way_to(before, here, :sight, id) == has_way_to(after, here, :sight, id)
 
@@ -102,7 +101,7 @@ proof fn same_doors(before: Scene, after: Scene, room: Id) {
   }
 }
 
-proof fn same_way_through_door(
+pub proof fn same_way_through_door(
   before: Scene,
   after: Scene,
   near: Id,
@@ -293,117 +292,5 @@ pub proof fn stays_current(before: Scene, after: Scene, character: Id, mind: Min
     prove every id: Id { mind.is_current_about(after, character, id) } by {
       stays_current_about(before, after, character, mind, id)
     }
-  }
-}
-
-// Someone who sees their room can locate each holder between them and it.
-proof fn same_room_around(before: Scene, after: Scene, character: Id, room: Id, place: Place) {
-  require keeps_objects(before, after), shows_nothing_new(before, after, character)
-  require after.is_character(character), after.room_around(after.places[character]) == room
-  require has_light(after, after.places[character]), not is_shut_in(after, after.places[character])
-  require before.has_place(place), after.room_around(place) == room, not is_shut_in(after, place)
-  decreases after.depth(place)
-  claim before.room_around(place) == room
-
-  if place.holder() is some(holder) and holder != room {
-    prove not is_shut_in(after, after.places[holder])
-    places.goes_with_place(after, holder)
-    prove locates(after, character, holder)
-    same_room_around(before, after, character, room, after.places[holder])
-  }
-}
-
-pub proof fn could_tell_room_before(before: Scene, after: Scene, character: Id, room: Id) {
-  require keeps_objects(before, after), shows_nothing_new(before, after, character)
-  require before.is_character(character), can_tell_room(after, character, room)
-  claim can_tell_room(before, character, room)
-
-  here = after.places[character]
-  prove locates(after, character, character)
-  if here != :inside(room) {
-    prove not is_shut_in(after, here)
-    same_room_around(before, after, character, room, here)
-  }
-}
-
-pub spec fn adds(before: Scene, after: Scene, traits: Traits) -> Bool {
-  after.traits == before.traits + [traits]
-    and after.places == before.places + [:offstage]
-    and after.closed == before.closed
-    and after.lit == before.lit
-}
-
-proof fn same_room_after_adding(before: Scene, after: Scene, traits: Traits, place: Place) {
-  require adds(before, after, traits)
-  decreases before.depth(place)
-  claim place.holder() == before.size() or before.room_around(place) == after.room_around(place)
-
-  if place.holder() is some(holder) and before.has(holder) {
-    same_room_after_adding(before, after, traits, before.places[holder])
-  }
-}
-
-proof fn adding_changes_no_room(before: Scene, after: Scene, traits: Traits, room: Id) {
-  require adds(before, after, traits), before.has(room)
-  claim is_unchanged(before, after, room)
-}
-
-proof fn adding_alters_no_room(before: Scene, after: Scene, traits: Traits, room: Id) {
-  require adds(before, after, traits), before.is_room(room)
-  claim is_unaltered(before, after, room)
-
-  here = Place.inside(room)
-  adding_changes_no_room(before, after, traits, room)
-  prove every id in before.lit { shines_on(before, id, here) == shines_on(after, id, here) } by {
-    same_way_to(before, after, room, here, id)
-    same_room_after_adding(before, after, traits, :on(id))
-    if before.room_around(:on(id)) is some(far) {
-      same_way_through_door(before, after, room, far, here, :on(id))
-    }
-  }
-}
-
-pub proof fn adding_keeps_lighting(
-  before: Scene,
-  after: Scene,
-  traits: Traits,
-  lighting: Lighting,
-) {
-  require adds(before, after, traits), lighting.fits(before)
-  claim lighting.fits(after)
-
-  prove every room: Id {
-    every far: Id {
-      if opens_onto(after, room, far) {
-        lighting.lit_rooms.has(room) == has_light(after, :inside(room))
-      }
-    }
-  } by {
-    prove opens_onto(before, room, far)
-    adding_alters_no_room(before, after, traits, room)
-  }
-}
-
-pub proof fn adding_goes_unnoticed(
-  before: Scene,
-  after: Scene,
-  traits: Traits,
-  character: Id,
-  mind: Mind,
-) {
-  require adds(before, after, traits)
-  claim if before.is_character(character) and mind.is_current(before, character) {
-    mind.is_current(after, character)
-  }
-
-  if before.is_character(character) and mind.is_current(before, character) {
-    same_room_after_adding(before, after, traits, :on(character))
-    prove every room: Id {
-      if before.is_room(room) { is_unaltered(before, after, room) }
-    } by {
-      adding_alters_no_room(before, after, traits, room)
-    }
-
-    stays_current(before, after, character, mind)
   }
 }

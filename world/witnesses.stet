@@ -1,9 +1,8 @@
 // Works out who can perceive a change, and which objects they have to look at again.
 
-import ../proofs/places
+import ../proofs/informing
 import ../proofs/rooms
 import ./doors
-import ./laws
 import ./light { Lighting }
 import ./memory { Mind }
 import ./scene { Id, Scene }
@@ -48,7 +47,7 @@ pub fn inform(
       mind.is_current(scene, character)
     }
   } by {
-    misses_no_witness(before, scene, character, mind, altered)
+    informing.misses_no_witness(before, scene, character, mind, altered)
   }
 
   if not minds.any((character, _) => is_in_any(scene, character, watching)) { return }
@@ -66,7 +65,7 @@ pub fn inform(
       prove every id: Id {
         if not ids.has(id) { mind.has_taken_in(scene, character, id) }
       } by {
-        looks_far_enough(before, scene, character, mind, sight, altered, id)
+        informing.looks_far_enough(before, scene, character, mind, sight, altered, id)
       }
 
       prove every id: Id { scene.has(id) or not ids.has(id) }
@@ -97,63 +96,9 @@ fn rooms_to_look_at(sight: Zone, altered: Set<Id>) -> Set<Id> {
   }
 }
 
-spec fn needs_a_look(sight: Zone, altered: Set<Id>, room: Id) -> Bool {
+pub spec fn needs_a_look(sight: Zone, altered: Set<Id>, room: Id) -> Bool {
   own = sight.room else return false
   (room == own or sight.beyond.has(room)) and (altered.has(own) or altered.has(room))
-}
-
-spec fn lists_all_altered(altered: Set<Id>, before: Scene, after: Scene) -> Bool {
-  every room: Id {
-    if after.is_room(room) and not altered.has(room) { rooms.is_unaltered(before, after, room) }
-  }
-}
-
-proof fn misses_no_witness(
-  before: Scene,
-  after: Scene,
-  character: Id,
-  mind: Mind,
-  altered: Set<Id>,
-) {
-  require mind.is_current(before, character), after.is_character(character)
-  require rooms.keeps_objects(before, after), lists_all_altered(altered, before, after)
-  require if after.room_around(:on(character)) is some(room) {
-    not altered.has(room) and every far in altered { not laws.opens_onto(after, far, room) }
-  }
-
-  claim mind.is_current(after, character)
-
-  places.doors_work_both_ways(after)
-  rooms.stays_current(before, after, character, mind)
-}
-
-proof fn looks_far_enough(
-  before: Scene,
-  after: Scene,
-  character: Id,
-  mind: Mind,
-  sight: Zone,
-  altered: Set<Id>,
-  id: Id,
-) {
-  require mind.is_current(before, character)
-  require sight.is_for(after, character, :sight), sight.room is not none
-  require lists_all_altered(altered, before, after)
-  require every room: Id {
-    if after.is_in(:on(id), room) { not needs_a_look(sight, altered, room) }
-  }
-
-  claim mind.has_taken_in(after, character, id)
-
-  places.is_in_room_around(after, id)
-  prove if laws.crosses_door(after, after.places[character], :sight, :on(id)) {
-    after.room_around(:on(id)) is some(far) and sight.beyond.has(far)
-  }
-
-  places.notices_only_nearby(after, character, id)
-  if sight.room is some(room) and not altered.has(room) {
-    rooms.stays_taken_in(before, after, character, mind, id)
-  }
 }
 
 // The objects in each of some rooms, so that one scan of the world serves all the witnesses.
