@@ -144,7 +144,8 @@ pub proof fn hidden_objects_make_no_difference(
 pub proof fn closed_doors_hide_everything(before: World, after: World, character: Id, room: Id) {
   require before.scene.is_character(character), after.scene.is_character(character)
   require after.scene.room_around(:on(character)) == room
-  require rooms.is_sealed(after.scene, room), rooms.is_unchanged(before.scene, after.scene, room)
+  require rooms.is_sealed(after.scene, room),
+    rooms.has_same_contents(before.scene, after.scene, room)
   require after.minds[character].follows_from(before.minds[character], after.scene, character)
   claim every id: Id {
     laws.can_sense(before.scene, character, :sight, id)

@@ -23,17 +23,17 @@ proof fn same_room_after_adding(before: Scene, after: Scene, traits: Traits, pla
   }
 }
 
-proof fn changes_no_room(before: Scene, after: Scene, traits: Traits, room: Id) {
+proof fn keeps_contents(before: Scene, after: Scene, traits: Traits, room: Id) {
   require adds(before, after, traits), before.has(room)
-  claim rooms.is_unchanged(before, after, room)
+  claim rooms.has_same_contents(before, after, room)
 }
 
-proof fn alters_no_room(before: Scene, after: Scene, traits: Traits, room: Id) {
+proof fn keeps_contents_and_light(before: Scene, after: Scene, traits: Traits, room: Id) {
   require adds(before, after, traits), before.is_room(room)
-  claim rooms.is_unaltered(before, after, room)
+  claim rooms.has_same_contents_and_light(before, after, room)
 
   here = Place.inside(room)
-  changes_no_room(before, after, traits, room)
+  keeps_contents(before, after, traits, room)
   prove every id in before.lit { shines_on(before, id, here) == shines_on(after, id, here) } by {
     rooms.same_way_to(before, after, room, here, id)
     same_room_after_adding(before, after, traits, :on(id))
@@ -55,7 +55,7 @@ pub proof fn keeps_lighting(before: Scene, after: Scene, traits: Traits, lightin
     }
   } by {
     prove opens_onto(before, room, far)
-    alters_no_room(before, after, traits, room)
+    keeps_contents_and_light(before, after, traits, room)
   }
 }
 
@@ -74,9 +74,9 @@ pub proof fn goes_unnoticed(
   if before.is_character(character) and mind.is_current(before, character) {
     same_room_after_adding(before, after, traits, :on(character))
     prove every room: Id {
-      if before.is_room(room) { rooms.is_unaltered(before, after, room) }
+      if before.is_room(room) { rooms.has_same_contents_and_light(before, after, room) }
     } by {
-      alters_no_room(before, after, traits, room)
+      keeps_contents_and_light(before, after, traits, room)
     }
 
     rooms.stays_current(before, after, character, mind)

@@ -8,9 +8,11 @@ import ../world/witnesses { needs_a_look }
 import ./places
 import ./rooms
 
-spec fn lists_all_altered(altered: Set<Id>, before: Scene, after: Scene) -> Bool {
+spec fn lists_all_stale(stale: Set<Id>, before: Scene, after: Scene) -> Bool {
   every room: Id {
-    if after.is_room(room) and not altered.has(room) { rooms.is_unaltered(before, after, room) }
+    if after.is_room(room) and not stale.has(room) {
+      rooms.has_same_contents_and_light(before, after, room)
+    }
   }
 }
 
@@ -19,12 +21,12 @@ pub proof fn misses_no_witness(
   after: Scene,
   character: Id,
   mind: Mind,
-  altered: Set<Id>,
+  stale: Set<Id>,
 ) {
   require mind.is_current(before, character), after.is_character(character)
-  require rooms.keeps_objects(before, after), lists_all_altered(altered, before, after)
+  require rooms.keeps_objects(before, after), lists_all_stale(stale, before, after)
   require if after.room_around(:on(character)) is some(room) {
-    not altered.has(room) and every far in altered { not laws.opens_onto(after, far, room) }
+    not stale.has(room) and every far in stale { not laws.opens_onto(after, far, room) }
   }
 
   claim mind.is_current(after, character)
@@ -39,14 +41,14 @@ pub proof fn looks_far_enough(
   character: Id,
   mind: Mind,
   sight: Zone,
-  altered: Set<Id>,
+  stale: Set<Id>,
   id: Id,
 ) {
   require mind.is_current(before, character)
   require sight.is_for(after, character, :sight), sight.room is not none
-  require lists_all_altered(altered, before, after)
+  require lists_all_stale(stale, before, after)
   require every room: Id {
-    if after.is_in(:on(id), room) { not needs_a_look(sight, altered, room) }
+    if after.is_in(:on(id), room) { not needs_a_look(sight, stale, room) }
   }
 
   claim mind.has_taken_in(after, character, id)
@@ -57,7 +59,7 @@ pub proof fn looks_far_enough(
   }
 
   places.notices_only_nearby(after, character, id)
-  if sight.room is some(room) and not altered.has(room) {
+  if sight.room is some(room) and not stale.has(room) {
     rooms.stays_taken_in(before, after, character, mind, id)
   }
 }

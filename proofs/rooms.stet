@@ -1,5 +1,5 @@
-// Shows that a character perceives nothing new in a room that's unchanged and lit as it was, which
-// is why a world only has to inform the witnesses.
+// Shows that a character perceives nothing new in a room that has the same contents and light as
+// before, which is why a world only has to inform the witnesses.
 
 import ../world/laws {
   blocks, can_sense, crosses_door, encloses, has_light, has_way_between, has_way_through_door,
@@ -17,7 +17,7 @@ pub spec fn keeps_objects(before: Scene, after: Scene) -> Bool {
 
 // Tests whether all that's in a room, in either of two scenes, is the same in both. That includes
 // its doors.
-pub spec fn is_unchanged(before: Scene, after: Scene, room: Id) -> Bool {
+pub spec fn has_same_contents(before: Scene, after: Scene, room: Id) -> Bool {
   keeps_objects(before, after) and every id: Id {
     if before.is_in(:on(id), room) or after.is_in(:on(id), room) {
       before.traits.get(id) == after.traits.get(id)
@@ -28,8 +28,9 @@ pub spec fn is_unchanged(before: Scene, after: Scene, room: Id) -> Bool {
   }
 }
 
-pub spec fn is_unaltered(before: Scene, after: Scene, room: Id) -> Bool {
-  is_unchanged(before, after, room)
+// Light can come in by a door, so it can change while all that's in a room stays the same.
+pub spec fn has_same_contents_and_light(before: Scene, after: Scene, room: Id) -> Bool {
+  has_same_contents(before, after, room)
     and has_light(before, :inside(room)) == has_light(after, :inside(room))
 }
 
@@ -39,7 +40,7 @@ pub spec fn is_sealed(scene: Scene, room: Id) -> Bool {
 }
 
 proof fn same_surroundings(before: Scene, after: Scene, room: Id, place: Place) {
-  require is_unchanged(before, after, room)
+  require has_same_contents(before, after, room)
   decreases before.depth(place)
   claim (before.room_around(place) == room) == (after.room_around(place) == room)
   claim if before.room_around(place) == room {
@@ -60,7 +61,7 @@ proof fn same_surroundings(before: Scene, after: Scene, room: Id, place: Place) 
 }
 
 proof fn same_way_between(before: Scene, after: Scene, room: Id, here: Place, there: Place) {
-  require is_unchanged(before, after, room), after.room_around(here) == room
+  require has_same_contents(before, after, room), after.room_around(here) == room
   require before.has_place(there)
   claim has_way_between(before, here, :sight, there) == has_way_between(after, here, :sight, there)
 
@@ -72,7 +73,7 @@ proof fn same_way_between(before: Scene, after: Scene, room: Id, here: Place, th
 }
 
 proof fn same_membership(before: Scene, after: Scene, room: Id, place: Place) {
-  require is_unchanged(before, after, room), before.has_place(place) or place is :on(_)
+  require has_same_contents(before, after, room), before.has_place(place) or place is :on(_)
   claim before.is_in(place, room) == after.is_in(place, room)
   claim if before.is_in(place, room) { before.sides_of(place) == after.sides_of(place) }
 
@@ -84,7 +85,7 @@ proof fn same_membership(before: Scene, after: Scene, room: Id, place: Place) {
 }
 
 pub proof fn same_way_to(before: Scene, after: Scene, room: Id, here: Place, id: Id) {
-  require is_unchanged(before, after, room), after.room_around(here) == room
+  require has_same_contents(before, after, room), after.room_around(here) == room
   claim has_way_to(before, here, :sight, id) == has_way_to(after, here, :sight, id)
 
   same_surroundings(before, after, room, here)
@@ -95,7 +96,7 @@ pub proof fn same_way_to(before: Scene, after: Scene, room: Id, here: Place, id:
 }
 
 proof fn same_doors(before: Scene, after: Scene, room: Id) {
-  require is_unchanged(before, after, room)
+  require has_same_contents(before, after, room)
   claim every far: Id {
     opens_onto(before, room, far) == opens_onto(after, room, far)
   }
@@ -109,8 +110,8 @@ pub proof fn same_way_through_door(
   here: Place,
   there: Place,
 ) {
-  require is_unchanged(before, after, near), after.room_around(here) == near
-  require is_unchanged(before, after, far)
+  require has_same_contents(before, after, near), after.room_around(here) == near
+  require has_same_contents(before, after, far)
   require before.room_around(there) == far or after.room_around(there) == far
   claim has_way_through_door(before, here, there) == has_way_through_door(after, here, there)
   claim before.room_around(there) == after.room_around(there)
@@ -122,7 +123,7 @@ pub proof fn same_way_through_door(
 
 // Where no light comes in by a door, only the room itself matters.
 proof fn same_own_light(before: Scene, after: Scene, room: Id, here: Place) {
-  require is_unchanged(before, after, room), after.room_around(here) == room
+  require has_same_contents(before, after, room), after.room_around(here) == room
   require is_sealed(after, room) or is_shut_in(after, here)
   claim has_light(before, here) == has_light(after, here)
 
@@ -135,7 +136,7 @@ proof fn same_own_light(before: Scene, after: Scene, room: Id, here: Place) {
 }
 
 proof fn same_light(before: Scene, after: Scene, room: Id, here: Place) {
-  require is_unaltered(before, after, room), after.room_around(here) == room
+  require has_same_contents_and_light(before, after, room), after.room_around(here) == room
   claim has_light(before, here) == has_light(after, here)
 
   same_surroundings(before, after, room, here)
@@ -147,9 +148,9 @@ proof fn same_light(before: Scene, after: Scene, room: Id, here: Place) {
 }
 
 pub proof fn sealed_room_looks_the_same(before: Scene, after: Scene, character: Id, room: Id) {
-  require is_unchanged(before, after, room), is_sealed(after, room)
+  require has_same_contents(before, after, room), is_sealed(after, room)
   require after.is_character(character), after.room_around(:on(character)) == room
-  claim is_unaltered(before, after, room)
+  claim has_same_contents_and_light(before, after, room)
   claim every id: Id {
     can_sense(before, character, :sight, id) == can_sense(after, character, :sight, id)
   }
@@ -167,29 +168,30 @@ pub proof fn sealed_room_looks_the_same(before: Scene, after: Scene, character: 
   }
 }
 
-pub proof fn stays_unaltered(
+pub proof fn stays_lit_the_same(
   before: Scene,
   after: Scene,
   earlier: Lighting,
   later: Lighting,
   room: Id,
 ) {
-  require is_unchanged(before, after, room), earlier.fits(before), later.fits(after)
+  require has_same_contents(before, after, room), earlier.fits(before), later.fits(after)
   require after.is_room(room), earlier.lit_rooms.has(room) == later.lit_rooms.has(room)
-  claim is_unaltered(before, after, room)
+  claim has_same_contents_and_light(before, after, room)
 
   same_doors(before, after, room)
   if is_sealed(after, room) { same_own_light(before, after, room, :inside(room)) }
 }
 
-// Tests whether a character's room is unaltered, and so is any other in which they can see a place.
+// Tests whether a character's room has the same contents and light, and so has any other in which
+// they can see a place.
 pub spec fn has_same_view(before: Scene, after: Scene, character: Id, there: Place) -> Bool {
   here = after.places.get(character) else return false
   room = after.room_around(here) else return false
   after.is_character(character)
-    and is_unaltered(before, after, room)
+    and has_same_contents_and_light(before, after, room)
     and if crosses_door(after, here, :sight, there) and after.room_around(there) is some(far) {
-      is_unaltered(before, after, far)
+      has_same_contents_and_light(before, after, far)
     }
 }
 
@@ -222,7 +224,7 @@ proof fn saw_before(before: Scene, after: Scene, character: Id, id: Id) {
 }
 
 proof fn same_occupant(before: Scene, after: Scene, room: Id, place: Place, id: Id) {
-  require is_unchanged(before, after, room), after.is_in(place, room)
+  require has_same_contents(before, after, room), after.is_in(place, room)
   claim (before.places.get(id) == place) == (after.places.get(id) == place)
 
   if before.places.get(id) == place { same_membership(before, after, room, place) }
@@ -279,8 +281,8 @@ pub proof fn stays_current(before: Scene, after: Scene, character: Id, mind: Min
   require mind.is_current(before, character)
   require after.is_character(character), keeps_objects(before, after)
   require if after.room_around(:on(character)) is some(room) {
-    is_unaltered(before, after, room) and every far: Id {
-      if opens_onto(after, room, far) { is_unaltered(before, after, far) }
+    has_same_contents_and_light(before, after, room) and every far: Id {
+      if opens_onto(after, room, far) { has_same_contents_and_light(before, after, far) }
     }
   }
 

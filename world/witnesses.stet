@@ -8,18 +8,19 @@ import ./memory { Mind }
 import ./scene { Id, Scene }
 import ./senses { Zone }
 
-// Brings the lighting and the minds up to date. Only those in a room that changed, or whose light
-// did, or that opens onto such a room, have anything new to perceive.
+// Brings the lighting and the minds up to date, after a change to the contents of `touched_rooms`.
+// A room is stale if it was touched, or if its light came or went. Only those in a stale room, or
+// in a room that opens onto one, have anything new to perceive.
 pub fn inform(
   edit minds: Map<Id, Mind>,
   edit lighting: Lighting,
   scene: Scene,
   before: ProofOnly<Scene>,
-  changed_rooms: [Id],
+  touched_rooms: [Id],
 ) {
   proved require rooms.keeps_objects(before, scene), lighting.fits(before)
   proved require every room: Id {
-    changed_rooms.has(room) or rooms.is_unchanged(before, scene, room)
+    touched_rooms.has(room) or rooms.has_same_contents(before, scene, room)
   }
 
   proved require every character, mind in minds {
@@ -34,20 +35,22 @@ pub fn inform(
   }
 
   earlier_lighting = replace(edit lighting, Lighting(scene))
-  altered = lighting.changes_since(earlier_lighting).union(Set.of(changed_rooms))
+  stale = lighting.changes_since(earlier_lighting).union(Set.of(touched_rooms))
   prove every room: Id {
-    if scene.is_room(room) and not altered.has(room) { rooms.is_unaltered(before, scene, room) }
+    if scene.is_room(room) and not stale.has(room) {
+      rooms.has_same_contents_and_light(before, scene, room)
+    }
   } by {
-    rooms.stays_unaltered(before, scene, earlier_lighting, lighting, room)
+    rooms.stays_lit_the_same(before, scene, earlier_lighting, lighting, room)
   }
 
-  watching = altered.union(doors.rooms_beyond(scene, altered))
+  watching = stale.union(doors.rooms_beyond(scene, stale))
   prove every character, mind in minds {
     if not (scene.room_around(:on(character)) is some(room) and watching.has(room)) {
       mind.is_current(scene, character)
     }
   } by {
-    informing.misses_no_witness(before, scene, character, mind, altered)
+    informing.misses_no_witness(before, scene, character, mind, stale)
   }
 
   if not minds.any((character, _) => is_in_any(scene, character, watching)) { return }
@@ -58,14 +61,14 @@ pub fn inform(
     if is_in_any(scene, character, watching) {
       sight = Zone(scene, lighting, character, :sight)
       prove every room: Id {
-        if needs_a_look(sight, altered, room) { watching.has(room) }
+        if needs_a_look(sight, stale, room) { watching.has(room) }
       }
 
-      ids = contents.of(rooms_to_look_at(sight, altered))
+      ids = contents.of(rooms_to_look_at(sight, stale))
       prove every id: Id {
         if not ids.has(id) { mind.has_taken_in(scene, character, id) }
       } by {
-        informing.looks_far_enough(before, scene, character, mind, sight, altered, id)
+        informing.looks_far_enough(before, scene, character, mind, sight, stale, id)
       }
 
       prove every id: Id { scene.has(id) or not ids.has(id) }
@@ -84,21 +87,21 @@ fn is_in_any(scene: Scene, character: Id, some_rooms: Set<Id>) -> Bool {
   scene.room_of(character) is some(room) and some_rooms.has(room)
 }
 
-// If a witness's own room is as it was, then so is their view of any other that hasn't altered.
-fn rooms_to_look_at(sight: Zone, altered: Set<Id>) -> Set<Id> {
+// If a witness's own room isn't stale, their view has changed only in the rooms that are.
+fn rooms_to_look_at(sight: Zone, stale: Set<Id>) -> Set<Id> {
   proved require sight.room is not none
-  claim every room: Id { result.has(room) == needs_a_look(sight, altered, room) }
+  claim every room: Id { result.has(room) == needs_a_look(sight, stale, room) }
 
-  if sight.room is some(room) and altered.has(room) {
+  if sight.room is some(room) and stale.has(room) {
     sight.beyond.union(Set.of([room]))
   } else {
-    sight.beyond.intersection(altered)
+    sight.beyond.intersection(stale)
   }
 }
 
-pub spec fn needs_a_look(sight: Zone, altered: Set<Id>, room: Id) -> Bool {
+pub spec fn needs_a_look(sight: Zone, stale: Set<Id>, room: Id) -> Bool {
   own = sight.room else return false
-  (room == own or sight.beyond.has(room)) and (altered.has(own) or altered.has(room))
+  (room == own or sight.beyond.has(room)) and (stale.has(own) or stale.has(room))
 }
 
 // The objects in each of some rooms, so that one scan of the world serves all the witnesses.
