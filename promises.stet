@@ -1,8 +1,8 @@
 // What the library promises of several calls together, or of two worlds. What one call promises is
 // on that call, in story.stet.
 //
-// Each promise says that its claims hold whenever its `require` lines do. A lemma that it cites is
-// only a hint to the prover, and its steps are in proofs/.
+// Each promise says that its claims hold whenever its `require` lines do. Any call after its last
+// claim only cites a lemma in proofs/, which has the steps.
 part of story
 
 // No question is a trap. An answer with exactly a choice's words picks it, or one with the same
@@ -32,11 +32,7 @@ pub proof fn every_choice_can_be_picked(
       and phrase_laws.are_same_words(world.vocabularies[id].words(), words)
   }
 
-  if Phrase(answer) returns parsed
-      and phrase_laws.are_same_words(parsed.words, words)
-      and world.resolve_answer(character, choices, answer) returns meaning {
-    picking.all_words_pick(world.utterance(character, parsed, Set.of(choices)), wanted, meaning)
-  }
+  own_words_pick(world, character, choices, wanted, answer)
 }
 
 // Repeating a choice as the question gave it, with any link and landmark, picks it or one that
@@ -68,12 +64,22 @@ pub proof fn repeating_a_choice_picks_it(
     }
   }
 
-  if Phrase(answer) returns parsed
-      and world.resolve_answer(character, choices, answer) returns meaning {
-    said = world.utterance(character, parsed, Set.of(choices))
-    if said.repeats(wanted) and every choice in choices { not said.has_link_in_name(choice) } {
-      picking.repetition_picks(said, wanted, meaning)
-    }
+  repetition_picks(world, character, choices, wanted, answer)
+}
+
+// Tests whether a character has seen the same objects in two worlds, and perceives the same, and
+// those objects have the same words.
+spec fn worlds_seem_alike(a: World, b: World, character: Id) -> Bool {
+  require a.scene.is_character(character), b.scene.is_character(character)
+
+  every id: Id {
+    is_seen = a.minds[character].has_seen(id)
+    is_present = laws.perceives(a.scene, character, id)
+    is_seen == b.minds[character].has_seen(id)
+      and is_present == laws.perceives(b.scene, character, id)
+      and laws.perceives_in_own_room(a.scene, character, id)
+        == laws.perceives_in_own_room(b.scene, character, id)
+      and if is_seen or is_present { a.vocabularies.get(id) == b.vocabularies.get(id) }
   }
 }
 
@@ -87,16 +93,7 @@ pub proof fn hidden_objects_make_no_difference(
   phrase: [u8],
 ) {
   require a.scene.is_character(character), b.scene.is_character(character)
-  require every id: Id {
-    is_seen = a.minds[character].has_seen(id)
-    is_present = laws.perceives(a.scene, character, id)
-    is_seen == b.minds[character].has_seen(id)
-      and is_present == laws.perceives(b.scene, character, id)
-      and laws.perceives_in_own_room(a.scene, character, id)
-        == laws.perceives_in_own_room(b.scene, character, id)
-      and if is_seen or is_present { a.vocabularies.get(id) == b.vocabularies.get(id) }
-  }
-
+  require worlds_seem_alike(a, b, character)
   claim if a.resolve(character, phrase) returns in_a and b.resolve(character, phrase) returns in_b {
     in_a == in_b
   }
@@ -110,33 +107,8 @@ pub proof fn hidden_objects_make_no_difference(
     in_a == in_b
   }
 
-  // Without these two steps, the proof takes a far longer search.
-  prove a.minds[character].belongs_in(a.scene, character)
-  prove every said: Phrase {
-    every offered: Set<Id>? {
-      secrecy.seem_alike(
-        a.utterance(character, said, offered),
-        b.utterance(character, said, offered),
-      )
-    }
-  }
-
-  if Phrase(phrase) returns parsed
-      and a.resolve(character, phrase) returns in_a
-      and b.resolve(character, phrase) returns in_b {
-    said_in_a = a.utterance(character, parsed, none)
-    said_in_b = b.utterance(character, parsed, none)
-    secrecy.same_meaning(said_in_a, said_in_b, in_a, in_b)
-  }
-
-  if recall_alike
-      and Phrase(phrase) returns parsed
-      and a.resolve_answer(character, choices, phrase) returns in_a
-      and b.resolve_answer(character, choices, phrase) returns in_b {
-    said_in_a = a.utterance(character, parsed, Set.of(choices))
-    said_in_b = b.utterance(character, parsed, Set.of(choices))
-    secrecy.same_answer(said_in_a, said_in_b, character, in_a, in_b)
-  }
+  phrases_agree(a, b, character, phrase)
+  answers_agree(a, b, character, choices, phrase)
 }
 
 // While every door of a character's room is closed and opaque, what happens outside it makes no
@@ -159,8 +131,13 @@ pub proof fn closed_doors_hide_everything(before: World, after: World, character
 
   claim before.minds[character].last_room == after.minds[character].last_room
 
-  rooms.sealed_room_looks_the_same(before.scene, after.scene, character, room)
-  rooms.stays_current(before.scene, after.scene, character, before.minds[character])
+  rooms.sealed_room_shows_nothing(
+    before.scene,
+    after.scene,
+    character,
+    before.minds[character],
+    room,
+  )
 }
 
 // Moving a thing where a character can't perceive it doesn't change its landmark for them, unless
@@ -201,19 +178,7 @@ pub proof fn unperceived_change_keeps_landmarks(
     later == earlier
   }
 
-  if after.minds[character].last_room is some(room)
-      and laws.can_tell_room(after.scene, character, room) {
-    bearings.could_tell_room_before(before.scene, after.scene, character, room)
-  }
-
-  prove after.minds[character].last_room == before.minds[character].last_room
-  prove every other: Id {
-    after.minds[character].has_seen(other) == before.minds[character].has_seen(other)
-  } by {
-    prove before.minds[character].is_current_about(before.scene, character, other)
-  }
-
-  prove before.minds[character].is_current_about(before.scene, character, id)
+  learns_nothing(before, after, character, id)
 }
 
 // A hand only gets to what's in its own room, or to one of that room's doors.

@@ -1,10 +1,10 @@
 // A world of rooms, containers and belongings, for a story engine that keeps its own prose and
-// command parsing.
+// command parsing. These are the calls, and promises.stet has the claims that span several of them.
 
 // A panic would abort the engine's process, so every index and lookup has to be proved.
 must only panic explicitly
 
-part promises
+part promises, proofs/promise_steps
 
 import ./proofs/adding
 import ./proofs/bearings

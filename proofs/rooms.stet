@@ -147,7 +147,7 @@ proof fn same_light(before: Scene, after: Scene, room: Id, here: Place) {
   }
 }
 
-pub proof fn sealed_room_looks_the_same(before: Scene, after: Scene, character: Id, room: Id) {
+proof fn sealed_room_looks_the_same(before: Scene, after: Scene, character: Id, room: Id) {
   require has_same_contents(before, after, room), is_sealed(after, room)
   require after.is_character(character), after.room_around(:on(character)) == room
   claim has_same_contents_and_light(before, after, room)
@@ -295,4 +295,23 @@ pub proof fn stays_current(before: Scene, after: Scene, character: Id, mind: Min
       stays_current_about(before, after, character, mind, id)
     }
   }
+}
+
+pub proof fn sealed_room_shows_nothing(
+  before: Scene,
+  after: Scene,
+  character: Id,
+  mind: Mind,
+  room: Id,
+) {
+  require has_same_contents(before, after, room), is_sealed(after, room)
+  require after.is_character(character), after.room_around(:on(character)) == room
+  require mind.is_current(before, character)
+  claim mind.is_current(after, character)
+  claim every id: Id {
+    can_sense(before, character, :sight, id) == can_sense(after, character, :sight, id)
+  }
+
+  sealed_room_looks_the_same(before, after, character, room)
+  stays_current(before, after, character, mind)
 }
