@@ -1,80 +1,21 @@
-// Compares a world with a slow, plain model, after each change of a generated story. The model
-// floods outward from a character over the surfaces of objects, and has everyone perceive after
-// every change. It calls nothing of the library's.
+// A slow, plain model of a world. It floods outward from a character over the surfaces of objects,
+// and has everyone perceive after every change. It shares some types with the library, but calls
+// none of its code, and shouldn't be merged with it.
 
-import random
-
-import ../story { World }
-import ../world/memory { Memory }
-import ../world/phrases { Meaning }
-import ../world/scene { Id, Kind, Place, Traits }
-import ../world/senses { Barrier, Sense }
+import ../../world/memory { Memory }
+import ../../world/phrases { Meaning }
+import ../../world/scene { Id, Kind, Place, Traits }
+import ../../world/senses { Barrier, Sense }
 
 // There are few words, and each can be a noun or an adjective, so that phrases often fit several
 // objects in different ways. "a" is also an article, and the last six make up the links.
-type Word = box | key | iron | a | the | inside | on | to | carried | worn | by
+pub type Word = box | key | iron | a | the | inside | on | to | carried | worn | by
 
-data Prop { traits: Traits, nouns: List<Word> = [], adjectives: List<Word> = [] }
+pub data Prop { traits: Traits, nouns: List<Word> = [], adjectives: List<Word> = [] }
 
-// Most stories start with these, and may add more.
-const first_props: List<Prop> = [
-  Prop { traits: Traits { kind: :room } },
-  Prop { traits: Traits { kind: :room, is_supporter: true }, adjectives: [:box] },
-  Prop { traits: Traits { kind: :character }, adjectives: [:iron] },
-  Prop { traits: Traits { kind: :character, is_supporter: true }, adjectives: [:iron, :key] },
-  Prop { traits: Traits { kind: :opaque_container, is_supporter: true }, nouns: [:box, :key] },
-  Prop { traits: Traits { kind: :opaque_container, is_wearable: true }, nouns: [:box, :a] },
-  Prop {
-    traits: Traits { kind: :transparent_container },
-    nouns: [:box],
-    adjectives: [:key, :iron],
-  },
-  Prop { traits: Traits { kind: :thing, is_wearable: true }, nouns: [:key], adjectives: [:iron] },
-  Prop { traits: Traits { kind: :thing, is_supporter: true }, nouns: [:key], adjectives: [:box] },
-]
+pub type Surface = outer(Id) | inner(Id) | doorway(Id, Id)
 
-// Each character resolves all of these after every change, as phrases and as answers.
-const sample_phrases: List<List<Word>> = [
-  [],
-  [:box],
-  [:key],
-  [:iron],
-  [:iron, :key],
-  [:key, :box],
-  [:box, :box],
-  [:box, :a],
-  [:a],
-  [:a, :box],
-  [:a, :a, :box],
-  [:the, :a, :box],
-  [:key, :a, :box],
-  [:key, :the, :box],
-  [:the, :iron, :key, :box],
-]
-
-// These are only tried as answers.
-const sample_answers: List<List<Word>> = [
-  [:inside],
-  [:inside, :the, :box],
-  [:inside, :a, :box],
-  [:a, :key, :inside, :box],
-  [:key, :inside, :inside, :box],
-  [:box, :on, :key],
-  [:on, :box],
-  [:iron, :to, :box],
-  [:to, :box],
-  [:by, :iron],
-  [:carried, :by, :iron],
-  [:key, :worn, :by, :iron],
-]
-
-fn spell(words: [Word]) -> Text {
-  words.map(word => if word is :inside { "in" } else { word.name }).join(" ")
-}
-
-type Surface = outer(Id) | inner(Id) | doorway(Id, Id)
-
-data Model {
+pub data Model {
   props: List<Prop> = [],
   places: List<Place> = [],
   is_closed: List<Bool> = [],
@@ -86,7 +27,7 @@ data Model {
   last_rooms: Map<Id, Id> = Map(),
 }
 
-fn Model.ids(self) -> List<Id> { List.filled_by(@props.size, id => id) }
+pub fn Model.ids(self) -> List<Id> { List.filled_by(@props.size, id => id) }
 
 fn Model.is_kind(self, id: Id, kind: Kind) -> Bool { @props.get(id)?.traits.kind == kind }
 
@@ -98,9 +39,9 @@ fn Model.is_door(self, id: Id) -> Bool {
   @is_kind(id, :opaque_door) or @is_kind(id, :transparent_door)
 }
 
-fn Model.rooms(self) -> List<Id> { @ids().filter(id => @is_kind(id, :room)) }
+pub fn Model.rooms(self) -> List<Id> { @ids().filter(id => @is_kind(id, :room)) }
 
-fn Model.characters(self) -> List<Id> { @ids().filter(id => @is_kind(id, :character)) }
+pub fn Model.characters(self) -> List<Id> { @ids().filter(id => @is_kind(id, :character)) }
 
 fn surface_at(place: Place) -> Surface? {
   match place {
@@ -192,14 +133,14 @@ fn Model.lit_surfaces(self) -> Set<Surface> {
 }
 
 // What one of a character's senses gets to, in their own room and in its neighbors.
-data View {
+pub data View {
   flood: Map<Surface, Barrier>,
   next_door: Map<Surface, Barrier> = Map(),
   is_in_play: Bool,
   is_dark: Bool = false,
 }
 
-fn Model.view(self, character: Id, sense: Sense) -> View {
+pub fn Model.view(self, character: Id, sense: Sense) -> View {
   flood = @flood(:outer(character), sense)
   room = @rooms().first_where(id => flood.has(:inner(id)))
     else return View { flood, is_in_play: false }
@@ -225,7 +166,7 @@ fn Model.view(self, character: Id, sense: Sense) -> View {
   View { flood, next_door, is_in_play: true, is_dark: not lit.has(:outer(character)) }
 }
 
-fn View.barrier(self, id: Id) -> Barrier {
+pub fn View.barrier(self, id: Id) -> Barrier {
   if not @is_in_play { return :elsewhere }
   first = @first_barrier(:outer(id)) else return :elsewhere
   if @is_dark { :darkness } else if is_clear(@flood, id) { :clear } else { first }
@@ -235,7 +176,7 @@ fn View.first_barrier(self, surface: Surface) -> Barrier? {
   @flood.get(surface) else @next_door.get(surface)
 }
 
-fn View.barrier_at(self, surface: Surface) -> Barrier {
+pub fn View.barrier_at(self, surface: Surface) -> Barrier {
   if @is_in_play and @flood.get(surface) is some(barrier) { barrier } else { :elsewhere }
 }
 
@@ -247,7 +188,7 @@ fn is_held(place: Place, character: Id) -> Bool {
   place == :carried_by(character) or place == :worn_by(character)
 }
 
-fn Model.perceive(edit self, character: Id, sight: View) {
+pub fn Model.perceive(edit self, character: Id, sight: View) {
   if not sight.is_in_play { return }
   for room in @rooms() {
     is_seen_around = sight.flood.has(:inner(room)) and sight.barrier(room) is :clear
@@ -268,7 +209,7 @@ fn Model.perceive(edit self, character: Id, sight: View) {
   }
 }
 
-fn Model.landmark(self, character: Id, id: Id) -> Id? {
+pub fn Model.landmark(self, character: Id, id: Id) -> Id? {
   memory = try @memories.get((character, id))
   :at(place) | :missing_from(place) = memory else return none
   candidates: List<Id> = match try surface_at(place) {
@@ -295,7 +236,7 @@ fn Model.is_felt(self, character: Id, sight: View, id: Id) -> Bool {
   sight.is_in_play and (id == character or is_held(@places[id], character) or is_under)
 }
 
-fn Model.meaning(self, character: Id, sight: View, choices: [Id], phrase: [Word]) -> Meaning {
+pub fn Model.meaning(self, character: Id, sight: View, choices: [Id], phrase: [Word]) -> Meaning {
   words = without_articles(phrase)
   var best = List<Id>(), best_rank = (false, false, false, false)
   for id, prop in @props {
@@ -397,7 +338,7 @@ fn Model.answer_by_landmark(
   }
 }
 
-fn Model.answer(self, character: Id, sight: View, choices: [Id], phrase: [Word]) -> Meaning {
+pub fn Model.answer(self, character: Id, sight: View, choices: [Id], phrase: [Word]) -> Meaning {
   meaning = @meaning(character, sight, choices, phrase)
   if meaning is :unknown {
     return @answer_by_landmark(character, sight, choices, without_articles(phrase))
@@ -412,9 +353,9 @@ fn Model.answer(self, character: Id, sight: View, choices: [Id], phrase: [Word])
 const max_id = 16
 
 // This may name an object that hasn't been added yet, which has to be refused.
-type PropId = Int where 0 <= it <= max_id
+pub type PropId = Int where 0 <= it <= max_id
 
-type Change =
+pub type Change =
   | add(Traits)
   | put(PropId, Spot)
   | close(PropId, Bool)
@@ -422,7 +363,7 @@ type Change =
   // These are its nouns, and then its adjectives.
   | rename(PropId, List<Word>, List<Word>)
 
-type Spot =
+pub type Spot =
   | offstage
   | inside(PropId)
   | on(PropId)
@@ -430,7 +371,7 @@ type Spot =
   | worn_by(PropId)
   | between(PropId, PropId)
 
-fn Spot.place(self) -> Place {
+pub fn Spot.place(self) -> Place {
   match self {
     :offstage => :offstage
     :inside(id) => :inside(id)
@@ -462,7 +403,7 @@ fn Model.can_move(self, id: Id, place: Place) -> Bool {
 }
 
 // Returns false if the change is refused.
-fn Model.apply(edit self, change: Change) -> Bool {
+pub fn Model.apply(edit self, change: Change) -> Bool {
   match change {
     :add(traits) => {
       @props.push(Prop { traits })
@@ -484,166 +425,4 @@ fn Model.apply(edit self, change: Change) -> Bool {
   }
 
   true
-}
-
-fn apply(edit world: World, change: Change) -> Bool {
-  match change {
-    :add(traits) => { _ = world.add(traits) }
-    :put(id, spot) => world.move(id, spot.place())
-    :close(id, is_closed) => world.set_closed(id, is_closed)
-    :light(id, is_lit) => world.set_lit(id, is_lit)
-    :rename(id, nouns, adjectives) => world.set_words(id, spell(nouns), spell(adjectives))
-  } catch _ {
-    return false
-  }
-
-  true
-}
-
-fn expect_same_answers(world: World, model: Model, character: Id, sight: View) {
-  reach = model.view(character, :reach)
-  expect world.visible(character) == model.ids().filter(id => sight.barrier(id) is :clear)
-  expect world.reachable(character) == model.ids().filter(id => reach.barrier(id) is :clear)
-
-  for id in model.ids() {
-    expect world.traits(id) == model.props[id].traits
-    expect world.place(id) == model.places[id]
-    expect world.is_closed(id) == model.is_closed[id] and world.is_lit(id) == model.is_lit[id]
-    expect world.sight_barrier(character, id) == sight.barrier(id)
-    expect world.reach_barrier(character, id) == reach.barrier(id)
-    expect world.reach_barrier_at(character, :inside(id)) == reach.barrier_at(:inner(id))
-    expect world.reach_barrier_at(character, :on(id)) == reach.barrier_at(:outer(id))
-    expect world.has_seen(character, id) == model.seen.has((character, id))
-    expect world.recall(character, id) == (model.memories.get((character, id)) else :unknown)
-    expect world.landmark(character, id) == model.landmark(character, id)
-  }
-
-  for room in model.rooms() {
-    for id in model.ids() {
-      expect world.reach_barrier_at(character, :between(room, id))
-        == reach.barrier_at(:doorway(min(room, id), max(room, id)))
-    }
-  }
-
-  for phrase in sample_phrases {
-    expect world.resolve(character, spell(phrase))
-      == model.meaning(character, sight, model.ids(), phrase)
-  }
-
-  for at, phrase in sample_phrases + sample_answers {
-    // Which object is left out of the choices varies with the phrase.
-    choices = model.ids().filter(id => id != at).reversed()
-    expect world.resolve_answer(character, choices, spell(phrase))
-      == model.answer(character, sight, choices, phrase)
-  }
-}
-
-fn first_changes(props: [Prop]) -> List<Change> {
-  var changes = List<Change>()
-  for id, prop in props {
-    changes.push(:add(prop.traits))
-    changes.push(:rename(id, prop.nouns, prop.adjectives))
-  }
-
-  changes
-}
-
-fn expect_agreement(changes: [Change], props: [Prop] = first_props) {
-  var world = World(), model = Model {}
-  for change in first_changes(props) + changes {
-    expect apply(edit world, change) == model.apply(change)
-
-    for character in model.characters() {
-      sight = model.view(character, :sight)
-      model.perceive(character, sight)
-      expect_same_answers(world, model, character, sight)
-    }
-  }
-}
-
-fn random_traits(edit rng: random.Rng) -> Traits {
-  Traits {
-    kind: Kind.all[rng.below(Kind.all.size)],
-    is_supporter: rng.below(2) == 0,
-    is_wearable: rng.below(2) == 0,
-  }
-}
-
-// A link's words are rarer than the others.
-fn random_words(edit rng: random.Rng) -> List<Word> {
-  Word.all.filter(
-    word => rng.below(if word is :box | :key | :iron | :a | :the { 5 } else { 12 }) < 2
-  )
-}
-
-// Most changes are moves, and lights are mostly put out, so that there's darkness too.
-fn random_change(edit rng: random.Rng, object_count: Int) -> Change {
-  id: PropId = rng.below(object_count)
-  holder: PropId = rng.below(object_count)
-  match rng.below(22) {
-    0 => :put(id, :offstage)
-    1..=7 => :put(id, :inside(holder))
-    8 | 9 => :put(id, :on(holder))
-    10..=12 => :put(id, :carried_by(holder))
-    13 | 14 => :put(id, :worn_by(holder))
-    15..=17 => :close(id, rng.below(3) > 0)
-    18 | 19 => :light(id, rng.below(3) == 0)
-    else => :rename(id, random_words(edit rng), random_words(edit rng))
-  }
-}
-
-test "a world agrees with the model, from a start with everything in one room" (
-  changes: List<Change>,
-) {
-  set_time_limit(120s)
-  props = each(first_props, mansion_props())
-  expect_agreement(List.filled_by(props.size, id => Change.put(id, :inside(0))) + changes, props)
-}
-
-test "a world agrees with the model through long stories, which add objects as they go" {
-  set_time_limit(120s)
-  var rng = random.new(each(0..30)), changes = List<Change>()
-  for object_count in first_props.size..first_props.size + 4 {
-    for _ in 0..90 { changes.push(random_change(edit rng, object_count)) }
-    changes.push(:add(random_traits(edit rng)))
-  }
-
-  expect_agreement(changes)
-}
-
-// A mansion's first objects are its rooms, and then come its doors.
-const room_count = 5
-const door_count = 5
-
-fn mansion_props() -> List<Prop> {
-  room = Prop { traits: Traits { kind: :room, is_supporter: true }, nouns: [:box] }
-  door = Prop { traits: Traits { kind: :opaque_door, is_supporter: true }, nouns: [:iron] }
-  window = Prop { traits: Traits { kind: :transparent_door, is_wearable: true }, nouns: [:key] }
-  List.filled(room_count, room)
-    + List.filled(door_count - 1, door)
-    + [window]
-    + first_props.filter(prop => prop.traits.kind is not :room)
-}
-
-// This favors the changes that carry sight and light from room to room.
-fn random_mansion_change(edit rng: random.Rng, object_count: Int) -> Change {
-  room: PropId = rng.below(room_count)
-  door: PropId = room_count + rng.below(door_count)
-  id: PropId = rng.below(object_count)
-  match rng.below(12) {
-    0 => :put(door, :between(room, rng.below(room_count)))
-    1 => :put(id, :between(room, rng.below(object_count)))
-    2 | 3 => :close(id, rng.below(2) == 0)
-    4 | 5 => :put(id, :inside(room))
-    6..=8 => :light(id, rng.below(8) == 0)
-    else => random_change(edit rng, object_count)
-  }
-}
-
-test "a world agrees with the model through long stories with doors and windows" {
-  set_time_limit(120s)
-  props = mansion_props()
-  var rng = random.new(each(0..20)), changes = List<Change>()
-  for _ in 0..600 { changes.push(random_mansion_change(edit rng, props.size)) }
-  expect_agreement(changes, props)
 }
