@@ -2,9 +2,7 @@
 // whoever acts, and that the player is never trapped. It goes only by where things are, and asks
 // the library about no barrier.
 
-#define main play_from_input
-#include "cellar.c"
-#undef main
+#include "cellar_for_tests.h"
 
 #define SIZE_OF(array) (int)(sizeof(array) / sizeof *(array))
 #define DRAW(array) (array)[rand() % SIZE_OF(array)]

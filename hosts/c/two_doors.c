@@ -1,9 +1,7 @@
 // The sample game with its door and its window both called just "door", so that only their
 // landmarks tell them apart. two_doors.txt is its test.
 
-#define main play_unchanged
-#include "cellar.c"
-#undef main
+#include "cellar_for_tests.h"
 
 static void call_door(story_Id id) {
   names[id] = "door";
