@@ -38,8 +38,6 @@ None.
   apostrophe differs from a straight one, and Turkish dotless ı doesn't match its capital.
 - An answer's articles are skipped before it's split at its link. So "in the chest" fits, but "in a
   chest" needs "a" among the chest's words.
-- The library isn't told who makes a move. So someone who puts a thing down in the dark remembers it
-  as missing from their hands, and not where they put it.
 - A change is perceived by the light that's left after it. Someone who is left in the dark as the
   only lamp is carried out still remembers it as being there.
 - The place between two rooms can be reached from both, whether or not a door is there. A `between`

@@ -1,12 +1,17 @@
 # Story world
 
-A library for story engines written in C. It holds a world of rooms, doors, containers and
-belongings, and works out what a character can see, reach and remember, and which object a phrase
-means. Your engine keeps the prose and the command parsing.
+This is a library for interactive fiction engines that are written in C. It holds a world of rooms,
+doors, containers and belongings, and works out what a character can see, reach and remember, and
+which object a phrase means. Your engine keeps the prose and the command parsing.
+
+The library is written in Stet, whose compiler proves claims about code. After an example, this page
+gives [the calls](#the-calls), [how the world behaves](#how-the-world-behaves),
+[what's proved](#whats-proved) and [what's only tested](#whats-only-tested).
 
 ## Start here
 
-Save this as example.c, in this folder.
+This example shuts a key in a glass box. It then asks what Ann means by "the brass key", and whether
+she can reach it. Save it as example.c, in this folder.
 
 ```c
 #include "shorthand.h"
@@ -40,7 +45,8 @@ int main(void) {
 }
 ```
 
-Build the library and run it, with gcc or clang.
+Build the library, and then compile the example with gcc or clang. The first release takes a few
+minutes, since it runs the proofs.
 
 ```sh
 stet release story.stet --lib c -o out
@@ -48,10 +54,16 @@ cc -iquote out -iquote hosts/c example.c out/story_rt.c out/libstory.a -pthread 
 out/example
 ```
 
+The example prints one line.
+
+```text
+You can see it, but the glass is in the way.
+```
+
 [hosts/c/cellar.c](hosts/c/cellar.c) is a small game to start an engine from, and
 [cellar.txt](hosts/c/cellar.txt) shows it being played.
 [cellar_doors.txt](hosts/c/cellar_doors.txt) shows its door and its window, and
-[cellar_answers.txt](hosts/c/cellar_answers.txt) its questions.
+[cellar_answers.txt](hosts/c/cellar_answers.txt) its questions. These commands build and start it.
 
 ```sh
 cc -iquote out hosts/c/cellar.c out/story_rt.c out/libstory.a -pthread -o out/cellar
@@ -79,6 +91,8 @@ Each name begins with `story_World_`, and out/story.h describes it.
   where it's going, since they can touch a closed jar but can't put anything in it.
 - Barriers and `reachable` tell the engine the truth, even about hidden things. Check that the
   character can see an object before you tell the player what's in its way.
+- `recall` of a closed door names the room behind it, even if the character has never seen that room,
+  and the sample game's "look" prints it. If you want that room kept secret, check `has_seen` first.
 
 ### Going through a door
 
@@ -105,6 +119,10 @@ if it has one. The place in `recall` gives the *link* that goes between them, wh
 Give the same choices and the player's answer to `resolve_answer`, as `ask_which` does in cellar.c.
 It reads "study", "to the study" and "the door to the study" by itself. If your questions say
 "carried by you", make "you" one of the player's words.
+
+The library isn't told who makes a move, so what a character has eaten, or dropped in the dark, is
+recalled as missing from their hands. It's still offered as "carried by you". To avoid that, leave
+out the choices whose `recall` is `missing_from`.
 
 ## How the world behaves
 
@@ -190,7 +208,7 @@ has seen and that have one.
 4. One choice left is `present` or `remembered`, as that choice itself is. Several are `which`, and
    none is `unknown`.
 
-**Limits of answers.**
+**Answers have these limits.**
 
 - Choices that read exactly alike go to the lowest id, as two plain keys in one chest do, or two
   plain doors to unseen rooms.
@@ -199,72 +217,102 @@ has seen and that have one.
 - An article in a name may be skipped, and then it tells nothing apart. "The door to The Garden" picks
   a door to a plain "garden", if that's offered too.
 
-**Limits of phrases.**
+**Phrases have these limits.**
 
 - "Half a loaf" needs "a" among the loaf's words.
 - "A pill" never singles out pill A, though "the A pill" and "pill A" do.
+- A name that begins with "An" loses that word, so "An Nguyen" fits Binh Nguyen just as well. "An"
+  and "Nguyen An" do single out An.
+- A door that's named for a room loses that word to the room, once the room is seen. In the sample
+  game, "pantry" means the pantry door until it's opened, and after that it means the pantry.
 - A phrase goes by an object's present words, and an answer by a landmark's. To keep a change secret,
   rename the object once it's seen.
 - A thing that was only felt can't be named once it's no longer felt.
 
 ## What's proved
 
-These hold for every world that the calls can build. [world/laws.stet](world/laws.stet) and
+These hold for every world that the calls can build, within [the limits below](#where-the-proofs-stop).
+Run `stet prove --thorough` to check them. The claims are in [story.stet](story.stet) and
+[promises.stet](promises.stet), and [world/laws.stet](world/laws.stet) and
 [world/phrase_laws.stet](world/phrase_laws.stet) define their terms.
 
-- Each object has one place, which changes only when that object is moved, and nothing ever holds
-  itself, so no search outward from an object can hang. A move is refused exactly when it's
-  impossible.
+### The four promises in [SPEC.md](SPEC.md)
+
+- **A closed transparent container lets light and sight through, but blocks reach.** `visible` and
+  `reachable` list exactly the objects in the character's room, and its doors, that no closed
+  container cuts off. For sight, only opaque containers count, and a light has to reach the
+  character. `visible` also lists just what the rules above let them see in a neighbor.
+- **A clarifying question never reveals an object that the character hasn't seen.** A `which`
+  question offers at least two different objects, and the character has seen them all. `landmark`
+  never names an object that they haven't seen, other than themselves.
+- **A remembered place changes only when the character perceives the change.** It changes only to
+  something true that they perceive at that moment. `missing_from` names the place where they last
+  perceived the object, and no other.
+- **Each object has one true place.** It changes only when that object is moved. Nothing ever holds
+  itself, so no search outward from an object can hang.
+
+### Changes and the true state
+
+- A move is refused exactly when it's impossible.
 - `set_closed` and `set_lit` do what's asked to just the object that's named, and no other call
   changes a lid or a light. They're refused only for a bad id, or to close or open what isn't a
   container or a door.
-- A door is always between two different rooms or offstage, and holds nothing. Nothing else is ever
-  between rooms.
+- An object starts with no words, and only `set_words` for that object changes them.
+- A change that's refused changes nothing.
 - `place`, `room`, `objects_at`, `traits`, `is_closed` and `is_lit` report the true state, and an
   object's traits never change.
-- `visible` and `reachable` list exactly the objects in the character's room, and its doors, that no
-  closed container cuts off. For sight, only opaque containers count, and a light has to reach the
-  character. `visible` also lists just what the rules above let them see in a neighbor.
-- Nobody reaches into another room. Whatever they see is at most one open or transparent door away,
-  and they see nothing unless a light is that near too.
-- While every door of a character's room is closed and opaque, a change that leaves that room and
-  its doors alone makes no difference to what they see or remember.
+
+### Barriers and doors
+
 - The barrier that's reported really is in the way, and `clear` means that nothing is. It's the
   first that applies, so a container is only named if it's the nearest, and `sight_barrier` names
   none in the dark. Into a neighbor, it follows the five steps above. `reach_barrier_at` is never
   `clear` into or out of a closed container.
-- A remembered place changes only to something true that the character perceives at that moment.
-  `missing_from` names the place where they last perceived the object, and no other. An object
-  counts as seen only once it has been visible to them. Feeling what holds them adds nothing to
-  their memory of it, and nothing else that they perceive is missed.
-- `landmark` follows the rules above, given the place that `recall` reports. It never names an object
-  that the character hasn't seen, other than themselves.
+- A door is always between two different rooms or offstage, and holds nothing. Nothing else is ever
+  between rooms.
+- Nobody reaches into another room. Whatever they see is at most one open or transparent door away,
+  and they see nothing unless a light is that near too.
+- While every door of a character's room is closed and opaque, a change that leaves that room and
+  its doors alone makes no difference to what they see or remember.
+
+### Memory and landmarks
+
+- An object counts as seen only once it has been visible to the character. Feeling what holds them
+  adds nothing to their memory of it, and nothing else that they perceive is missed.
+- `landmark` follows the rules above, given the place that `recall` reports.
 - A change that shows a character nothing new alters no landmark for them, even if it moves them.
 - Moving an object where a character can't perceive it doesn't change its landmark for them, with
   two exceptions. A landmark that they had never seen appears once they see it. And a door's landmark
   can change when they find that they're in another room.
-- An object starts with no words, and only `set_words` for that object changes them.
+
+### Phrases and answers
+
 - Once text is split into words, `resolve` gives exactly the meaning that's described above. So an
   object that it names fits every word but the skipped articles, and it answers `unknown` only if
   nothing that they've seen or can feel does.
-- An object that a character has never seen and can't feel makes no difference to what a phrase or
-  an answer means, unless it changes what they perceive, as when an unseen chest shuts out the light.
-- A `which` question offers at least two different objects, and the character has seen them all.
 - Once text is split into words, `resolve_answer` gives exactly the meaning that's described above,
   by the choices' own words and then by landmarks. It never names anything but a choice.
+- An object that a character has never seen and can't feel makes no difference to what a phrase or
+  an answer means, unless it changes what they perceive, as when an unseen chest shuts out the light.
 - If a `which` question offers an object that has a noun, then answering with exactly its words picks
   it, or one with identical words. The world mustn't have changed since the question, and a skipped
   article doesn't count as one of the answer's words.
 - On the same terms, repeating all of a choice's words, with any link and landmark, picks it or one
   that reads the same. Its landmark needs at least one word, and no choice or landmark may have a
   link among its words.
+
+### Every call
+
+- No query, such as `landmark`, can change a world, since the compiler only lets it read one.
 - Every list of ids is in increasing order, with no repeats.
-- A change that's refused changes nothing.
-- No index or lookup in this library's own code is out of range, whatever ids you pass. Only
-  `stet release` proves this one, and `stet prove` doesn't.
+- No index or lookup in this library's own code is out of range, whatever ids you pass.
 
 ### Where the proofs stop
 
+- Many claims are proved only for calls that return. They say that an answer is right, but not that
+  the call will finish.
+- The proof that hidden objects don't change an answer compares two worlds. It needs the character to
+  have the same last room in both, and the same remembered places for the objects that they've seen.
 - Splitting text into words, ignoring its case, and keeping its words in order as articles are
   skipped, are only tested.
 - `move` ignores barriers, so a character only stops at a lid if the engine asks about it.
@@ -286,6 +334,8 @@ A header from `stet build` calls every claim "not proved", since a build doesn't
 
 ## What's only tested
 
+Run `stet test --thorough --scripts` for all the tests, including those in C.
+
 - Examples check how text is split into words, that case doesn't count and accents do, and the
   reason for each refusal.
 - Drawn objects check that an answer with all of a choice's words can be typed, by putting "the"
@@ -296,13 +346,17 @@ A header from `stet build` calls every claim "not proved", since a build doesn't
 - The C interface and the game are run with checks for leaks and bad memory use.
 - Random games check that neither the player nor the magpie moves anything through a closed lid
   or door, and that the player can always get back to the kitchen.
-- The examples from before there were doors check that they make no difference to a world without
-  them. Asking for a landmark can't change a world, since the compiler only lets the call read it.
 
 As a check on the laws themselves, generated stories are compared with a separate, plain model. They
 add, move, close, light and rename objects and doors, and each character resolves phrases and
 answers of up to four words after every change. No rule relies on a check at run time.
 
+## Speed
+
 Queries scan the world's objects, and so does a change that has witnesses. With 10,000 objects, 200
 rooms and 400 doors, a turn of one move, both lists and a phrase takes about a millisecond, or a few
 if 200 characters watch it through doors.
+
+Those times are for characters who are spread among the rooms. With all 200 in a hub that opens onto
+every other room, a turn takes over 100 ms. The time to build a map with doors grows with the square
+of its size, so several thousand rooms take seconds.
