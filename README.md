@@ -192,7 +192,8 @@ of the choices. Where that would give `which`, there's one last step. If one of 
 no word that any of the others lacks, the answer means that one. If several qualify, those with no
 landmark come first, and then the lowest id. Nouns and adjectives count alike. So "the key" picks a
 plain key over a brass key, and "the door" picks a door with no landmark over the door to the garden.
-You can leave out choices that don't suit your verb, such as a coin that's already in hand for "take".
+You can leave out choices that don't suit your verb, such as a coin that's already in hand for
+"take".
 
 **Only if that gives `unknown` is an answer read by landmarks,** among the choices that the character
 has seen and that have one.
@@ -231,10 +232,10 @@ has seen and that have one.
 
 ## What's proved
 
-These hold for every world that the calls can build, within [the limits below](#where-the-proofs-stop).
-Run `stet prove --thorough` to check them. The claims are in [story.stet](story.stet) and
-[promises.stet](promises.stet), and [world/laws.stet](world/laws.stet) and
-[world/phrase_laws.stet](world/phrase_laws.stet) define their terms.
+These hold for every world that the calls can build, within [the limits
+below](#where-the-proofs-stop). Run `stet prove --thorough` to check them. The claims are in
+[story.stet](story.stet) and [promises.stet](promises.stet), and [world/laws.stet](world/laws.stet)
+and [world/phrase_laws.stet](world/phrase_laws.stet) define their terms.
 
 ### The four promises in [SPEC.md](SPEC.md)
 
