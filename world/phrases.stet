@@ -143,9 +143,15 @@ pub spec fn Speaker.utterance(self, phrase: Phrase, choices: Set<Id>?) -> Uttera
 pub fn Speaker.perceives(self, id: Id) -> Bool {
   proved require @scene.has(id)
 
-  @sight.has_object(@scene, id)
-    or senses.feels_object(@scene, @character, id)
-    or senses.feels_holder(@scene, @character, id)
+  is_at_hand(@scene, @character, @sight, id)
+}
+
+fn is_at_hand(scene: Scene, character: Id, sight: Zone, id: Id) -> Bool {
+  proved require scene.has(character), scene.has(id)
+
+  sight.has_object(scene, id)
+    or senses.feels_object(scene, character, id)
+    or senses.feels_holder(scene, character, id)
 }
 
 pub fn Speaker.landmark(self, id: Id) -> Id? { @mind.landmark(@character, id) }
@@ -240,8 +246,10 @@ pub fn meaning(speaker: Speaker, phrase: Phrase, choices: Set<Id>?) -> Meaning {
   claim utterance.means(result)
   claim result.reveals_nothing(speaker.scene, speaker.character, speaker.mind)
 
+  // The loop scans every object, and is about 5% slower if it goes through `speaker`.
+  Speaker { character, mind, sight, scene, vocabularies } = speaker
   var candidates = List<Candidate>()
-  for id, vocabulary in speaker.vocabularies {
+  for id, vocabulary in vocabularies {
     invariant are_in_order(candidates)
     invariant every candidate in candidates { candidate.id < id and candidate.describes(utterance) }
     invariant every done in 0..id {
@@ -252,14 +260,14 @@ pub fn meaning(speaker: Speaker, phrase: Phrase, choices: Set<Id>?) -> Meaning {
 
     if choices is some(offered) and not offered.has(id) { continue }
     if not phrase.fits(vocabulary) { continue }
-    is_seen = speaker.mind.has_seen(id)
-    is_present = speaker.perceives(id)
+    is_seen = mind.has_seen(id)
+    is_present = is_at_hand(scene, character, sight, id)
     if is_seen or is_present {
       candidates.push(Candidate {
         id,
         is_named_by_noun: phrase.has_noun_of(vocabulary),
         is_present,
-        is_here: is_present and speaker.sight.shares_room(speaker.scene, :on(id)),
+        is_here: is_present and sight.shares_room(scene, :on(id)),
         is_seen,
       })
     }
